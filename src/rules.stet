@@ -1,0 +1,36 @@
+// The priority table: how each kind of sound treats the others, in the front and in the rear.
+import ./timing { Span }
+
+pub type Kind = call | direction | chime | music
+pub type Seats = front | rear
+
+// A share of the user's volume setting.
+pub type Percent = Int where 1 <= it <= 99
+
+// What a source that has taken the speakers does to another.
+pub type Treatment =
+  | mix             // leaves it alone
+  | lower(Percent)  // turns it down
+  | pause           // silences it, whether or not it has begun
+  | queue           // keeps it from beginning, but leaves it alone if it has begun
+
+// The rules for one kind of sound.
+pub data Row {
+  // How it treats each kind, in the order of `Kind.all`.
+  treats: [Treatment; 4] = [:mix; 4],
+  // How long after its request it's too late to play.
+  expires: Span? = none,
+}
+
+// The rules for the front or for the rear.
+pub data Table { rows: [Row; 4] = [Row {}; 4] }
+
+pub fn Table.row(self, kind: Kind) -> edit Row { @rows[Int(kind)] }
+
+pub fn Table.treatment(self, holder: Kind, other: Kind) -> edit Treatment {
+  @rows[Int(holder)].treats[Int(other)]
+}
+
+pub data Rules { tables: [Table; 2] = [Table {}; 2] }
+
+pub fn Rules.for_seats(self, seats: Seats) -> edit Table { @tables[Int(seats)] }

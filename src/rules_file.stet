@@ -1,0 +1,76 @@
+// The priority table as a text file. It has a heading, and then a row for each kind in each seats.
+import ./rules { Kind, Percent, Row, Rules, Seats, Treatment }
+import ./syntax { Mistake, expected }
+
+const heading: [Str; 7] = ["seats", "kind", "call", "direction", "chime", "music", "expires"]
+
+// A row of the table, and the index of the line that it's on.
+data Line { index: Size, seats: Seats, kind: Kind, row: Row }
+
+pub fn parse(text: Str) -> Rules {
+  lines = read_lines(text)
+  var parsed = Rules {}
+  for seats in Seats.all {
+    for kind in Kind.all {
+      found = lines.first_where(line => line.seats == seats and line.kind == kind)
+        else fail Mistake { message: "there's no row for {seats} {kind}" }
+      parsed.for_seats(seats).row(kind) = found.row
+    }
+  }
+
+  parsed
+}
+
+fn read_lines(text: Str) -> List<Line> {
+  var lines = List<Line>(), has_heading = false
+  syntax.each_line(text, (index, words) => {
+    if not has_heading {
+      if words != heading {
+        fail expected("the heading \"{heading.join(" ")}\"", words.join(" "))
+      }
+
+      has_heading = true
+      return
+    }
+
+    line = read_line(index, words)
+    if lines.any(earlier => earlier.seats == line.seats and earlier.kind == line.kind) {
+      fail Mistake { message: "there's already a row for {line.seats} {line.kind}" }
+    }
+
+    lines.push(line)
+  })
+
+  lines
+}
+
+fn read_line(index: Size, words: [Str]) -> Line {
+  [seats, kind, call, direction, chime, music, expires] = words
+    else fail Mistake { message: "a row has {heading.size} columns, but this has {words.size}" }
+
+  Line {
+    index,
+    seats: Seats.from_name(seats) else fail expected("front or rear", seats),
+    kind: syntax.read_kind(kind),
+    row: Row {
+      treats: [read_cell(call), read_cell(direction), read_cell(chime), read_cell(music)],
+      expires: if expires == "never" { none } else { syntax.read_span(expires) },
+    },
+  }
+}
+
+fn read_cell(word: Str) -> Treatment {
+  parse_treatment(word) else fail expected("mix, pause, queue or a share from 1% to 99%", word)
+}
+
+fn parse_treatment(word: Str) -> Treatment? {
+  match word {
+    "mix" => :mix
+    "pause" => :pause
+    "queue" => :queue
+    else => {
+      digits = try word.strip_suffix("%")
+      :lower(try Percent.of(try digits.parse_digits(10)))
+    }
+  }
+}

@@ -1,0 +1,37 @@
+const test_car: Str = embed "../examples/test-car.rules"
+
+// Returns what's said to be wrong with the test car's table after this edit.
+fn complaint(from: Str, to: Str) -> Text {
+  _ = parse(test_car.replace(from, to)) catch e { return e.message }
+  "nothing"
+}
+
+test "each cell says how its row treats its column" {
+  parsed = parse(test_car)
+  expect parsed.for_seats(:front).treatment(:call, :music) == :pause
+  expect parsed.for_seats(:front).treatment(:music, :call) == :mix
+  expect parsed.for_seats(:rear).row(:direction)
+    == Row { treats: [:mix, :queue, :queue, :lower(40)], expires: 10s }
+  expect parsed.for_seats(:front).row(:direction).expires is none
+}
+
+test "a file from Windows reads the same" {
+  expect parse("\u{feff}" + test_car.replace("\n", "\r\n")) == parse(test_car)
+}
+
+test "a mistake is reported with its line" {
+  expect complaint("60%", "100%")
+    == `line 7: expected mix, pause, queue or a share from 1% to 99%, but found "100%"`
+  expect complaint("10s", "0s") == `line 11: expected a length such as 4s or 300ms, but found "0s"`
+  expect complaint("10s", "") == "line 11: a row has 7 columns, but this has 6"
+  expect complaint("rear ", "back ") == `line 10: expected front or rear, but found "back"`
+  expect complaint("front  chime", "front  beep")
+    == `line 7: expected call, direction, chime or music, but found "beep"`
+}
+
+test "every row has to be there once, under the usual heading" {
+  expect complaint("rear   chime", "# rear   chime") == "there's no row for rear chime"
+  expect complaint("rear   chime", "rear   call") == "line 12: there's already a row for rear call"
+  expect complaint("chime  music", "music  chime").starts_with("line 4: expected the heading")
+  expect parse("") fails Mistake { message: "there's no row for front call" }
+}

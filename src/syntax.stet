@@ -1,0 +1,31 @@
+// What the rules file and the scenario files share: lines of words, with comments after a #.
+import ./rules { Kind }
+import ./timing { Span }
+
+// What's wrong with a file, in words for the engineer.
+pub data Mistake { message: Text }
+
+pub fn expected(wanted: Str, found: Str) -> Mistake {
+  Mistake { message: "expected {wanted}, but found \"{found}\"" }
+}
+
+// Splits a file so that joining its lines with "\n" gives it back exactly.
+pub fn split_lines(text: Str) -> List<Text> { text.split('\n').map(line => "{line}") }
+
+// Calls `handle` with the index and the words of each line that has any, and adds the line's number
+// to its failure.
+pub fn each_line(text: Str, handle: fn(Size, [Str]) fails Mistake) {
+  for index, line in split_lines(text.trim_prefix("\u{feff}")) {
+    words = line.cut('#').0.words().list()
+    if words.is_empty() { continue }
+    handle(index, words) catch e { fail Mistake { message: "line {index + 1}: {e.message}" } }
+  }
+}
+
+pub fn read_kind(word: Str) -> Kind {
+  Kind.from_name(word) else fail expected("call, direction, chime or music", word)
+}
+
+pub fn read_span(word: Str) -> Span {
+  timing.parse_span(word) else fail expected("a length such as 4s or 300ms", word)
+}
