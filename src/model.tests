@@ -1,0 +1,173 @@
+// Compares a Zone with a slow model that works the other way round: each source stores who has
+// paused it, and time goes by a second at a time.
+import arrays
+import ./rules { Kind, Row, Table, Treatment }
+import ./zone { Request, Status, Volume, Zone }
+
+type Name = a | b | c | d | e
+type Seconds = Int where 1 <= it <= 6
+
+type Move =
+  | start(Name, Kind, length: Seconds?, within: Seconds?)
+  | end(Name)
+  | stop(Name)
+  | volume(Kind, Volume)
+  | wait(Seconds)
+
+data ModelRow { treats: [Treatment; 4], expires: Seconds? }
+
+data Source {
+  name: Name,
+  kind: Kind,
+  seconds_left: Int?,
+  deadline: Int?,
+  has_begun: Bool = false,
+  paused_by: List<Name> = [],
+  lowered_by: List<(Name, Int)> = [],
+}
+
+data Model {
+  rows: [ModelRow; 4],
+  now: Int = 0,
+  sources: List<Source> = [],
+  volumes: Map<Kind, Volume> = Map(),
+  over: Map<Text, Status> = Map(),
+}
+
+fn Model.cell(self, row: Source, column: Source) -> Treatment {
+  @rows[Int(row.kind)].treats[Int(column.kind)]
+}
+
+fn Model.held_by(self, source: Source) -> List<Name> {
+  if source.has_begun { return source.paused_by }
+  blockers = @sources.filter(other => {
+    is_outranked = @cell(other, source) == :pause and @cell(source, other) != :pause
+    other.has_begun and (is_outranked or @cell(other, source) == :queue)
+  })
+
+  blockers.map(other => other.name)
+}
+
+fn Model.leave(edit self, name: Name, status: Status) {
+  if @sources.any(source => source.name == name) { @over[name.name] = status }
+  @sources.retain(source => source.name != name)
+  for edit source in @sources {
+    source.paused_by.retain(other => other != name)
+    source.lowered_by.retain(((other, _)) => other != name)
+  }
+}
+
+fn Model.expire(edit self) {
+  late = @sources.filter(source => source.deadline is some(due) and due <= @now)
+  silent = late.filter(source => not @held_by(source).is_empty())
+  for source in silent { @leave(source.name, :expired) }
+}
+
+fn Model.begin(edit self, index: Size) {
+  new = copy @sources[index]
+  for at, other in copy @sources {
+    if not other.has_begun { continue }
+    if @cell(new, other) == :pause { @sources[at].paused_by.push(new.name) }
+    if @cell(new, other) is :lower(share) { @sources[at].lowered_by.push((new.name, share)) }
+    if @cell(other, new) is :lower(share) and other.kind != new.kind {
+      @sources[index].lowered_by.push((other.name, share))
+    }
+  }
+
+  @sources[index].has_begun = true
+}
+
+fn Model.settle(edit self) {
+  loop {
+    @expire()
+    next = @sources.find_where(source => not source.has_begun and @held_by(source).is_empty())
+    @begin(next else return)
+  }
+}
+
+fn Model.tick(edit self) {
+  var finished = List<Name>()
+  for at, source in copy @sources {
+    if @held_by(source).is_empty() and source.seconds_left is some(left) {
+      @sources[at].seconds_left = left - 1
+      if left == 1 { finished.push(source.name) }
+    }
+  }
+
+  @now += 1
+  @expire()
+  for name in finished { @leave(name, :ended) }
+  @settle()
+}
+
+fn Model.make(edit self, move: Move) {
+  match move {
+    :start(name, kind, length, within) => {
+      @leave(name, :ended)
+      @over.swap_remove(name.name)
+      limits = [within, @rows[Int(kind)].expires].filter_map(limit => limit)
+      deadline = limits.map(limit => @now + limit).min()
+      @sources.push(Source { name, kind, seconds_left: length, deadline })
+    }
+    :end(name) => @leave(name, :ended)
+    :stop(name) => @leave(name, :stopped)
+    :volume(kind, level) => @volumes[kind] = level
+    :wait(seconds) => for _ in 0..seconds { @tick() }
+  }
+
+  @settle()
+}
+
+fn Model.status(self, source: Source) -> Status {
+  if not source.has_begun { return :waiting }
+  if not source.paused_by.is_empty() { return :paused }
+  setting = @volumes.get(source.kind) else 50
+  share = source.lowered_by.map(((_, percent)) => percent).min() else return :playing(setting)
+  :lowered((setting * share + 99) / 100)
+}
+
+// Returns the sources that the move has brought to an end.
+fn make_in_zone(edit real: Zone, move: Move) -> List<zone.Change> {
+  match move {
+    :start(name, kind, length, within) => {
+      request = Request { kind, length: length.map(n => 1s * n), within: within.map(n => 1s * n) }
+      real.apply(:start(name.name, request))
+    }
+    :end(name) => real.apply(:end(name.name))
+    :stop(name) => real.apply(:stop(name.name))
+    :volume(kind, level) => real.apply(:volume(kind, level))
+    :wait(seconds) => {
+      until = real.now + 1s * seconds
+      var over = List<zone.Change>()
+      while real.now < until {
+        over += real.apply(:wait_until(min(real.next_timer() else until, until)))
+      }
+
+      over
+    }
+  }
+}
+
+test "a zone agrees with the model, for any table" (rows: [ModelRow; 4], moves: List<[Move; 4]>) {
+  table = Table {
+    rows: arrays.map(rows, row => Row {
+      treats: row.treats,
+      expires: row.expires.map(n => 1s * n),
+    }),
+  }
+
+  var real = Zone.new(table), model = Model { rows }
+  for move in moves.flat_map(group => copy group[..]) {
+    model.over.clear()
+    model.make(move)
+    over = make_in_zone(edit real, move)
+    expect Map.of(over, change => (change.name, change.status)) == model.over
+    expect real.sounds.keys() == model.sources.map(source => "{source.name}")
+    expect real.statuses() == model.sources.map(source => model.status(source))
+    for source in model.sources {
+      names = model.held_by(source) + source.lowered_by.map(((name, _)) => name)
+      expect real.reasons(real.sounds[source.name.name]).map(reason => reason.name).sorted()
+        == names.map(name => "{name}").sorted()
+    }
+  }
+}
