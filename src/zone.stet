@@ -23,6 +23,15 @@ pub type Event =
 
 pub type Status = playing(Volume) | lowered(Volume) | paused | waiting | ended | stopped | expired
 
+// The status as it's written in a scenario and on the screen.
+pub fn Status.words(self) -> Text {
+  match self {
+    :playing(level) => "playing {level}"
+    :lowered(level) => "lowered {level}"
+    :paused | :waiting | :ended | :stopped | :expired => "{self}"
+  }
+}
+
 // A source, and the status that it has come to have.
 pub data Change { name: Text, status: Status }
 

@@ -1,0 +1,71 @@
+// Returns what's said to be wrong with this line, when it follows one that starts the radio.
+fn complaint(line: Str) -> Text {
+  _ = parse("0:05 front start radio music\n{line}") catch e { return e.message }
+  "nothing"
+}
+
+test "each verb is read, and comments and blank lines are skipped" {
+  entries = parse("""
+    # A short drive.
+    0:00 both start radio music
+
+    0:01.5 front start left direction within 8s for 4s  # at the lights
+    2 rear volume music 0
+    2 rear expect radio lowered 0
+    3 both end left
+    4 rear stop radio
+    """)
+
+  expect entries.map(entry => entry.action) == [
+    :event(:start("radio", Request { kind: :music })),
+    :event(:start("left", Request { kind: :direction, length: 4s, within: 8s })),
+    :event(:volume(:music, 0)),
+    :check(Expectation { name: "radio", wanted: :exactly(:lowered(0)) }),
+    :event(:end("left")),
+    :event(:stop("radio")),
+  ]
+  expect entries[0].seats == [:front, :rear]
+  expect entries[1].line == 4 and entries[1].at == 1500ms and entries[1].seats == [:front]
+}
+
+test "an expectation reads back as it's written" (wanted: Wanted) {
+  expect read_wanted(wanted.words().words().list()) == wanted
+}
+
+test "an expectation checks the volume only if it gives one" {
+  expect Wanted.playing.is_met_by(:playing(7)) and not Wanted.playing.is_met_by(:lowered(7))
+  expect Wanted.lowered.is_met_by(:lowered(7)) and not Wanted.lowered.is_met_by(:paused)
+  expect not Wanted.exactly(:playing(8)).is_met_by(:playing(7))
+}
+
+test "a mistake is reported with its line" {
+  (line, message) = each(
+    ("0:04 front end radio", "its time is earlier than that of line 1"),
+    ("soon front end radio", `expected a time such as 1:05.5, but found "soon"`),
+    ("9 boot end radio", `expected front, rear or both, but found "boot"`),
+    ("9 front end", `expected a time, seats, a verb and a name, but found "9 front end"`),
+    ("9 front mute radio", `expected start, end, stop, volume or expect, but found "mute"`),
+    ("9 front end radio now", `expected nothing after the name, but found "now"`),
+    ("9 front volume music 101", `expected a volume from 0 to 100, but found "101"`),
+    ("9 front start mum", `expected call, direction, chime or music, but found ""`),
+    (
+      "9 front start a call for",
+      `expected for LENGTH or within LENGTH, once each, but found "for"`,
+    ),
+    ("9 front start a call for 0s", `expected a length such as 4s or 300ms, but found "0s"`),
+  )
+
+  expect complaint(line) == "line 2: {message}"
+}
+
+test "a name has to have been started" {
+  expect complaint("9 both end raido") == `line 2: no earlier line starts "raido" in the front`
+  expect complaint("9 rear stop radio") == `line 2: no earlier line starts "radio" in the rear`
+  expect complaint("9 both expect radio paused").ends_with(`starts "radio" in the rear`)
+  expect complaint("9 both stop radio") == "nothing"
+}
+
+test "lengths that would run the clock out are refused" {
+  expect complaint("9 front start a call for 30000d\n9 front start b call for 30000d")
+    == "line 3: the lengths add up to more than a hundred years"
+}
