@@ -1,4 +1,4 @@
-const test_car: Str = embed "../examples/test-car.rules"
+import ./samples { test_car }
 
 // Returns what's said to be wrong with the test car's table after this edit.
 fn complaint(from: Str, to: Str) -> Text {

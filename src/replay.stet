@@ -1,0 +1,129 @@
+// Plays a scenario through the rules, and records each step so that it can be visited in any order.
+import ./rules { Rules, Seats }
+import ./scenario { Entry, Expectation }
+import ./zone { Event, Status, Zone }
+
+// The car is kept after every so many steps, and the steps between are played again when wanted.
+const snapshot_interval = 128
+
+pub data Car { zones: [Zone; 2] }
+
+pub fn Car.zone(self, seats: Seats) -> edit Zone { @zones[Int(seats)] }
+
+pub type Cause =
+  | beginning
+  | timer  // a source has reached its end or its deadline
+  | event(List<Seats>, Event)
+
+// A source has a new status in these seats.
+pub data Outcome { seats: Seats, name: Text, status: Status }
+
+// An expectation, and the status that the source really had.
+pub data Check { line: Size, seats: Seats, expectation: Expectation, found: Status }
+
+pub fn Check.passes(self) -> Bool { @expectation.wanted.is_met_by(@found) }
+
+pub data Step {
+  at: Duration,
+  cause: Cause,
+  // The number of the last line that had been read, or 0.
+  line: Size,
+  outcomes: List<Outcome> = [],
+  // The expectations between this step and the next.
+  checks: List<Check> = [],
+}
+
+pub fn Step.has_failure(self) -> Bool { @checks.any(check => not check.passes()) }
+
+// The first step is always the beginning, when nothing is playing.
+pub type Replay { pub readonly steps: List<Step>, snapshots: List<Car> }
+
+// Returns the sources that are over because of this step.
+fn Car.play(edit self, step: Step) -> List<Outcome> {
+  var over = List<Outcome>()
+  for seats in Seats.all {
+    var changes = @zone(seats).apply(:wait_until(step.at))
+    if step.cause is :event(reached, event) and reached.has(seats) {
+      changes += @zone(seats).apply(event)
+    }
+
+    over += changes.map(change => Outcome { seats, name: change.name, status: change.status })
+  }
+
+  over
+}
+
+type Recorder {
+  car: Car,
+  replay: Replay = Replay { steps: [], snapshots: [] },
+  // For each of the seats, the latest status of every source so far.
+  statuses: [Map<Text, Status>; 2] = [Map(), Map()],
+}
+
+fn Recorder.record(edit self, take step: Step) {
+  step.outcomes = @car.play(step)
+  for seats in Seats.all {
+    for position, status in @car.zone(seats).statuses() {
+      name = @car.zone(seats).sounds.key_at(position)
+      if @statuses[Int(seats)].get(name) != status {
+        step.outcomes.push(Outcome { seats, name, status })
+      }
+    }
+  }
+
+  for outcome in step.outcomes { @statuses[Int(outcome.seats)][outcome.name] = outcome.status }
+  if @replay.steps.size % snapshot_interval == 0 { @replay.snapshots.push(@car) }
+  @replay.steps.push(step)
+}
+
+// Records a step for each timer that's due, up to and including `until`.
+fn Recorder.run_timers(edit self, until: Duration?, line: Size) {
+  loop {
+    at = @car.zones.filter_map(each => each.next_timer()).min() else return
+    if until is some(limit) and at > limit { return }
+    @record(Step { at, cause: :timer, line })
+  }
+}
+
+fn Recorder.check(edit self, entry: Entry, expectation: Expectation) {
+  for seats in entry.seats {
+    found = @statuses[Int(seats)].get(expectation.name)
+      else panic("a scenario only expects things of sources that it has started")
+    check = Check { line: entry.line, seats, expectation, found }
+    @replay.steps[@replay.steps.size - 1].checks.push(check)
+  }
+}
+
+// Plays the entries, and then carries on until no source is due to end or expire.
+pub fn Replay.new(priorities: Rules, entries: [Entry]) -> Replay {
+  car = Car { zones: [Zone(priorities.for_seats(:front)), Zone(priorities.for_seats(:rear))] }
+  var recorder = Recorder { car }, line: Size = 0
+  recorder.record(Step { at: 0s, cause: :beginning, line })
+  for entry in entries {
+    recorder.run_timers(entry.at, line)
+    line = entry.line
+    match entry.action {
+      :event(event) =>
+        recorder.record(Step { at: entry.at, cause: :event(entry.seats, event), line })
+      :check(expectation) => recorder.check(entry, expectation)
+    }
+  }
+
+  recorder.run_timers(none, line)
+  recorder.replay
+}
+
+// The car just after the step at this index.
+pub fn Replay.car_after(self, index: Size) -> Car {
+  require index < @steps.size
+
+  var car = @snapshots[index / snapshot_interval]
+  for step in @steps[index - index % snapshot_interval + 1..index + 1] { _ = car.play(step) }
+  car
+}
+
+pub fn Replay.check_count(self) -> Int { @steps.sum(step => step.checks.size) }
+
+pub fn Replay.failures(self) -> List<Check> {
+  @steps.flat_map(step => step.checks.filter(check => not check.passes()))
+}

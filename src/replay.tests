@@ -1,0 +1,75 @@
+import ./samples { faulty_rules, lost_radio, mended_rules }
+
+fn replay_of(text: Str) -> Replay { Replay(faulty_rules(), scenario.parse(text)) }
+
+test "the test car's radio is held by a direction that never ends" {
+  replay = replay_of(lost_radio)
+  expect replay.failures().map(check => (check.line, check.found)) == [(14, :paused)]
+
+  car = replay.car_after(replay.steps.size - 1)
+  front = car.zone(:front)
+  expect front.reasons(front.sounds["radio"])
+    == [zone.Reason { name: "turn-left", kind: :direction, treatment: :pause }]
+}
+
+test "every example passes once directions expire" {
+  text = each(
+    lost_radio, samples.busy_junction, samples.missed_turn, samples.stopped_in_call,
+    samples.volume_while_lowered,
+  )
+
+  replay = Replay(mended_rules(), scenario.parse(text))
+  expect replay.check_count() > 0 and replay.failures().is_empty()
+}
+
+test "an empty list has only its beginning" {
+  expect replay_of("").steps == [Step { at: 0s, cause: :beginning, line: 0 }]
+}
+
+test "a timer comes before an event at the same time, and timers run on after the last event" {
+  replay = replay_of("0 front start a chime for 1s\n1 front start b chime for 2s")
+  expect replay.steps.map(step => (step.at, step.cause is :timer))
+    == [(0s, false), (0s, false), (1s, true), (1s, false), (3s, true)]
+  expect replay.steps[3].outcomes == [Outcome { seats: :front, name: "b", status: :playing(50) }]
+}
+
+test "the front and the rear play a source by themselves" {
+  replay = replay_of("0 front start mum call for 5s\n1 both start left direction for 2s")
+  expect replay.steps[3..].map(step => (step.at, step.outcomes[0])) == [
+    (3s, Outcome { seats: :rear, name: "left", status: :ended }),
+    (5s, Outcome { seats: :front, name: "mum", status: :ended }),
+    (7s, Outcome { seats: :front, name: "left", status: :ended }),
+  ]
+}
+
+test "ending a source that was stopped changes nothing, and a new start plays it" {
+  replay = replay_of("""
+    0 front start radio music
+    1 front stop radio
+    2 front end radio
+    2 front expect radio stopped
+    2 front start radio music
+    2 front expect radio playing
+    """)
+
+  expect replay.steps[3].outcomes.is_empty() and replay.failures().is_empty()
+}
+
+test "the car at any step is the one that playing from the start gives" {
+  var text = "0 both start radio music\n"
+  for n in 0..snapshot_interval {
+    text.add("{n * 3} both start d{n % 5} direction for 4s\n{n * 3} rear volume music {n % 100}\n")
+  }
+
+  replay = replay_of(text)
+  expect replay.snapshots.size >= 3
+  var car = replay.car_after(0)
+  for index in 1..replay.steps.size {
+    _ = car.play(replay.steps[index])
+    for seats in Seats.all {
+      visited = replay.car_after(index)
+      expect visited.zone(seats).sounds == car.zone(seats).sounds
+      expect visited.zone(seats).statuses() == car.zone(seats).statuses()
+    }
+  }
+}

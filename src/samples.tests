@@ -1,0 +1,18 @@
+// The files in examples/, for other tests to use.
+import ./rules { Rules }
+import ./rules_file
+
+pub const test_car: Str = embed "../examples/test-car.rules"
+pub const lost_radio: Str = embed "../examples/lost-radio.events"
+pub const busy_junction: Str = embed "../examples/busy-junction.events"
+pub const missed_turn: Str = embed "../examples/missed-turn.events"
+pub const stopped_in_call: Str = embed "../examples/stopped-in-call.events"
+pub const volume_while_lowered: Str = embed "../examples/volume-while-lowered.events"
+
+pub fn faulty_rules() -> Rules { rules_file.parse(test_car) }
+
+pub fn mended_rules() -> Rules {
+  var mended = faulty_rules()
+  mended.for_seats(:front).row(:direction).expires = 10s
+  mended
+}
