@@ -1,0 +1,76 @@
+// Puts steps, checks and each source's reasons into words.
+import ./priority { Sound }
+import ./replay { Check, Step }
+import ./rules { Kind, Seats, Treatment }
+import ./timing { format_span, format_time }
+import ./zone { Event, Status, Zone }
+
+// A cell of the table, as in "call pauses music".
+pub fn rule(holder: Kind, treatment: Treatment, other: Kind) -> Text {
+  match treatment {
+    :mix => "{holder} mixes with {other}"
+    :lower(share) => "{holder} lowers {other} to {share}%"
+    :pause => "{holder} pauses {other}"
+    :queue => "{holder} queues {other}"
+  }
+}
+
+// A line for each thing that's silencing or lowering this source.
+pub fn reasons(speakers: Zone, sound: Sound) -> List<Text> {
+  var lines = speakers.reasons(sound).map(reason => {
+    "{reason.name}: {rule(reason.kind, reason.treatment, sound.kind)}"
+  })
+
+  if speakers.setting(sound.kind) == 0 { lines.push("the user: {sound.kind} volume is 0") }
+  lines
+}
+
+// What's ahead for this source, as in "3s left, expires at 0:40". It may be empty.
+pub fn outlook(speakers: Zone, sound: Sound, status: Status) -> Text {
+  var facts = List<Text>()
+  if status is :lowered(_) { facts.push("returns to {speakers.setting(sound.kind)}") }
+  if sound.remaining is some(left) { facts.push("{format_span(left)} left") }
+  if status is :paused | :waiting and sound.deadline is some(due) {
+    facts.push("expires at {format_time(due)}")
+  }
+
+  facts.join(", ")
+}
+
+// What set this step off.
+pub fn cause(step: Step) -> Text {
+  match step.cause {
+    :beginning => "silence"
+    :event(_, event) => event_words(event)
+    :timer => {
+      var phrases = Set<Text>()
+      for outcome in step.outcomes {
+        if outcome.status is :ended { phrases.add("{outcome.name} finishes") }
+        if outcome.status is :expired { phrases.add("{outcome.name} expires") }
+      }
+
+      phrases.keys().join(", ")
+    }
+  }
+}
+
+fn event_words(event: Event) -> Text {
+  match event {
+    :start(name, _) => "{name} starts"
+    :end(name) => "{name} ends"
+    :stop(name) => "user stops {name}"
+    :volume(kind, level) => "{kind} volume {level}"
+    :wait_until(_) => "time passes"
+  }
+}
+
+// What this step changed in these seats.
+pub fn outcomes(step: Step, seats: Seats) -> Text {
+  here = step.outcomes.filter(outcome => outcome.seats == seats)
+  here.map(outcome => "{outcome.name} {outcome.status.words()}").join(", ")
+}
+
+pub fn failure(check: Check) -> Text {
+  wanted = "{check.expectation.name} {check.expectation.wanted.words()}"
+  "line {check.line}: expected {wanted} in the {check.seats}, but it's {check.found.words()}"
+}
