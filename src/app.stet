@@ -1,17 +1,29 @@
 // The state of the interface, and what the engineer can do to it.
 import ./bench { Bench, Trial }
-import ./replay { Step }
+import ./replay { Car, Departure, Replay, Step }
+
+// The car at one step. It's worked out once for each move, since the view runs many times.
+pub data Scene { car: Car, gone_in_front: List<Departure>, gone_in_rear: List<Departure> }
+
+fn scene_at(played: Replay, index: Size) -> Frozen<Scene> {
+  Frozen.of(Scene {
+    car: played.car_after(index),
+    gone_in_front: played.gone_after(index, :front),
+    gone_in_rear: played.gone_after(index, :rear),
+  })
+}
 
 pub type App {
   pub readonly bench: Bench,
   pub readonly trial_index: Size = 0,
   pub readonly step_index: Size = 0,
+  pub readonly scene: Frozen<Scene>,
 }
 
 pub fn App.new(take loaded: Bench) -> App {
   require loaded.trials.size > 0
 
-  App { bench: loaded }
+  App { scene: scene_at(loaded.trials[0].replay.value, 0), bench: loaded }
 }
 
 pub fn App.trial(self) -> read Trial { @bench.trials[@trial_index] }
@@ -22,5 +34,17 @@ pub fn App.step(self) -> read Step { @steps()[@step_index] }
 
 // Does nothing if there's no such step.
 pub fn App.go_to_step(edit self, index: Int) {
-  if 0 <= index < @steps().size { @step_index = index }
+  if 0 <= index < @steps().size and index != @step_index { @show_step(index) }
+}
+
+fn App.show_step(edit self, index: Size) {
+  @step_index = index
+  @scene = scene_at(@trial().replay.value, index)
+}
+
+// Goes to the next step at which an expectation fails, or else back to the first.
+pub fn App.go_to_failure(edit self) {
+  next = @step_index + 1
+  later = @steps()[next..].find_where(step => step.has_failure()).map(offset => next + offset)
+  @go_to_step(later else @steps().find_where(step => step.has_failure()) else return)
 }

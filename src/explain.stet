@@ -64,9 +64,10 @@ fn event_words(event: Event) -> Text {
   }
 }
 
-// What this step changed in these seats.
+// What this step changed in these seats. Endings come last, since the cause often gives them.
 pub fn outcomes(step: Step, seats: Seats) -> Text {
-  here = step.outcomes.filter(outcome => outcome.seats == seats)
+  var here = step.outcomes.filter(outcome => outcome.seats == seats)
+  here.sort_by(outcome => outcome.status.is_over())
   here.map(outcome => "{outcome.name} {outcome.status.words()}").join(", ")
 }
 

@@ -37,7 +37,7 @@ test "a source that the user has turned right down says so" {
 test "a step says what set it off and what it changed" {
   steps = replay_of(samples.missed_turn).steps
   expect steps[3..].map(cause) == ["turn-right starts", "turn-right expires", "office ends"]
-  expect outcomes(steps[5], :front) == "office ended, radio playing 50"
+  expect outcomes(steps[5], :front) == "radio playing 50, office ended"
   expect outcomes(steps[5], :rear) == ""
   expect cause(replay_of(samples.volume_while_lowered).steps[4]) == "motorway finishes"
 }

@@ -122,6 +122,27 @@ pub fn Replay.car_after(self, index: Size) -> Car {
   car
 }
 
+// How and when a source came to be over.
+pub data Departure { name: Text, status: Status, at: Duration }
+
+// The sources that are over in these seats after the step at this index, the latest first.
+pub fn Replay.gone_after(self, index: Size, seats: Seats) -> List<Departure> {
+  require index < @steps.size
+
+  var gone = List<Departure>(), seen = Set<Text>()
+  for step in reverse @steps[..index + 1] {
+    for outcome in reverse step.outcomes {
+      if outcome.seats != seats or seen.has(outcome.name) { continue }
+      seen.add(outcome.name)
+      if outcome.status.is_over() {
+        gone.push(Departure { name: outcome.name, status: outcome.status, at: step.at })
+      }
+    }
+  }
+
+  gone
+}
+
 pub fn Replay.check_count(self) -> Int { @steps.sum(step => step.checks.size) }
 
 pub fn Replay.failures(self) -> List<Check> {

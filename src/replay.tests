@@ -73,3 +73,18 @@ test "the car at any step is the one that playing from the start gives" {
     }
   }
 }
+
+test "a source that has started again is no longer listed as over" {
+  replay = replay_of("""
+    0 front start radio music
+    1 front start belt chime for 1s
+    3 front stop radio
+    4 front start radio music
+    """)
+
+  belt = Departure { name: "belt", status: :ended, at: 2s }
+  expect replay.gone_after(4, :front)
+    == [Departure { name: "radio", status: :stopped, at: 3s }, belt]
+  expect replay.gone_after(5, :front) == [belt]
+  expect replay.gone_after(5, :rear).is_empty()
+}

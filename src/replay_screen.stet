@@ -5,6 +5,7 @@ import ./explain
 import ./look
 import ./replay { Step }
 import ./timing { format_time }
+import ./zone_panel
 
 const step_columns = [
   ui.TableColumn { title: "", width: :fixed(1) },
@@ -16,16 +17,24 @@ const step_columns = [
 
 pub fn show(edit state: App) {
   step_list(edit state)
+  ui.row(height: :weighted(3), () => {
+    zone_panel.show("Front", state.scene.car.zone(:front), state.scene.gone_in_front)
+    zone_panel.show("Rear", state.scene.car.zone(:rear), state.scene.gone_in_rear)
+  })
+
+  check_results(state.step())
   if ui.is_pressed(:right, help: "step") or ui.is_pressed(:char(' ')) {
     state.go_to_step(state.step_index + 1)
   }
 
   if ui.is_pressed(:left, help: "back") { state.go_to_step(state.step_index - 1) }
+  if ui.is_pressed(:char('f'), help: "next failure") { state.go_to_failure() }
 }
 
 fn step_list(edit state: App) {
   count = state.steps().size
-  ui.panel("{state.trial().file.name()}: step {state.step_index} of {count - 1}", () => {
+  title = "{state.trial().file.name()}: step {state.step_index} of {count - 1}"
+  ui.panel(title, height: :weighted(2), () => {
     selected = ui.table_list("steps", step_columns, count, state.step_index, (row, column) => {
       step_cell(state.steps()[row], column)
     })
@@ -42,5 +51,17 @@ fn step_cell(step: Step, column: Size) {
     2 => ui.label(explain.cause(step))
     3 => ui.label(explain.outcomes(step, :front))
     else => ui.label(explain.outcomes(step, :rear))
+  }
+}
+
+fn check_results(step: Step) {
+  failures = step.checks.filter(check => not check.passes())
+  if failures.first() is some(first) {
+    more = if failures.size > 1 { " (and {failures.size - 1} more)" } else { "" }
+    ui.text("✗ {explain.failure(first)}{more}", style: look.bad)
+  } else if step.checks.is_empty() {
+    ui.label("")  // This keeps the panels still from one step to the next.
+  } else {
+    ui.label("✓ {step.checks.size.with_noun("expectation", "expectations")} met", style: look.good)
   }
 }

@@ -47,5 +47,36 @@ test "a step is marked by whether its expectations hold" {
   var desk = Desk((120, 50))
   lines = desk.press("").lines().map(line => line.words().list().join(" "))
   expect lines.any(line => line.contains("✓ 0:13 keep-right ends"))
-  expect lines.any(line => line.contains("✗ 1:45 mum ends mum ended, turn-left playing 50"))
+  expect lines.any(line => line.contains("✗ 1:45 mum ends turn-left playing 50, mum ended"))
+}
+
+test "the silent radio lists both of its reasons, while the rear only lowers it" {
+  var desk = Desk()
+  screen = desk.press(right.repeat(7))
+  for text in [
+    "turn-left: direction pauses music",
+    "mum: call pauses music",
+    "mum: call pauses direction",
+    "turn-left: direction queues chime",
+    "1.5s left, expires at 0:53",
+    "mum: call lowers music to 30%",
+    "lowered 15",
+  ] {
+    expect screen.contains(text)
+  }
+}
+
+test "stepping back shows the car as it was" {
+  var desk = Desk((100, 50))
+  before = desk.press(right.repeat(4))
+  expect before.contains("ended at 0:13")
+  expect desk.press(right.repeat(3) + left.repeat(3)) == before
+}
+
+test "f goes to the failure, where the radio's last reason is shown" {
+  var desk = Desk()
+  screen = desk.press(each("f", "ff"))
+  expect screen.contains("✗ line 14: expected radio playing 40 in the front, but it's paused")
+  expect screen.contains("turn-left: direction pauses music")
+  expect not screen.contains("mum: call pauses music")
 }

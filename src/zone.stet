@@ -23,6 +23,8 @@ pub type Event =
 
 pub type Status = playing(Volume) | lowered(Volume) | paused | waiting | ended | stopped | expired
 
+pub fn Status.is_over(self) -> Bool { self is :ended | :stopped | :expired }
+
 // The status as it's written in a scenario and on the screen.
 pub fn Status.words(self) -> Text {
   match self {
