@@ -2,6 +2,11 @@
 import ./bench { Bench, Trial }
 import ./replay { Car, Departure, Replay, Step }
 
+pub table Screen | key: Char | title: Str {
+  replay         | '1'       | "Replay"
+  scenarios      | '2'       | "Scenarios"
+}
+
 // The car at one step. It's worked out once for each move, since the view runs many times.
 pub data Scene { car: Car, gone_in_front: List<Departure>, gone_in_rear: List<Departure> }
 
@@ -14,6 +19,7 @@ fn scene_at(played: Replay, index: Size) -> Frozen<Scene> {
 }
 
 pub type App {
+  pub screen: Screen = :replay,
   pub readonly bench: Bench,
   pub readonly trial_index: Size = 0,
   pub readonly step_index: Size = 0,
@@ -31,6 +37,14 @@ pub fn App.trial(self) -> read Trial { @bench.trials[@trial_index] }
 pub fn App.steps(self) -> [Step] { @trial().replay.steps }
 
 pub fn App.step(self) -> read Step { @steps()[@step_index] }
+
+pub fn App.choose_trial(edit self, index: Size) {
+  require index < @bench.trials.size
+
+  if index == @trial_index { return }
+  @trial_index = index
+  @show_step(0)
+}
 
 // Does nothing if there's no such step.
 pub fn App.go_to_step(edit self, index: Int) {

@@ -43,6 +43,6 @@ test "a step says what set it off and what it changed" {
 }
 
 test "a failed check says what was wanted and what was found" {
-  expect replay_of(samples.lost_radio).failures().map(failure)
+  expect replay_of(samples.lost_radio).failures.map(failure)
     == ["line 14: expected radio playing 40 in the front, but it's paused"]
 }

@@ -3,6 +3,7 @@ import extra/tui { Style }
 
 pub const plain = Style {}
 pub const strong = Style { bold: true }
+pub const chosen = Style { reverse: true, bold: true }
 pub const muted = Style { dim: true }
 pub const good = Style { color: :green }
 pub const bad = Style { color: :red, bold: true }

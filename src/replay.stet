@@ -36,7 +36,12 @@ pub data Step {
 pub fn Step.has_failure(self) -> Bool { @checks.any(check => not check.passes()) }
 
 // The first step is always the beginning, when nothing is playing.
-pub type Replay { pub readonly steps: List<Step>, snapshots: List<Car> }
+pub type Replay {
+  pub readonly steps: List<Step> = [],
+  pub readonly check_count: Size = 0,
+  pub readonly failures: List<Check> = [],
+  snapshots: List<Car> = [],
+}
 
 // Returns the sources that are over because of this step.
 fn Car.play(edit self, step: Step) -> List<Outcome> {
@@ -55,7 +60,7 @@ fn Car.play(edit self, step: Step) -> List<Outcome> {
 
 type Recorder {
   car: Car,
-  replay: Replay = Replay { steps: [], snapshots: [] },
+  replay: Replay = Replay {},
   // For each of the seats, the latest status of every source so far.
   statuses: [Map<Text, Status>; 2] = [Map(), Map()],
 }
@@ -90,6 +95,8 @@ fn Recorder.check(edit self, entry: Entry, expectation: Expectation) {
     found = @statuses[Int(seats)].get(expectation.name)
       else panic("a scenario only expects things of sources that it has started")
     check = Check { line: entry.line, seats, expectation, found }
+    @replay.check_count += 1
+    if not check.passes() { @replay.failures.push(check) }
     @replay.steps[@replay.steps.size - 1].checks.push(check)
   }
 }
@@ -141,10 +148,4 @@ pub fn Replay.gone_after(self, index: Size, seats: Seats) -> List<Departure> {
   }
 
   gone
-}
-
-pub fn Replay.check_count(self) -> Int { @steps.sum(step => step.checks.size) }
-
-pub fn Replay.failures(self) -> List<Check> {
-  @steps.flat_map(step => step.checks.filter(check => not check.passes()))
 }

@@ -4,7 +4,7 @@ fn replay_of(text: Str) -> Replay { Replay(faulty_rules(), scenario.parse(text))
 
 test "the test car's radio is held by a direction that never ends" {
   replay = replay_of(lost_radio)
-  expect replay.failures().map(check => (check.line, check.found)) == [(14, :paused)]
+  expect replay.failures.map(check => (check.line, check.found)) == [(14, :paused)]
 
   car = replay.car_after(replay.steps.size - 1)
   front = car.zone(:front)
@@ -19,7 +19,7 @@ test "every example passes once directions expire" {
   )
 
   replay = Replay(mended_rules(), scenario.parse(text))
-  expect replay.check_count() > 0 and replay.failures().is_empty()
+  expect replay.check_count > 0 and replay.failures.is_empty()
 }
 
 test "an empty list has only its beginning" {
@@ -52,7 +52,7 @@ test "ending a source that was stopped changes nothing, and a new start plays it
     2 front expect radio playing
     """)
 
-  expect replay.steps[3].outcomes.is_empty() and replay.failures().is_empty()
+  expect replay.steps[3].outcomes.is_empty() and replay.failures.is_empty()
 }
 
 test "the car at any step is the one that playing from the start gives" {

@@ -80,3 +80,20 @@ test "f goes to the failure, where the radio's last reason is shown" {
   expect screen.contains("turn-left: direction pauses music")
   expect not screen.contains("mum: call pauses music")
 }
+
+test "the scenarios are listed with their verdicts and failures" {
+  var desk = Desk()
+  screen = desk.press("2")
+  for text in ["1 of 2 failing", "✗ 1 of 3 failed", "✓ 5 met", "line 14: expected radio"] {
+    expect screen.contains(text)
+  }
+
+  expect desk.press(down).contains("None.")
+}
+
+test "Enter replays a scenario, from its first failure if it has one" {
+  var desk = Desk()
+  expect desk.press("2\r").contains("lost.events: step 9 of 9")
+  expect desk.press("2{down}\r").contains("junction.events: step 0 of 7")
+  expect desk.press(down).contains("junction.events: step 1 of 7")
+}
