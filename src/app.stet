@@ -1,10 +1,13 @@
 // The state of the interface, and what the engineer can do to it.
 import ./bench { Bench, Trial }
+import ./cell { Cell }
 import ./replay { Car, Departure, Replay, Step }
+import ./rules { Rules }
 
 pub table Screen | key: Char | title: Str {
   replay         | '1'       | "Replay"
   scenarios      | '2'       | "Scenarios"
+  rules          | '3'       | "Rules"
 }
 
 // The car at one step. It's worked out once for each move, since the view runs many times.
@@ -20,6 +23,7 @@ fn scene_at(played: Replay, index: Size) -> Frozen<Scene> {
 
 pub type App {
   pub screen: Screen = :replay,
+  pub cursor: Cell = Cell {},
   pub readonly bench: Bench,
   pub readonly trial_index: Size = 0,
   pub readonly step_index: Size = 0,
@@ -61,4 +65,12 @@ pub fn App.go_to_failure(edit self) {
   next = @step_index + 1
   later = @steps()[next..].find_where(step => step.has_failure()).map(offset => next + offset)
   @go_to_step(later else @steps().find_where(step => step.has_failure()) else return)
+}
+
+// Other rules give other timers, so this stays at the same point in the scenario, and not at the
+// same step number.
+pub fn App.try_rules(edit self, priorities: Rules) {
+  place = @step().place()
+  @bench.try_rules(priorities)
+  @show_step(@trial().replay.index_at(place))
 }

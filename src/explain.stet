@@ -2,7 +2,7 @@
 import ./priority { Sound }
 import ./replay { Check, Step }
 import ./rules { Kind, Seats, Treatment }
-import ./timing { format_span, format_time }
+import ./timing { Span, format_span, format_time }
 import ./zone { Event, Status, Zone }
 
 // A cell of the table, as in "call pauses music".
@@ -13,6 +13,11 @@ pub fn rule(holder: Kind, treatment: Treatment, other: Kind) -> Text {
     :pause => "{holder} pauses {other}"
     :queue => "{holder} queues {other}"
   }
+}
+
+pub fn expiry(kind: Kind, expires: Span?) -> Text {
+  span = expires else return "{kind} only expires if its request says so"
+  "{kind} expires if it's held back {format_span(span)} or more after its request"
 }
 
 // A line for each thing that's silencing or lowering this source.

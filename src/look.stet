@@ -7,3 +7,4 @@ pub const chosen = Style { reverse: true, bold: true }
 pub const muted = Style { dim: true }
 pub const good = Style { color: :green }
 pub const bad = Style { color: :red, bold: true }
+pub const edited = Style { color: :yellow, bold: true }

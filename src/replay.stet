@@ -33,6 +33,9 @@ pub data Step {
   checks: List<Check> = [],
 }
 
+// A time and a line. No two steps have the same, and they only go up.
+pub fn Step.place(self) -> (Duration, Size) { (@at, @line) }
+
 pub fn Step.has_failure(self) -> Bool { @checks.any(check => not check.passes()) }
 
 // The first step is always the beginning, when nothing is playing.
@@ -118,6 +121,11 @@ pub fn Replay.new(priorities: Rules, entries: [Entry]) -> Replay {
 
   recorder.run_timers(none, line)
   recorder.replay
+}
+
+// The index of the last step that's at or before this place.
+pub fn Replay.index_at(self, place: (Duration, Size)) -> Size {
+  @steps.partition_point(step => step.place() <= place) - 1
 }
 
 // The car just after the step at this index.

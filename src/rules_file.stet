@@ -1,6 +1,7 @@
 // The priority table as a text file. It has a heading, and then a row for each kind in each seats.
 import ./rules { Kind, Percent, Row, Rules, Seats, Treatment }
 import ./syntax { Mistake, expected }
+import ./timing { Span }
 
 const heading: [Str; 7] = ["seats", "kind", "call", "direction", "chime", "music", "expires"]
 
@@ -73,4 +74,12 @@ fn parse_treatment(word: Str) -> Treatment? {
       :lower(try Percent.of(try digits.parse_digits(10)))
     }
   }
+}
+
+pub fn treatment_word(treatment: Treatment) -> Text {
+  if treatment is :lower(share) { "{share}%" } else { "{treatment}" }
+}
+
+pub fn expiry_word(expires: Span?) -> Text {
+  if expires is some(span) { timing.format_span(span) } else { "never" }
 }

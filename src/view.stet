@@ -3,6 +3,7 @@ import extra/term_ui as ui
 import ./app { App, Screen }
 import ./look
 import ./replay_screen
+import ./rules_screen
 import ./scenarios_screen
 
 pub fn show(edit state: App) {
@@ -10,6 +11,7 @@ pub fn show(edit state: App) {
   ui.component(state.screen.name, () => match state.screen {
     :replay => replay_screen.show(edit state)
     :scenarios => scenarios_screen.show(edit state)
+    :rules => rules_screen.show(edit state)
   })
 
   if ui.is_pressed(:char('q'), help: "quit") { ui.quit() }
@@ -25,6 +27,7 @@ fn title_bar(edit state: App) {
     }
 
     ui.spacer()
+    if state.bench.has_edits() { ui.label("rules not saved ", style: look.edited) }
     failing = state.bench.trials.count(trial => not trial.replay.failures.is_empty())
     style = if failing == 0 { look.good } else { look.bad }
     ui.label("{failing} of {state.bench.trials.size} failing ", style: style)

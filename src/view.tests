@@ -97,3 +97,23 @@ test "Enter replays a scenario, from its first failure if it has one" {
   expect desk.press("2{down}\r").contains("junction.events: step 0 of 7")
   expect desk.press(down).contains("junction.events: step 1 of 7")
 }
+
+// Opens the table, and makes the front's directions expire after 10s.
+const mend = "3{down}{right.repeat(4)} "
+
+test "letting directions expire brings the radio back, and u undoes that" {
+  var desk = Desk()
+  screen = desk.press("f{mend}")
+  for text in ["10s*", "rules not saved", "0 of 2 failing", "In the front, direction expires if"] {
+    expect screen.contains(text)
+  }
+
+  // The replay has one more step, and is still at the end of the call.
+  replayed = desk.press("1")
+  for text in ["step 10 of 10", "expired at 0:40", "✓ 2 expectations met"] {
+    expect replayed.contains(text)
+  }
+
+  expect not desk.press("3u").contains("*")
+  expect desk.press("1").contains("step 9 of 9")
+}

@@ -1,0 +1,87 @@
+// One cell of the table, and the edits that single keys make to it.
+import ./explain
+import ./rules { Kind, Percent, Rules, Seats, Treatment }
+import ./rules_file
+import ./timing { Span }
+
+const percent_step = 5
+const first_share = 50
+const expiry_step = 1s
+const first_expiry = 10s
+
+pub type Column = treats(Kind) | expires
+
+pub const columns: [Column; 5] = [
+  :treats(:call),
+  :treats(:direction),
+  :treats(:chime),
+  :treats(:music),
+  :expires,
+]
+
+pub const rows: List<(Seats, Kind)> =
+  Seats.all.flat_map(seats => Kind.all.map(kind => (seats, kind)))
+
+pub data Cell { seats: Seats = :front, kind: Kind = :call, column: Column = :treats(:call) }
+
+pub type Direction = Int where -1 <= it <= 1
+
+// The next cell in this direction, or this one at the table's edge.
+pub fn Cell.neighbor(self, down: Direction, across: Direction) -> Cell {
+  row = rows.find((@seats, @kind)) else panic("every row is listed")
+  column = columns.find(@column) else panic("every column is listed")
+  (seats, kind) = rows.get(row + down) else return self
+  Cell { seats, kind, column: columns.get(column + across) else return self }
+}
+
+// The cell as it's written in the file.
+pub fn Cell.word(self, priorities: Rules) -> Text {
+  table = priorities.for_seats(@seats)
+  match @column {
+    :treats(other) => rules_file.treatment_word(table.treatment(@kind, other))
+    :expires => rules_file.expiry_word(table.row(@kind).expires)
+  }
+}
+
+pub fn Cell.meaning(self, priorities: Rules) -> Text {
+  table = priorities.for_seats(@seats)
+  rule = match @column {
+    :treats(other) => explain.rule(@kind, table.treatment(@kind, other), other)
+    :expires => explain.expiry(@kind, table.row(@kind).expires)
+  }
+
+  "In the {@seats}, {rule}."
+}
+
+table next_treatment(treatment: Treatment) -> Treatment {
+  :mix      => :lower(first_share)
+  :lower(_) => :pause
+  :pause    => :queue
+  :queue    => :mix
+}
+
+// Gives the cell its next kind of value.
+pub fn Cell.cycled(self, take priorities: Rules) -> Rules {
+  edit row = priorities.for_seats(@seats).row(@kind)
+  match @column {
+    :treats(other) => row.treats[Int(other)] = next_treatment(row.treats[Int(other)])
+    :expires => row.expires = if row.expires is none { first_expiry } else { none }
+  }
+
+  priorities
+}
+
+// Moves the cell's number a step up or down, if it has one and there's room.
+pub fn Cell.nudged(self, take priorities: Rules, direction: Direction) -> Rules {
+  edit row = priorities.for_seats(@seats).row(@kind)
+  match @column {
+    :treats(other) => if row.treats[Int(other)] is :lower(share) {
+      row.treats[Int(other)] = :lower(Percent.of(share + percent_step * direction) else share)
+    }
+    :expires => if row.expires is some(span) {
+      row.expires = Span.of(span + expiry_step * direction) else span
+    }
+  }
+
+  priorities
+}

@@ -1,0 +1,34 @@
+import ./samples { faulty_rules }
+
+// What the cell says after each of four edits.
+fn words_after(cell: Cell, change: fn(Rules) -> Rules) -> List<Text> {
+  var priorities = faulty_rules(), words = List<Text>()
+  for _ in 0..4 {
+    priorities = change(priorities)
+    words.push(cell.word(priorities))
+  }
+
+  words
+}
+
+test "a cell goes round its kinds of value" {
+  treats = Cell {}
+  expect words_after(treats, now => treats.cycled(now)) == ["mix", "50%", "pause", "queue"]
+  expires = Cell { column: :expires }
+  expect words_after(expires, now => expires.cycled(now)) == ["10s", "never", "10s", "never"]
+}
+
+test "a number moves in steps, and stops at the end of its range" {
+  share = Cell { seats: :rear, column: :treats(:music) }
+  expect words_after(share, now => share.nudged(now, 1)) == ["35%", "40%", "45%", "50%"]
+  expires = Cell { kind: :chime, column: :expires }
+  expect words_after(expires, now => expires.nudged(now, -1)) == ["2s", "1s", "1s", "1s"]
+  expect Cell {}.nudged(faulty_rules(), 1) == faulty_rules()
+}
+
+test "the cursor crosses from the front to the rear, and stops at the edges" {
+  expect Cell { kind: :music }.neighbor(1, 0) == Cell { seats: :rear }
+  expect Cell {}.neighbor(-1, 0) == Cell {} and Cell {}.neighbor(0, -1) == Cell {}
+  last = Cell { seats: :rear, kind: :music, column: :expires }
+  expect last.neighbor(1, 0) == last and last.neighbor(0, 1) == last
+}
