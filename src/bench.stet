@@ -1,5 +1,6 @@
 // What the engineer has loaded: one table, and the scenarios that it's tried on.
 import ./document { Document }
+import ./impact { Impact }
 import ./replay { Replay }
 import ./rules { Rules }
 import ./rules_file
@@ -9,16 +10,21 @@ import ./scenario { Entry }
 pub type Trial {
   pub readonly file: Frozen<Document>,
   entries: Frozen<List<Entry>>,
+  // Under the rules as they're in the file, and as they've been edited.
+  baseline: Frozen<Replay>,
   pub readonly replay: Frozen<Replay>,
+  pub readonly impact: Impact = :same,
 }
 
-fn Trial.new(take file: Document, priorities: Rules) -> Trial {
+fn Trial.new(take file: Document, saved_priorities: Rules) -> Trial {
   entries = Frozen.of(file.parse(scenario.parse))
-  Trial { file: Frozen.of(file), entries, replay: Frozen.of(Replay(priorities, entries.value)) }
+  baseline = Frozen.of(Replay(saved_priorities, entries.value))
+  Trial { file: Frozen.of(file), entries, baseline, replay: baseline }
 }
 
 fn Trial.try_rules(edit self, priorities: Rules) {
   @replay = Frozen.of(Replay(priorities, @entries.value))
+  @impact = impact.between(@baseline.value, @replay.value)
 }
 
 pub type Bench {

@@ -3,11 +3,14 @@ import extra/term_ui as ui
 import ./app { App }
 import ./bench { Trial }
 import ./explain
+import ./impact { Impact }
 import ./look
+import ./timing { format_time }
 
 const columns = [
   ui.TableColumn { title: "Scenario", width: :at_most(32) },
   ui.TableColumn { title: "Expectations", width: :fit },
+  ui.TableColumn { title: "Your edits" },
 ]
 
 pub fn show(edit state: App) {
@@ -26,7 +29,8 @@ pub fn verdicts(edit state: App) {
       trial = state.bench.trials[row]
       match column {
         0 => ui.label(trial.file.name())
-        else => verdict(trial)
+        1 => verdict(trial)
+        else => if state.bench.has_edits() { impact_label(trial.impact) }
       }
     })
 
@@ -47,5 +51,14 @@ fn verdict(trial: Trial) {
     ui.label("✓ {count} met", style: look.good)
   } else {
     ui.label("✗ {trial.replay.failures.size} of {count} failed", style: look.bad)
+  }
+}
+
+fn impact_label(effect: Impact) {
+  match effect {
+    :same => ui.label("change nothing", style: look.muted)
+    :differs(at) => ui.label("change it from {format_time(at)}", style: look.edited)
+    :mends => ui.label("mend it", style: look.good)
+    :breaks => ui.label("break it", style: look.bad)
   }
 }

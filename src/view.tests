@@ -117,3 +117,11 @@ test "letting directions expire brings the radio back, and u undoes that" {
   expect not desk.press("3u").contains("*")
   expect desk.press("1").contains("step 9 of 9")
 }
+
+test "each scenario says what the edits do to it" {
+  var desk = Desk()
+  screen = desk.press(mend)
+  expect screen.contains("mend it") and screen.contains("change nothing")
+  expect not desk.press("----").contains("break it")
+  expect desk.press("-").contains("break it")
+}

@@ -1,0 +1,33 @@
+import ./rules { Rules }
+import ./samples { busy_junction, faulty_rules, lost_radio, mended_rules }
+import ./scenario
+
+fn impact_on(text: Str, edited: Rules) -> Impact {
+  entries = scenario.parse(text)
+  between(Replay(faulty_rules(), entries), Replay(edited, entries))
+}
+
+test "an expiry mends the lost radio, but a short one breaks the busy junction" {
+  expect impact_on(lost_radio, mended_rules()) == :mends
+  expect impact_on(busy_junction, mended_rules()) == :same
+
+  var hasty = faulty_rules()
+  hasty.for_seats(:front).row(:direction).expires = 5s
+  expect impact_on(lost_radio, hasty) == :mends
+  expect impact_on(busy_junction, hasty) == :breaks
+}
+
+test "a new failure is reported even in a scenario that was already failing" {
+  var edited = faulty_rules()
+  edited.for_seats(:rear).treatment(:call, :music) = :pause
+  expect impact_on(lost_radio.replace("0:50 ", "0:40 rear expect radio lowered\n0:50 "), edited)
+    == :breaks
+}
+
+test "a change that no expectation notices is still reported, with its time" {
+  var edited = faulty_rules()
+  edited.for_seats(:rear).treatment(:call, :music) = :lower(35)
+  expect impact_on(lost_radio, edited) == :differs(31s)
+  expect impact_on("0 front start mum call\n1 front start left direction", mended_rules())
+    == :differs(11s)
+}
