@@ -10,6 +10,9 @@ pub table Screen | key: Char | title: Str {
   rules          | '3'       | "Rules"
 }
 
+// How the last command went.
+pub type Notice = done(Text) | failed(Text)
+
 // The car at one step. It's worked out once for each move, since the view runs many times.
 pub data Scene { car: Car, gone_in_front: List<Departure>, gone_in_rear: List<Departure> }
 
@@ -24,6 +27,8 @@ fn scene_at(played: Replay, index: Size) -> Frozen<Scene> {
 pub type App {
   pub screen: Screen = :replay,
   pub cursor: Cell = Cell {},
+  pub notice: Notice? = none,
+  pub is_confirming_quit: Bool = false,
   pub readonly bench: Bench,
   pub readonly trial_index: Size = 0,
   pub readonly step_index: Size = 0,
@@ -73,4 +78,13 @@ pub fn App.try_rules(edit self, priorities: Rules) {
   place = @step().place()
   @bench.try_rules(priorities)
   @show_step(@trial().replay.index_at(place))
+}
+
+pub fn App.save_rules(edit self) {
+  @bench.save_rules() catch e {
+    @notice = :failed("Not saved: {e.message}")
+    return
+  }
+
+  @notice = :done("The rules are saved.")
 }

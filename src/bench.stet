@@ -28,6 +28,7 @@ fn Trial.try_rules(edit self, priorities: Rules) {
 }
 
 pub type Bench {
+  rules_document: Document,
   // The table as it's in the file, and as it's been edited.
   pub readonly saved_priorities: Rules,
   pub readonly priorities: Rules,
@@ -35,9 +36,10 @@ pub type Bench {
 }
 
 pub fn Bench.load(rules_path: Path, scenario_paths: [Path]) -> Bench {
-  priorities = Document.read(rules_path).parse(rules_file.parse)
+  rules_document = Document.read(rules_path)
+  priorities = rules_document.parse(rules_file.parse)
   trials = scenario_paths.map(path => Trial(Document.read(path), priorities))
-  Bench { saved_priorities: priorities, priorities, trials }
+  Bench { rules_document, saved_priorities: priorities, priorities, trials }
 }
 
 pub fn Bench.has_edits(self) -> Bool { @priorities != @saved_priorities }
@@ -47,4 +49,13 @@ pub fn Bench.try_rules(edit self, priorities: Rules) {
   if priorities == @priorities { return }
   @priorities = priorities
   for edit trial in @trials { trial.try_rules(priorities) }
+}
+
+pub fn Bench.save_rules(edit self) {
+  @rules_document.save(rules_file.rewrite(@rules_document.text, @priorities))
+  @saved_priorities = @priorities
+  for edit trial in @trials {
+    trial.baseline = trial.replay
+    trial.impact = :same
+  }
 }

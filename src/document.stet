@@ -19,3 +19,19 @@ pub fn Document.name(self) -> Text {
 pub fn Document.parse<T: Owned>(self, parser: fn(Str) -> T fails Mistake) -> T {
   parser(@text) catch e { fail Mistake { message: "{@path.display()}: {e.message}" } }
 }
+
+// Replaces the file's text, unless someone else has changed or removed the file since it was read.
+pub fn Document.save(edit self, take text: Text) {
+  io.update(@path, had => {
+    // The file may hold the new text already, if an earlier try failed at its last step.
+    if had != some(@text.bytes) and had != some(text.bytes) {
+      fail Mistake { message: "{@path.display()} has changed since it was loaded" }
+    }
+
+    copy text.bytes
+  }) catch io.Error(e) {
+    fail Mistake { message: e.unquoted() }
+  }
+
+  @text = text
+}

@@ -51,3 +51,24 @@ test "it says why it can't start" with scenarios {
     expect piped.exit_code == 1 and piped.stderr.contains("can't use the terminal")
   })
 }
+
+test "of two engineers who save at once, one is saved and the other is told" with scenarios {
+  with_files(() => {
+    (first, second) = (start(), start())
+    press(first, "3 ", "mix*")
+    press(second, "3  ", "50%*")
+    first.type_text("s")
+    second.type_text("s")
+    expect becomes_true(5s, () => [first, second].any(each => screen(each).contains("Not saved")))
+
+    (winner, word) = if screen(first).contains("Not saved") {
+      (second, "50%")
+    } else {
+      (first, "mix")
+    }
+
+    press(winner, "", "The rules are saved.")
+    expect scenarios.read_file("car.rules")
+      == samples.test_car.replace("front  call       queue", "front  call       {word}  ")
+  })
+}

@@ -5,6 +5,9 @@ import ./timing { Span }
 
 const heading: [Str; 7] = ["seats", "kind", "call", "direction", "chime", "music", "expires"]
 
+// A row's cells come after its seats and its kind.
+const first_cell = 2
+
 // A row of the table, and the index of the line that it's on.
 data Line { index: Size, seats: Seats, kind: Kind, row: Row }
 
@@ -74,6 +77,40 @@ fn parse_treatment(word: Str) -> Treatment? {
       :lower(try Percent.of(try digits.parse_digits(10)))
     }
   }
+}
+
+// Returns the file's text with these rules in it. Only the cells that differ are touched, so that
+// comments, spacing and the order of the rows are kept.
+pub fn rewrite(text: Str, edited: Rules) -> Text {
+  var lines = syntax.split_lines(text)
+  for line in read_lines(text) {
+    before = cell_words(line.row)
+    for offset, word in cell_words(edited.for_seats(line.seats).row(line.kind)) {
+      if word != before[offset] {
+        lines[line.index] = replace_word(lines[line.index], first_cell + offset, word)
+      }
+    }
+  }
+
+  lines.join("\n")
+}
+
+fn cell_words(row: Row) -> List<Text> {
+  row.treats.map(treatment_word) + [expiry_word(row.expires)]
+}
+
+// Replaces the word at this position. Whatever follows stays in its column, if there's room.
+fn replace_word(line: Str, position: Size, word: Str) -> Text {
+  var start = 0, end = 0
+  for earlier in syntax.words_of(line)[..position + 1] {
+    start = line.size - line[end..].trim_start().size
+    end = start + earlier.size
+  }
+
+  rest = line[line.skip(end, " ")..]
+  room = line.size - rest.size - start
+  padded = if line[end..].starts_with(" ") { "{word} ".pad_end(room) } else { "{word}" }
+  "{line[..start]}{padded}{rest}"
 }
 
 pub fn treatment_word(treatment: Treatment) -> Text {

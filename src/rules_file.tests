@@ -35,3 +35,29 @@ test "every row has to be there once, under the usual heading" {
   expect complaint("chime  music", "music  chime").starts_with("line 4: expected the heading")
   expect parse("") fails Mistake { message: "there's no row for front call" }
 }
+
+test "saving changes only the cells that were edited" {
+  text = test_car.replace("40%    10s", "40%\t10000ms# tuned").replace("\n", each("\n", "\r\n"))
+  var edited = parse(text)
+  expect rewrite(text, edited) == text
+
+  edited.for_seats(:rear).treatment(:direction, :call) = :pause
+  expect rewrite(text, edited) == text.replace("rear   direction  mix  ", "rear   direction  pause")
+
+  edited = parse(text)
+  edited.for_seats(:rear).row(:direction).expires = none
+  expect rewrite(text, edited) == text.replace("10000ms#", "never#")
+}
+
+test "any rules read back as they were saved" (drawn: Rules, is_cramped: Bool) {
+  // A file holds whole milliseconds, and keys only move an expiry by whole seconds.
+  var edited = copy drawn
+  for edit table in edited.tables {
+    for edit row in table.rows {
+      if row.expires is some(span) { row.expires = span.round_up(1ms) }
+    }
+  }
+
+  cramped = test_car.lines().map(line => line.words().list().join(" ")).join("\n")
+  expect parse(rewrite(if is_cramped { cramped } else { test_car }, edited)) == edited
+}

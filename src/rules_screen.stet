@@ -19,6 +19,7 @@ pub fn show(edit state: App) {
   })
 
   scenarios_screen.verdicts(edit state)
+  if ui.is_pressed(:char('s'), help: "save") { state.save_rules() }
 }
 
 fn grid(state: App, has_focus: Bool) {

@@ -9,6 +9,8 @@ pub const missed_turn: Str = embed "../examples/missed-turn.events"
 pub const stopped_in_call: Str = embed "../examples/stopped-in-call.events"
 pub const volume_while_lowered: Str = embed "../examples/volume-while-lowered.events"
 
+pub const mended_car: Str = test_car.replace("queue  pause  never", "queue  pause  10s")
+
 pub fn faulty_rules() -> Rules { rules_file.parse(test_car) }
 
 pub fn mended_rules() -> Rules {

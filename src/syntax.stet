@@ -12,11 +12,13 @@ pub fn expected(wanted: Str, found: Str) -> Mistake {
 // Splits a file so that joining its lines with "\n" gives it back exactly.
 pub fn split_lines(text: Str) -> List<Text> { text.split('\n').map(line => "{line}") }
 
+pub fn words_of(line: Str) -> List<Str> { line.cut('#').0.words().list() }
+
 // Calls `handle` with the index and the words of each line that has any, and adds the line's number
 // to its failure.
 pub fn each_line(text: Str, handle: fn(Size, [Str]) fails Mistake) {
   for index, line in split_lines(text.trim_prefix("\u{feff}")) {
-    words = line.cut('#').0.words().list()
+    words = words_of(line)
     if words.is_empty() { continue }
     handle(index, words) catch e { fail Mistake { message: "line {index + 1}: {e.message}" } }
   }

@@ -7,6 +7,12 @@ import ./rules_screen
 import ./scenarios_screen
 
 pub fn show(edit state: App) {
+  // A notice stays until the next key.
+  ui.intercept_keys(_ => {
+    state.notice = none
+    false
+  })
+
   title_bar(edit state)
   ui.component(state.screen.name, () => match state.screen {
     :replay => replay_screen.show(edit state)
@@ -14,8 +20,31 @@ pub fn show(edit state: App) {
     :rules => rules_screen.show(edit state)
   })
 
-  if ui.is_pressed(:char('q'), help: "quit") { ui.quit() }
-  ui.key_help()
+  if ui.is_pressed(:char('q'), help: "quit") {
+    if state.bench.has_edits() { state.is_confirming_quit = true } else { ui.quit() }
+  }
+
+  match state.notice {
+    some(:done(message)) => ui.text(message, style: look.good)
+    some(:failed(message)) => ui.text(message, style: look.bad)
+    none => ui.key_help()
+  }
+
+  if state.is_confirming_quit { quit_dialog(edit state) }
+}
+
+fn quit_dialog(edit state: App) {
+  ui.dialog("quit", "Save the rules first?", () => {
+    if ui.is_pressed(:char('y'), help: "save") {
+      state.is_confirming_quit = false
+      state.save_rules()
+      if not state.bench.has_edits() { ui.quit() }
+    }
+
+    if ui.is_pressed(:char('n'), help: "discard") { ui.quit() }
+    if ui.is_pressed(:escape, help: "go back") { state.is_confirming_quit = false }
+    ui.key_help()
+  })
 }
 
 fn title_bar(edit state: App) {

@@ -125,3 +125,31 @@ test "each scenario says what the edits do to it" {
   expect not desk.press("----").contains("break it")
   expect desk.press("-").contains("break it")
 }
+
+test "s saves the rules, which are then what edits are compared with" {
+  var desk = Desk()
+  screen = desk.press("{mend}s")
+  expect screen.contains("The rules are saved.") and not screen.contains("*")
+  expect Fs.files["car.rules"] == samples.mended_car
+  expect desk.press(" ").contains("break it")
+}
+
+test "a save doesn't overwrite someone else's change, and doesn't lose the edits" {
+  var desk = Desk()
+  Fs.files["car.rules"].extend("# A note.\n")
+  screen = desk.press(mend + each("s", "qy"))
+  expect screen.contains("Not saved: car.rules has changed") and screen.contains("10s*")
+  expect Fs.files["car.rules"] == samples.test_car + "# A note.\n"
+  expect not desk.session.has_quit()
+  expect not desk.press(up).contains("Not saved")
+}
+
+test "q asks before it discards edits" {
+  var desk = Desk()
+  expect desk.press("{mend}q").contains("Save the rules first?")
+  expect not desk.press("\x1b").contains("Save the rules first?") and not desk.session.has_quit()
+
+  (key, saved) = each(("y", samples.mended_car), ("n", samples.test_car))
+  _ = desk.press("q{key}")
+  expect desk.session.has_quit() and Fs.files["car.rules"] == saved
+}
