@@ -1,6 +1,7 @@
 // The state of the interface, and what the engineer can do to it.
 import ./bench { Bench, Trial }
 import ./cell { Cell }
+import ./pin
 import ./replay { Car, Departure, Replay, Step }
 import ./rules { Rules }
 
@@ -80,11 +81,19 @@ pub fn App.try_rules(edit self, priorities: Rules) {
   @show_step(@trial().replay.index_at(place))
 }
 
-pub fn App.save_rules(edit self) {
-  @bench.save_rules() catch e {
-    @notice = :failed("Not saved: {e.message}")
-    return
+pub fn App.save_rules(edit self) -> Notice {
+  @bench.save_rules() catch e { return :failed("Not saved: {e.message}") }
+  :done("The rules are saved.")
+}
+
+// Saves what's heard at this step in the scenario's file.
+pub fn App.pin_step(edit self) -> Notice {
+  if @step().has_failure() {
+    return :failed("Not pinned: it would contradict an expectation here.")
   }
 
-  @notice = :done("The rules are saved.")
+  text = pin.add_expectations(@trial().file.text, @trial().replay.value, @step_index)
+  if text == @trial().file.text { return :done("There's nothing more to pin at this step.") }
+  @bench.save_scenario(@trial_index, text) catch e { return :failed("Not pinned: {e.message}") }
+  :done("This step is now expected by {@trial().file.name()}.")
 }

@@ -59,3 +59,10 @@ pub fn Bench.save_rules(edit self) {
     trial.impact = :same
   }
 }
+
+pub fn Bench.save_scenario(edit self, index: Size, text: Str) {
+  var file = @trials[index].file.value
+  file.save(text)
+  @trials[index] = Trial(file, @saved_priorities)
+  if @has_edits() { @trials[index].try_rules(@priorities) }
+}

@@ -29,6 +29,7 @@ pub fn show(edit state: App) {
 
   if ui.is_pressed(:left, help: "back") { state.go_to_step(state.step_index - 1) }
   if ui.is_pressed(:char('f'), help: "next failure") { state.go_to_failure() }
+  if ui.is_pressed(:char('p'), help: "pin") { state.notice = state.pin_step() }
 }
 
 fn step_list(edit state: App) {

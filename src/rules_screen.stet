@@ -19,7 +19,7 @@ pub fn show(edit state: App) {
   })
 
   scenarios_screen.verdicts(edit state)
-  if ui.is_pressed(:char('s'), help: "save") { state.save_rules() }
+  if ui.is_pressed(:char('s'), help: "save") { state.notice = state.save_rules() }
 }
 
 fn grid(state: App, has_focus: Bool) {

@@ -37,7 +37,7 @@ fn quit_dialog(edit state: App) {
   ui.dialog("quit", "Save the rules first?", () => {
     if ui.is_pressed(:char('y'), help: "save") {
       state.is_confirming_quit = false
-      state.save_rules()
+      state.notice = state.save_rules()
       if not state.bench.has_edits() { ui.quit() }
     }
 

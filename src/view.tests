@@ -153,3 +153,22 @@ test "q asks before it discards edits" {
   _ = desk.press("q{key}")
   expect desk.session.has_quit() and Fs.files["car.rules"] == saved
 }
+
+test "p saves a step as expected, so that a later edit can break it" {
+  var desk = Desk()
+  screen = desk.press("{right.repeat(6)}p")
+  expect screen.contains("✓ 5 expectations met") and screen.contains("step 6 of 9")
+  expect Fs.files["lost.events"].contains("0:31  rear   expect radio lowered 15\n")
+  expect desk.press("p").contains("nothing more to pin")
+  expect desk.press("3{down.repeat(4)}{right.repeat(3)}+").contains("break it")
+}
+
+test "p leaves the file alone if the step fails, or if someone else has changed the file" {
+  var desk = Desk()
+  expect desk.press("fp").contains("would contradict")
+  expect Fs.files["lost.events"] == samples.lost_radio
+
+  Fs.files["lost.events"] = []
+  expect desk.press("{left}p").contains("Not pinned: lost.events has changed")
+  expect Fs.files["lost.events"].is_empty()
+}

@@ -1,0 +1,28 @@
+import ./samples
+
+fn replay_of(text: Str) -> Replay { Replay(samples.mended_rules(), scenario.parse(text)) }
+
+fn pinned(text: Str, index: Size) -> Text { add_expectations(text, replay_of(text), index) }
+
+test "the lines go after their own step, even if another event has the same time" {
+  end = each("\n", "\r\n")
+  expect pinned("5 rear start radio music{end}5 rear start mum call", 1)
+    == "5 rear start radio music{end}0:05  rear   expect radio playing 50{end}5 rear start mum call{end}"
+}
+
+test "a timer's step pins the source that it ended" {
+  expect pinned("0 front start belt chime for 1.5s\n", 2)
+    == "0 front start belt chime for 1.5s\n0:01.5  front  expect belt ended\n"
+}
+
+test "whatever is pinned holds at that step, and pinning it again adds nothing" {
+  text = each(samples.lost_radio, samples.busy_junction, samples.missed_turn)
+  before = replay_of(text)
+  for index in 1..before.steps.size {
+    once = pinned(text, index)
+    after = replay_of(once)
+    expect after.failures.is_empty() and after.steps.size == before.steps.size
+    expect after.steps[index].checks.size > before.steps[index].checks.size
+    expect pinned(once, index) == once
+  }
+}
