@@ -97,3 +97,10 @@ pub fn App.pin_step(edit self) -> Notice {
   @bench.save_scenario(@trial_index, text) catch e { return :failed("Not pinned: {e.message}") }
   :done("This step is now expected by {@trial().file.name()}.")
 }
+
+pub fn App.reload(edit self) -> Notice {
+  place = @step().place()
+  @bench = @bench.reloaded() catch e { return :failed("Not reloaded: {e.message}") }
+  @show_step(@trial().replay.index_at(place))
+  :done("The files are reloaded.")
+}

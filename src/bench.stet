@@ -42,6 +42,15 @@ pub fn Bench.load(rules_path: Path, scenario_paths: [Path]) -> Bench {
   Bench { rules_document, saved_priorities: priorities, priorities, trials }
 }
 
+// Reads all the files again. The cells that have been edited keep their edits.
+pub fn Bench.reloaded(self) -> Bench {
+  var fresh = Bench.load(@rules_document.path, @trials.map(trial => trial.file.path))
+  var edited = copy fresh.priorities
+  edited.repeat_edits(@saved_priorities, @priorities)
+  fresh.try_rules(edited)
+  fresh
+}
+
 pub fn Bench.has_edits(self) -> Bool { @priorities != @saved_priorities }
 
 // Replays every scenario under these rules, without saving them.

@@ -2,7 +2,7 @@
 import io
 import ./syntax { Mistake }
 
-pub type Document { path: Path, pub readonly text: Text }
+pub type Document { pub readonly path: Path, pub readonly text: Text }
 
 pub fn Document.read(path: Path) -> Document {
   text = io.read_text(path) catch e { fail Mistake { message: e.unquoted() } }

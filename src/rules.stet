@@ -34,3 +34,17 @@ pub fn Table.treatment(self, holder: Kind, other: Kind) -> edit Treatment {
 pub data Rules { tables: [Table; 2] = [Table {}; 2] }
 
 pub fn Rules.for_seats(self, seats: Seats) -> edit Table { @tables[Int(seats)] }
+
+// Makes the same edits to these rules that turned `before` into `after`.
+pub fn Rules.repeat_edits(edit self, before: Rules, after: Rules) {
+  for seats in Seats.all {
+    for kind in Kind.all {
+      (was, now) = (before.for_seats(seats).row(kind), after.for_seats(seats).row(kind))
+      edit row = @for_seats(seats).row(kind)
+      if now.expires != was.expires { row.expires = now.expires }
+      for column, treatment in now.treats {
+        if treatment != was.treats[column] { row.treats[column] = treatment }
+      }
+    }
+  }
+}

@@ -20,6 +20,7 @@ pub fn show(edit state: App) {
     :rules => rules_screen.show(edit state)
   })
 
+  if ui.is_pressed(:char('r'), help: "reload") { state.notice = state.reload() }
   if ui.is_pressed(:char('q'), help: "quit") {
     if state.bench.has_edits() { state.is_confirming_quit = true } else { ui.quit() }
   }

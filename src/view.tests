@@ -172,3 +172,41 @@ test "p leaves the file alone if the step fails, or if someone else has changed 
   expect desk.press("{left}p").contains("Not pinned: lost.events has changed")
   expect Fs.files["lost.events"].is_empty()
 }
+
+test "r takes in someone else's change to the rules, and keeps the edits" {
+  var desk = Desk()
+  _ = desk.press("{mend}{left} ")
+  Fs.files["car.rules"] = samples.test_car.replace("60%", "75%").replace("3s", "4s").into_bytes()
+  expect desk.press("rs").contains("The rules are saved.")
+  expect Fs.files["car.rules"]
+    == samples.mended_car
+      .replace("60%", "75%")
+      .replace("3s", "4s")
+      .replace("pause  10s", "queue  10s")
+}
+
+test "r reads a scenario again, and keeps what it had if that's damaged" {
+  var desk = Desk()
+  Fs.files["lost.events"] = copy "0 both start radio musak".bytes
+  screen = desk.press("{end}r")
+  expect screen.contains("Not reloaded: lost.events: line 1") and screen.contains("step 9 of 9")
+
+  Fs.files["lost.events"] = copy "0 both start radio music".bytes
+  expect desk.press("r").contains("step 1 of 1")
+}
+
+test "any keys on a screen of any size leave files that load" (
+  columns: u8,
+  rows: u8,
+  choices: List<u8>,
+) {
+  var desk = Desk((Int(columns), Int(rows)))
+  _ = desk.press("")
+  for choice in choices {
+    events = desk.session.active_events()
+    desk.session.send_event(events[choice % events.size])
+    _ = desk.press("")
+  }
+
+  expect desk.state.bench.reloaded().saved_priorities == desk.state.bench.saved_priorities
+}
