@@ -9,10 +9,39 @@ import extra/tui
 const test_car: Str = embed "../examples/test-car.rules"
 const lost_radio: Str = embed "../examples/lost-radio.events"
 
+// The keys to type, and what the screen then has to show.
+const conversation: List<(Str, Str)> = [
+  ("", "step 0 of 9"),
+  ("f", "turn-left: direction pauses music"),
+  ("3\x1b[B\x1b[C\x1b[C\x1b[C\x1b[C ", "mend it"),
+  ("s", "The rules are saved."),
+  ("2\x1b[B\r\x1b[F", "step 140001 of 140001"),
+  ("", "1 expectation met"),
+]
+
+// 100,000 events, in which a call interrupts a direction every minute for two weeks.
+fn long_drive() -> Text {
+  var text = "0 both start radio music\n"
+  for minute in 0..20_000 {
+    start = minute * 60
+    text.add("""
+      {start} both start turn-{minute} direction for 4s within 10s
+      {start + 1} both start office call
+      {start + 2} both start belt chime for 1s
+      {start + 6} rear volume music {minute % 101}
+      {start + 30} both end office
+      {start + 30} rear expect radio playing {minute % 101}
+
+      """)
+  }
+
+  text
+}
+
 // Plays the program's output on `screen`, which is a terminal emulator, until that shows `text`.
 fn wait_for(terminal: net.Conn, edit screen: tui.Pane, text: Str) {
   while not screen.frame(0).text().contains(text) {
-    output = tasks.limit_waits(10s, () => terminal.next()) catch _ { none }
+    output = tasks.limit_waits(30s, () => terminal.next()) catch _ { none }
     _ = screen.push(output else panic("it didn't show {text}, but {screen.frame(0).text()}"))
   }
 }
@@ -29,16 +58,22 @@ fn main() {
 
   io.save("car.rules", test_car)
   io.save("lost.events", lost_radio)
+  io.save("long.events", long_drive())
   :started(child) =
-    exec.start("{program} car.rules lost.events", options) else panic("it didn't start")
+    exec.start("{program} car.rules lost.events long.events", options) else panic("it didn't start")
   terminal = Exec.stream(child, :input) else panic("it has no terminal")
   var screen = tui.Pane.new(80, 24, 0)
-  wait_for(terminal, edit screen, "step 0 of 9")
-  terminal.add(" ".bytes)
-  wait_for(terminal, edit screen, "step 1 of 9")
+  for (keys, text) in conversation {
+    terminal.add(keys.bytes)
+    wait_for(terminal, edit screen, text)
+  }
+
   terminal.add("q".bytes)
 
   // Read to the end, since it can't end while the terminal's buffer is full.
-  while tasks.limit_waits(10s, () => terminal.next()) is not none {}
+  while tasks.limit_waits(30s, () => terminal.next()) is not none {}
   if not exec.wait_for_end(child) is :exited(0) { panic("it didn't end cleanly") }
+  if io.read_text("car.rules") != test_car.replace("queue  pause  never", "queue  pause  10s") {
+    panic("it didn't save the mended rules")
+  }
 }
