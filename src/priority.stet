@@ -18,6 +18,44 @@ pub type Sounds = Map<Text, Sound>
 // A source that has taken the speakers. It keeps its hold on others even while it's paused itself.
 pub data Holder { kind: Kind, turn: Int }
 
+// What README.md says of pause and queue, for claims to use.
+pub spec fn silences(table: Table, other: Sound, sound: Sound) -> Bool {
+  other_turn = other.turn else return false
+  cell = table.treatment(other.kind, sound.kind)
+  if sound.turn is some(turn) { return cell is :pause and turn < other_turn }
+  cell is :queue or (cell is :pause and table.treatment(sound.kind, other.kind) is not :pause)
+}
+
+pub spec fn is_silenced(table: Table, sounds: Sounds, sound: Sound) -> Bool {
+  any _, other in sounds { silences(table, other, sound) }
+}
+
+pub spec fn lowers(table: Table, other: Sound, sound: Sound) -> Bool {
+  (some(other_turn), some(turn)) = (other.turn, sound.turn) else return false
+  table.treatment(other.kind, sound.kind) is :lower(_)
+    and (other.kind != sound.kind or turn < other_turn)
+}
+
+pub spec fn is_lowered(table: Table, sounds: Sounds, sound: Sound) -> Bool {
+  any _, other in sounds { lowers(table, other, sound) }
+}
+
+pub spec fn is_overdue(sound: Sound, now: Duration) -> Bool {
+  sound.deadline is some(due) and due <= now
+}
+
+// Each of `among` is one of the sources, and no source of its kind is newer.
+pub spec fn are_newest(among: [Holder], sounds: Sounds) -> Bool {
+  every holder in among {
+    any _, sound in sounds { sound.kind == holder.kind and sound.turn == holder.turn }
+  }
+    and every _, sound in sounds {
+      if sound.turn is some(turn) {
+        any holder in among { holder.kind == sound.kind and holder.turn >= turn }
+      }
+    }
+}
+
 // The table's treatment of `sound`, or `:mix` where that doesn't apply.
 pub fn effect(table: Table, holder: Holder, sound: Sound) -> Treatment {
   treatment = table.treatment(holder.kind, sound.kind)
@@ -36,10 +74,20 @@ pub fn effect(table: Table, holder: Holder, sound: Sound) -> Treatment {
 // The newest holder of each kind. An older one has no effect that this one lacks, so these few
 // decide every status, however many sources have piled up.
 pub fn holders(sounds: Sounds) -> List<Holder> {
+  claim are_newest(result, sounds)
+
   Kind.all.filter_map(kind => newest(sounds, kind).map(turn => Holder { kind, turn }))
 }
 
 fn newest(sounds: Sounds, kind: Kind) -> Int? {
+  claim if result is not none {
+    any _, sound in sounds { sound.kind == kind and sound.turn == result }
+  }
+
+  claim every _, sound in sounds {
+    if sound.kind == kind and sound.turn is some(turn) { result is some(last) and turn <= last }
+  }
+
   var found: Int? = none
   for _, sound in sounds {
     if sound.kind == kind and sound.turn is some(turn) { found = max(found else turn, turn) }
@@ -49,15 +97,41 @@ fn newest(sounds: Sounds, kind: Kind) -> Int? {
 }
 
 pub fn is_held(table: Table, among: [Holder], sound: Sound) -> Bool {
+  claim every sounds: Sounds {
+    if are_newest(among, sounds) { result == is_silenced(table, sounds, sound) }
+  }
+
   among.any(holder => effect(table, holder, sound) is :pause | :queue)
 }
 
 // If several holders lower a source, the deepest counts. They don't multiply.
 pub fn lowest_share(table: Table, among: [Holder], sound: Sound) -> Percent? {
+  claim every sounds: Sounds {
+    if are_newest(among, sounds) { (result is not none) == is_lowered(table, sounds, sound) }
+  }
+
   var lowest: Percent? = none
-  for holder in among {
+  for done, holder in among {
+    invariant (lowest is not none)
+      == among[..done].any(each => effect(table, each, sound) is :lower(_))
+
     if effect(table, holder, sound) is :lower(share) { lowest = min(lowest else share, share) }
   }
 
   lowest
+}
+
+// **No circle.** Whatever the table says, if each waiting source has a reason, as in every Zone,
+// then some source has the speakers.
+pub proof fn something_plays(table: Table, sounds: Sounds) {
+  require not sounds.is_empty()
+  require every _, sound in sounds {
+    if sound.turn is none { is_silenced(table, sounds, sound) }
+  }
+
+  claim any _, sound in sounds { not is_silenced(table, sounds, sound) }
+
+  if sounds.values().max_by(sound => (sound.turn is not none, sound.turn else 0)) is some(latest) {
+    prove not is_silenced(table, sounds, latest)
+  }
 }

@@ -2,7 +2,9 @@
 //
 // Neither "paused" nor a lowered volume is ever stored. Both are worked out from the sources that
 // are there and the user's setting, so there's nothing to forget to put back.
-import ./priority { Holder, Sound, Sounds }
+import ./priority {
+  Holder, Sound, Sounds, are_newest, is_lowered, is_overdue, is_silenced, lowers, silences,
+}
 import ./rules { Kind, Table, Treatment }
 import ./timing { Span }
 
@@ -47,6 +49,45 @@ pub type Zone {
   volumes: [Volume; 4] = [first_volume; 4],
   next_turn: Int = 0,
 }
+  // No source waits without a reason.
+  claim every _, sound in @sounds {
+    if sound.turn is none { is_silenced(@table, @sounds, sound) }
+  }
+
+  // No source is held back past its deadline, to be played later.
+  claim every _, sound in @sounds {
+    if is_overdue(sound, @now) { not is_silenced(@table, @sounds, sound) }
+  }
+
+  claim take_turns(@table, @sounds, @next_turn)
+
+// **Never together.** If the table says that one source pauses another, they aren't both heard.
+spec fn take_turns(table: Table, sounds: Sounds, next_turn: Int) -> Bool {
+  every name, sound in sounds {
+    if sound.turn is some(turn) {
+      turn < next_turn and every other_name, other in sounds {
+        if other_name != name
+            and other.turn is not none
+            and table.treatment(other.kind, sound.kind) is :pause {
+          silences(table, other, sound) or silences(table, sound, other)
+        }
+      }
+    }
+  }
+}
+
+// Sources can go, play on or join the queue, and those that have begun still take turns.
+proof fn still_take_turns(table: Table, before: Sounds, after: Sounds, next_turn: Int) {
+  require take_turns(table, before, next_turn)
+  require every name, sound in after {
+    sound.turn is none
+      or (before.get(name) is some(was) and was.kind == sound.kind and was.turn == sound.turn)
+  }
+
+  claim take_turns(table, after, next_turn)
+}
+
+spec fn starts(event: Event, name: Text) -> Bool { event is :start(started, _) and started == name }
 
 pub fn Zone.new(table: Table) -> Zone { Zone { table } }
 
@@ -56,6 +97,61 @@ pub fn Zone.setting(self, kind: Kind) -> Volume { @volumes[Int(kind)] }
 // Applies an event, and returns the sources that are over because of it. A wait mustn't go past
 // `next_timer`, or what was due in between would happen late.
 pub fn Zone.apply(edit self, event: Event) -> List<Change> {
+  // **Stopped means stopped.** A source that's stopped is gone, and only its own start adds one.
+  claim if event is :stop(name) { not @sounds.has(name) }
+  claim every name, _ in @sounds { (old @sounds).has(name) or starts(event, name) }
+
+  // **Every reason has to end.** One source silences another for as long as both are there.
+  claim every name, sound in @sounds {
+    every other_name, other in @sounds {
+      starts(event, name)
+        or starts(event, other_name)
+        or not silences(@table, (old @sounds)[other_name], (old @sounds)[name])
+        or silences(@table, other, sound)
+    }
+  }
+
+  // **Never late.** A source that was silent is gone once its deadline has come.
+  claim every name, sound in old @sounds {
+    if is_silenced(@table, old @sounds, sound) and is_overdue(sound, @now) {
+      starts(event, name) or not @sounds.has(name)
+    }
+  }
+
+  // A deadline is set by the start, is within both limits, and never moves.
+  claim every name, sound in @sounds {
+    starts(event, name) or sound.deadline == (old @sounds)[name].deadline
+  }
+
+  claim if event is :start(name, request) and @now <= timing.max_time {
+    @sounds.get(name) is some(sound)
+      and sound.kind == request.kind
+      and every limit in [request.within, @table.row(request.kind).expires] {
+        if limit is some(span) { is_overdue(sound, @now + span) }
+      }
+  }
+
+  // No source is dropped without a cause.
+  claim every name, sound in old @sounds {
+    @sounds.has(name)
+      or (event is :start(named, _) | :end(named) | :stop(named) and named == name)
+      or is_overdue(sound, @now)
+      or (sound.remaining is some(left) and left <= max(@now - old @now, 0s))
+  }
+
+  // **The user's setting.** It's whatever the latest volume event said.
+  claim every kind: Kind {
+    @setting(kind)
+      == if event is :volume(changed, level) and changed == kind {
+        level
+      } else {
+        (old self).setting(kind)
+      }
+  }
+
+  claim @now == if event is :wait_until(time) { time } else { old @now }
+  claim @table == old @table
+
   var over = List<Change>()
   match event {
     :start(name, request) => {
@@ -84,13 +180,57 @@ pub fn Zone.apply(edit self, event: Event) -> List<Change> {
     }
   }
 
-  // A source that takes the speakers can interrupt one that's overdue, whose going frees others.
-  loop {
-    drop_expired(edit @sounds, @table, @now, edit over)
-    name = first_free(@sounds, @table) else return over
-    @sounds[name].turn = @next_turn
-    @next_turn += 1
+  proof still_take_turns(@table, old @sounds, @sounds, @next_turn)
+  settle(edit @sounds, edit @next_turn, @table, @now, edit over)
+  over
+}
+
+// Lets waiting sources take the speakers, one at a time. Each can interrupt one that's overdue,
+// whose going frees others.
+fn settle(
+  edit sounds: Sounds,
+  edit next_turn: Int,
+  table: Table,
+  now: Duration,
+  edit over: List<Change>,
+) {
+  proved require take_turns(table, sounds, next_turn)
+
+  claim every _, sound in sounds {
+    if sound.turn is none { is_silenced(table, sounds, sound) }
   }
+
+  claim every _, sound in sounds {
+    if is_overdue(sound, now) { not is_silenced(table, sounds, sound) }
+  }
+
+  claim is_fair_progress(table, old sounds, sounds, now)
+  claim take_turns(table, sounds, next_turn)
+
+  loop {
+    invariant is_fair_progress(table, old sounds, sounds, now)
+    invariant take_turns(table, sounds, next_turn)
+
+    drop_expired(edit sounds, table, now, edit over)
+    name = first_free(sounds, table) else return
+    sounds[name].turn = next_turn
+    next_turn += 1
+  }
+}
+
+// All that has happened is that overdue sources have gone, and others have begun once all that
+// silenced them had gone.
+spec fn is_fair_progress(table: Table, before: Sounds, after: Sounds, now: Duration) -> Bool {
+  every name, sound in before { after.has(name) or is_overdue(sound, now) }
+    and every name, sound in after {
+      before.get(name) is some(was)
+        and was.kind == sound.kind
+        and was.deadline == sound.deadline
+        and (was.turn == sound.turn
+          or (was.turn is none and every other_name, other in before {
+            if silences(table, other, was) { not after.has(other_name) }
+          }))
+    }
 }
 
 // The earlier of the request's own deadline and the table's.
@@ -106,6 +246,11 @@ fn deadline(table: Table, request: Request, now: Duration) -> Duration? {
 fn remove(edit sounds: Sounds, name: Str) { sounds.retain((other, _) => other != name) }
 
 fn drop_expired(edit sounds: Sounds, table: Table, now: Duration, edit over: List<Change>) {
+  claim every name, sound in sounds { (old sounds).get(name) == sound }
+  claim every name, sound in old sounds {
+    sounds.has(name) != (is_overdue(sound, now) and is_silenced(table, old sounds, sound))
+  }
+
   holders = priority.holders(sounds)
   for name, sound in sounds {
     if is_expired(table, holders, sound, now) { over.push(Change { name, status: :expired }) }
@@ -126,6 +271,14 @@ fn play_for(
   elapsed: Duration,
   edit over: List<Change>,
 ) {
+  claim every name, sound in sounds {
+    (old sounds).get(name) is some(was) and sound == Sound { ..was, remaining: sound.remaining }
+  }
+
+  claim every name, sound in old sounds {
+    sounds.has(name) or (sound.remaining is some(left) and left <= max(elapsed, 0s))
+  }
+
   for name, edit sound in sounds {
     if sound.remaining is some(left) and not priority.is_held(table, holders, sound) {
       sound.remaining = left - elapsed
@@ -138,6 +291,14 @@ fn play_for(
 
 // The source that has waited longest, of those that nothing holds back.
 fn first_free(sounds: Sounds, table: Table) -> Text? {
+  claim if result is some(name) {
+    sounds.get(name) is some(sound) and sound.turn is none and not is_silenced(table, sounds, sound)
+  } else {
+    every _, sound in sounds {
+      if sound.turn is none { is_silenced(table, sounds, sound) }
+    }
+  }
+
   holders = priority.holders(sounds)
   for name, sound in sounds {
     if sound.turn is none and not priority.is_held(table, holders, sound) { return name }
@@ -157,13 +318,31 @@ pub fn Zone.next_timer(self) -> Duration? {
   timers.min()
 }
 
+// A source is silent just when another silences it. Otherwise it plays at exactly the user's
+// setting, unless another lowers it, and that neither makes it louder nor turns it off.
+spec fn Zone.is_right_status(self, sound: Sound, status: Status) -> Bool {
+  setting = @setting(sound.kind)
+  if is_silenced(@table, @sounds, sound) {
+    status is :paused | :waiting
+  } else if is_lowered(@table, @sounds, sound) {
+    status is :lowered(level) and min(setting, 1) <= level <= setting
+  } else {
+    status is :playing(level) and level == setting
+  }
+}
+
 // The status of each source, in the order of `sounds`.
 pub fn Zone.statuses(self) -> List<Status> {
+  claim result.size == @sounds.size
+  claim every position, status in result { @is_right_status(@sounds.value_at(position), status) }
+
   holders = priority.holders(@sounds)
   @sounds.map((_, sound) => @status_among(holders, sound))
 }
 
 fn Zone.status_among(self, holders: [Holder], sound: Sound) -> Status {
+  claim if are_newest(holders, @sounds) { @is_right_status(sound, result) }
+
   if priority.is_held(@table, holders, sound) {
     return if sound.turn is none { :waiting } else { :paused }
   }
@@ -177,6 +356,12 @@ fn Zone.status_among(self, holders: [Holder], sound: Sound) -> Status {
 
 // Every source that's pausing, queuing or lowering this one, in the order of their requests.
 pub fn Zone.reasons(self, sound: Sound) -> List<Reason> {
+  claim every reason in result { @sounds.has(reason.name) }
+  claim every name, other in @sounds {
+    (any reason in result { reason.name == name })
+      == (silences(@table, other, sound) or lowers(@table, other, sound))
+  }
+
   var found = List<Reason>()
   for name, other in @sounds {
     turn = other.turn else continue
