@@ -20,6 +20,14 @@ pub fn between(before: Replay, after: Replay) -> Impact {
 
 fn first_difference(before: [Step], after: [Step]) -> Duration? {
   var index = 0
-  while index < min(before.size, after.size) and before[index] == after[index] { index += 1 }
+  while index < min(before.size, after.size) and sound_alike(before[index], after[index]) {
+    index += 1
+  }
+
   [before.get(index)?.at, after.get(index)?.at].filter_map(at => at).min()
+}
+
+// This leaves out the checks, which move from one step to another when a timer does.
+fn sound_alike(one: Step, other: Step) -> Bool {
+  one.at == other.at and one.outcomes == other.outcomes
 }

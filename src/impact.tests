@@ -31,3 +31,7 @@ test "a change that no expectation notices is still reported, with its time" {
   expect impact_on("0 front start mum call\n1 front start left direction", mended_rules())
     == :differs(11s)
 }
+
+test "an earlier expiry differs from when it happens, and not from the request" {
+  expect impact_on(samples.missed_turn, mended_rules()) == :differs(30s)
+}
