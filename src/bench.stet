@@ -70,6 +70,7 @@ pub fn Bench.save_rules(edit self) {
 }
 
 pub fn Bench.save_scenario(edit self, index: Size, text: Str) {
+  _ = scenario.parse(text)  // Never save what couldn't be loaded again.
   var file = @trials[index].file.value
   file.save(text)
   @trials[index] = Trial(file, @saved_priorities)

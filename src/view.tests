@@ -173,6 +173,13 @@ test "p leaves the file alone if the step fails, or if someone else has changed 
   expect Fs.files["lost.events"].is_empty()
 }
 
+test "p refuses a step whose time is too late to write down" {
+  text = "876600:00:00 front start belt chime for 1s"
+  Fs.files["lost.events"] = copy text.bytes
+  var desk = Desk()
+  expect desk.press("{end}p").contains("Not pinned") and Fs.files["lost.events"] == text
+}
+
 test "r takes in someone else's change to the rules, and keeps the edits" {
   var desk = Desk()
   _ = desk.press("{mend}{left} ")
