@@ -17,7 +17,7 @@ pub fn rule(holder: Kind, treatment: Treatment, other: Kind) -> Text {
 
 pub fn expiry(kind: Kind, expires: Span?) -> Text {
   span = expires else return "{kind} only expires if its request says so"
-  "{kind} expires if it's held back {format_span(span)} or more after its request"
+  "{kind} can't begin or resume once it's {format_span(span)} old"
 }
 
 // A line for each thing that's silencing or lowering this source.
@@ -35,6 +35,12 @@ pub fn outlook(speakers: Zone, sound: Sound, status: Status) -> Text {
   var facts = List<Text>()
   if status is :lowered(_) { facts.push("returns to {speakers.setting(sound.kind)}") }
   if sound.remaining is some(left) { facts.push("{format_span(left)} left") }
+
+  // Calls and music usually have no length, but a short sound that has none is a likely culprit.
+  if sound.remaining is none and sound.kind is :direction | :chime {
+    facts.push("lasts until it's ended")
+  }
+
   if status is :paused | :waiting and sound.deadline is some(due) {
     facts.push("expires at {format_time(due)}")
   }

@@ -24,6 +24,10 @@ test "a waiting source says when it expires" {
     == (["office: call pauses direction"], "3s left, expires at 0:35")
 }
 
+test "a direction that has no length says so" {
+  expect card(samples.lost_radio, 9, :front, "turn-left").1 == "lasts until it's ended"
+}
+
 test "a lowered source says what it returns to" {
   expect card(samples.volume_while_lowered, 3, :rear, "story")
     == (["motorway: direction lowers music to 40%"], "returns to 73")

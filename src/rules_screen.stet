@@ -13,7 +13,7 @@ pub fn show(edit state: App) {
   ui.panel("How each row treats each column", height: :fit, () => {
     ui.control("table", has_focus => {
       grid(state, has_focus)
-      ui.label(state.cursor.meaning(state.bench.priorities), style: look.strong)
+      ui.text(state.cursor.meaning(state.bench.priorities), style: look.strong)
       editing_keys(edit state)
     })
   })

@@ -104,7 +104,12 @@ const mend = "3{down}{right.repeat(4)} "
 test "letting directions expire brings the radio back, and u undoes that" {
   var desk = Desk()
   screen = desk.press("f{mend}")
-  for text in ["10s*", "rules not saved", "0 of 2 failing", "In the front, direction expires if"] {
+  for text in [
+    "10s*",
+    "rules not saved",
+    "0 of 2 failing",
+    "In the front, direction can't begin or resume once it's 10s old.",
+  ] {
     expect screen.contains(text)
   }
 
