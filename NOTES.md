@@ -16,3 +16,18 @@
 7. Saving never overwrites a change that someone else made to the file.
 
 ## Other rules
+- Lines with the same time happen in the file's order, after any source that finishes or expires at that time. So a call that ends exactly at a direction's deadline doesn't let it through.
+- Waiting sources are tried in the order of their requests, and one that's still held doesn't block those behind it. A source can take the speakers and be paused by the next in the same step.
+- A waiting source has no effect on others. A source whose volume is 0 has its usual effect, and lists that setting as a reason for its silence.
+- If several sources lower one, the deepest counts. The lowered volume is rounded up.
+- If both the table and `within` give an expiry, the earlier counts.
+- A paused source resumes where it left off.
+- Starting a source that's already there starts it over, at the back of the queue. Ending or stopping one that's over does nothing.
+- Ending, stopping or expecting a name that no earlier line starts in those seats is a mistake in the file. `both` is accepted for ending or stopping a source that's only in one.
+- A replay runs on after its last line, until nothing is due to finish or expire.
+- An expectation isn't a step. It's shown with the last step before it.
+- Times and lengths are in whole milliseconds. Each is at most a hundred years, and so is the total of a scenario's lengths. A share is from 1% to 99%.
+- A mistake in any file stops the program from starting, with the file, the line and exit code 1. At a reload, what was loaded before is kept.
+- Saving the rules changes only the edited cells, and keeps comments. A reload keeps unsaved edits, cell by cell.
+- `p` saves at once, and pins what's heard under the rules as edited. It refuses a step at which an expectation fails.
+- `q` asks before it discards edits. Ctrl-C and signals don't.
