@@ -1,6 +1,5 @@
 // Compares a Zone with a slow model that works the other way round: each source stores who has
 // paused it, and time goes by a second at a time.
-import arrays
 import ./rules { Kind, Row, Table, Treatment }
 import ./zone { Request, Status, Volume, Zone }
 
@@ -149,11 +148,9 @@ fn make_in_zone(edit real: Zone, move: Move) -> List<zone.Change> {
 }
 
 test "a zone agrees with the model, for any table" (rows: [ModelRow; 4], moves: List<[Move; 4]>) {
-  table = Table {
-    rows: arrays.map(rows, row => Row {
-      treats: row.treats,
-      expires: row.expires.map(n => 1s * n),
-    }),
+  var table = Table {}
+  for index, row in rows {
+    table.rows[index] = Row { treats: row.treats, expires: row.expires.map(n => 1s * n) }
   }
 
   var real = Zone.new(table), model = Model { rows }

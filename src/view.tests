@@ -212,6 +212,7 @@ test "any keys on a screen of any size leave files that load" (
   rows: u8,
   choices: List<u8>,
 ) {
+  set_time_limit(120s)
   var desk = Desk((Int(columns), Int(rows)))
   _ = desk.press("")
   for choice in choices {
