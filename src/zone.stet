@@ -118,9 +118,10 @@ pub fn Zone.apply(edit self, event: Event) -> List<Change> {
     }
   }
 
-  // A deadline is set by the start, is within both limits, and never moves.
+  // A source's kind and deadline are fixed by its start, and the deadline is within both limits.
   claim every name, sound in @sounds {
-    starts(event, name) or sound.deadline == (old @sounds)[name].deadline
+    starts(event, name)
+      or (sound.kind == (old @sounds)[name].kind and sound.deadline == (old @sounds)[name].deadline)
   }
 
   claim if event is :start(name, request) and @now <= timing.max_time {
