@@ -40,6 +40,18 @@ pub spec fn is_lowered(table: Table, sounds: Sounds, sound: Sound) -> Bool {
   any _, other in sounds { lowers(table, other, sound) }
 }
 
+// Some source lowers this one to `share`, and none lowers it further.
+pub spec fn is_deepest_share(table: Table, sounds: Sounds, sound: Sound, share: Percent) -> Bool {
+  any _, other in sounds {
+    lowers(table, other, sound) and table.treatment(other.kind, sound.kind) == :lower(share)
+  }
+    and every _, other in sounds {
+      if lowers(table, other, sound) and table.treatment(other.kind, sound.kind) is :lower(own) {
+        share <= own
+      }
+    }
+}
+
 pub spec fn is_overdue(sound: Sound, now: Duration) -> Bool {
   sound.deadline is some(due) and due <= now
 }
@@ -110,10 +122,23 @@ pub fn lowest_share(table: Table, among: [Holder], sound: Sound) -> Percent? {
     if are_newest(among, sounds) { (result is not none) == is_lowered(table, sounds, sound) }
   }
 
+  claim every sounds: Sounds {
+    if are_newest(among, sounds) and result is some(share) {
+      is_deepest_share(table, sounds, sound, share)
+    }
+  }
+
   var lowest: Percent? = none
   for done, holder in among {
     invariant (lowest is not none)
       == among[..done].any(each => effect(table, each, sound) is :lower(_))
+
+    invariant if lowest is some(least) {
+      any each in among[..done] { effect(table, each, sound) == :lower(least) }
+        and every each in among[..done] {
+          if effect(table, each, sound) is :lower(share) { least <= share }
+        }
+    }
 
     if effect(table, holder, sound) is :lower(share) { lowest = min(lowest else share, share) }
   }

@@ -3,9 +3,10 @@
 // Neither "paused" nor a lowered volume is ever stored. Both are worked out from the sources that
 // are there and the user's setting, so there's nothing to forget to put back.
 import ./priority {
-  Holder, Sound, Sounds, are_newest, is_lowered, is_overdue, is_silenced, lowers, silences,
+  Holder, Sound, Sounds, are_newest, is_deepest_share, is_lowered, is_overdue, is_silenced, lowers,
+  silences,
 }
-import ./rules { Kind, Table, Treatment }
+import ./rules { Kind, Percent, Table, Treatment }
 import ./timing { Span }
 
 pub type Volume = Int where 0 <= it <= 100
@@ -319,14 +320,18 @@ pub fn Zone.next_timer(self) -> Duration? {
   timers.min()
 }
 
-// A source is silent just when another silences it. Otherwise it plays at exactly the user's
-// setting, unless another lowers it, and that neither makes it louder nor turns it off.
+// A source is silent just when another silences it, and is paused if it has begun. Otherwise it
+// plays at exactly the user's setting, unless others lower it. Then it has the deepest share of
+// that setting, rounded up, which neither makes it louder nor turns it off.
 spec fn Zone.is_right_status(self, sound: Sound, status: Status) -> Bool {
   setting = @setting(sound.kind)
   if is_silenced(@table, @sounds, sound) {
-    status is :paused | :waiting
+    if sound.turn is none { status is :waiting } else { status is :paused }
   } else if is_lowered(@table, @sounds, sound) {
-    status is :lowered(level) and min(setting, 1) <= level <= setting
+    status is :lowered(level) and min(setting, 1) <= level <= setting and any share: Percent {
+      is_deepest_share(@table, @sounds, sound, share)
+        and (level - 1) * 100 < setting * share <= level * 100
+    }
   } else {
     status is :playing(level) and level == setting
   }
@@ -357,7 +362,12 @@ fn Zone.status_among(self, holders: [Holder], sound: Sound) -> Status {
 
 // Every source that's pausing, queuing or lowering this one, in the order of their requests.
 pub fn Zone.reasons(self, sound: Sound) -> List<Reason> {
-  claim every reason in result { @sounds.has(reason.name) }
+  claim every reason in result {
+    @sounds.get(reason.name) is some(other)
+      and reason.kind == other.kind
+      and reason.treatment == @table.treatment(other.kind, sound.kind)
+  }
+
   claim every name, other in @sounds {
     (any reason in result { reason.name == name })
       == (silences(@table, other, sound) or lowers(@table, other, sound))
