@@ -133,6 +133,13 @@ pub fn Zone.apply(edit self, event: Event) -> List<Change> {
       }
   }
 
+  // **Never early.** A source only has a deadline if one of its limits gives that very time.
+  claim if event is :start(name, request) and @sounds.get(name) is some(sound) {
+    sound.deadline is none or any limit in [request.within, @table.row(request.kind).expires] {
+      limit is some(span) and sound.deadline == @now + span
+    }
+  }
+
   // No source is dropped without a cause.
   claim every name, sound in old @sounds {
     @sounds.has(name)
