@@ -60,6 +60,11 @@ pub type Zone {
     if is_overdue(sound, @now) { not is_silenced(@table, @sounds, sound) }
   }
 
+  // No source stays once it has nothing left to play.
+  claim every _, sound in @sounds {
+    if sound.remaining is some(left) { left > 0s }
+  }
+
   claim take_turns(@table, @sounds, @next_turn)
 
 // **Never together.** If the table says that one source pauses another, they aren't both heard.
@@ -90,6 +95,12 @@ proof fn still_take_turns(table: Table, before: Sounds, after: Sounds, next_turn
 
 spec fn starts(event: Event, name: Text) -> Bool { event is :start(started, _) and started == name }
 
+// How much this source will have left to play at `time`, if nothing happens before then.
+spec fn Zone.left_at(self, sound: Sound, time: Duration) -> Duration? {
+  left = try sound.remaining
+  if is_silenced(@table, @sounds, sound) { left } else { left - (time - @now) }
+}
+
 pub fn Zone.new(table: Table) -> Zone { Zone { table } }
 
 // The user's setting for this kind of sound.
@@ -101,6 +112,18 @@ pub fn Zone.apply(edit self, event: Event) -> List<Change> {
   // **Stopped means stopped.** A source that's stopped is gone, and only its own start adds one.
   claim if event is :stop(name) { not @sounds.has(name) }
   claim every name, _ in @sounds { (old @sounds).has(name) or starts(event, name) }
+
+  // **Nothing outstays its end.** A source is gone once it's ended, or its length has been played.
+  // That length counts down just while it has the speakers.
+  claim if event is :end(name) { not @sounds.has(name) }
+  claim every name, sound in @sounds {
+    sound.remaining
+      == if event is :start(started, request) and started == name {
+        request.length
+      } else {
+        (old self).left_at((old @sounds)[name], @now)
+      }
+  }
 
   // **Every reason has to end.** One source silences another for as long as both are there.
   claim every name, sound in @sounds {
@@ -235,6 +258,7 @@ spec fn is_fair_progress(table: Table, before: Sounds, after: Sounds, now: Durat
       before.get(name) is some(was)
         and was.kind == sound.kind
         and was.deadline == sound.deadline
+        and was.remaining == sound.remaining
         and (was.turn == sound.turn
           or (was.turn is none and every other_name, other in before {
             if silences(table, other, was) { not after.has(other_name) }
@@ -284,8 +308,16 @@ fn play_for(
     (old sounds).get(name) is some(was) and sound == Sound { ..was, remaining: sound.remaining }
   }
 
-  claim every name, sound in old sounds {
-    sounds.has(name) or (sound.remaining is some(left) and left <= max(elapsed, 0s))
+  claim every name, was in old sounds {
+    left = was.remaining.map(length => {
+      if priority.is_held(table, holders, was) { length } else { length - elapsed }
+    })
+
+    if left is some(rest) and rest <= 0s {
+      not sounds.has(name)
+    } else {
+      sounds.get(name) is some(sound) and sound.remaining == left
+    }
   }
 
   for name, edit sound in sounds {
