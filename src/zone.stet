@@ -61,14 +61,19 @@ pub type Zone {
   }
 
   // No source stays once it has nothing left to play.
-  claim every _, sound in @sounds {
-    if sound.remaining is some(left) { left > 0s }
-  }
+  claim have_time_left(@sounds)
 
   claim take_turns(@table, @sounds, @next_turn)
 
+spec fn have_time_left(sounds: Sounds) -> Bool {
+  every _, sound in sounds {
+    if sound.remaining is some(left) { left > 0s }
+  }
+}
+
 // **Never together.** If the table says that one source pauses another, they aren't both heard.
 spec fn take_turns(table: Table, sounds: Sounds, next_turn: Int) -> Bool {
+  opaque
   every name, sound in sounds {
     if sound.turn is some(turn) {
       turn < next_turn and every other_name, other in sounds {
@@ -95,10 +100,30 @@ proof fn still_take_turns(table: Table, before: Sounds, after: Sounds, next_turn
 
 spec fn starts(event: Event, name: Text) -> Bool { event is :start(started, _) and started == name }
 
-// How much this source will have left to play at `time`, if nothing happens before then.
-spec fn Zone.left_at(self, sound: Sound, time: Duration) -> Duration? {
+// How much this source will have left to play, if nothing else happens meanwhile.
+spec fn left_after(table: Table, sounds: Sounds, sound: Sound, elapsed: Duration) -> Duration? {
   left = try sound.remaining
-  if is_silenced(@table, @sounds, sound) { left } else { left - (time - @now) }
+  if is_silenced(table, sounds, sound) { left } else { left - elapsed }
+}
+
+spec fn lists(changes: [Change], name: Text) -> Bool {
+  any change in changes { change.name == name }
+}
+
+// The change says truly why its source has gone.
+spec fn is_right_ending(before: Zone, event: Event, after: Zone, change: Change) -> Bool {
+  opaque
+  sound = before.sounds.get(change.name) else return false
+  if event is :stop(name) and name == change.name { return change.status is :stopped }
+  if event is :end(name) and name == change.name { return change.status is :ended }
+  remaining = left_after(before.table, before.sounds, sound, after.now - before.now)
+  if remaining is some(left) and left <= 0s { return change.status is :ended }
+
+  // One that has the speakers may finish, unless something interrupts it.
+  change.status is :expired
+    and is_overdue(sound, after.now)
+    and (is_silenced(before.table, before.sounds, sound)
+      or is_silenced(after.table, after.sounds, sound))
 }
 
 pub fn Zone.new(table: Table) -> Zone { Zone { table } }
@@ -109,6 +134,8 @@ pub fn Zone.setting(self, kind: Kind) -> Volume { @volumes[Int(kind)] }
 // Applies an event, and returns the sources that are over because of it. A wait mustn't go past
 // `next_timer`, or what was due in between would happen late.
 pub fn Zone.apply(edit self, event: Event) -> List<Change> {
+  require if event is :start(_, _) { @now <= timing.max_time }
+
   // **Stopped means stopped.** A source that's stopped is gone, and only its own start adds one.
   claim if event is :stop(name) { not @sounds.has(name) }
   claim every name, _ in @sounds { (old @sounds).has(name) or starts(event, name) }
@@ -121,7 +148,7 @@ pub fn Zone.apply(edit self, event: Event) -> List<Change> {
       == if event is :start(started, request) and started == name {
         request.length
       } else {
-        (old self).left_at((old @sounds)[name], @now)
+        left_after(@table, old @sounds, (old @sounds)[name], @now - old @now)
       }
   }
 
@@ -148,7 +175,7 @@ pub fn Zone.apply(edit self, event: Event) -> List<Change> {
       or (sound.kind == (old @sounds)[name].kind and sound.deadline == (old @sounds)[name].deadline)
   }
 
-  claim if event is :start(name, request) and @now <= timing.max_time {
+  claim if event is :start(name, request) {
     @sounds.get(name) is some(sound)
       and sound.kind == request.kind
       and every limit in [request.within, @table.row(request.kind).expires] {
@@ -163,12 +190,10 @@ pub fn Zone.apply(edit self, event: Event) -> List<Change> {
     }
   }
 
-  // No source is dropped without a cause.
-  claim every name, sound in old @sounds {
-    @sounds.has(name)
-      or (event is :start(named, _) | :end(named) | :stop(named) and named == name)
-      or is_overdue(sound, @now)
-      or (sound.remaining is some(left) and left <= max(@now - old @now, 0s))
+  // **No source goes without a cause.** The result lists just those that have gone, and says why.
+  claim every name, _ in old @sounds { @sounds.has(name) or lists(result, name) }
+  claim every change in result {
+    not @sounds.has(change.name) and is_right_ending(old self, event, self, change)
   }
 
   // **The user's setting.** It's whatever the latest volume event said.
@@ -204,16 +229,54 @@ pub fn Zone.apply(edit self, event: Event) -> List<Change> {
     }
     :volume(kind, level) => @volumes[Int(kind)] = level
     :wait_until(time) => {
-      // Expiry comes first, so that a source isn't let through at the very moment of its deadline.
-      holders = priority.holders(@sounds)
-      drop_expired(edit @sounds, @table, time, edit over)
-      play_for(edit @sounds, @table, holders, time - @now, edit over)
+      over = pass_time(edit @sounds, @table, @now, time)
       @now = time
     }
   }
 
   proof still_take_turns(@table, old @sounds, @sounds, @next_turn)
+  spec unsettled = @sounds
+  prove every _, sound in old @sounds {
+    if is_silenced(@table, unsettled, sound) { is_silenced(@table, old @sounds, sound) }
+  }
+
+  spec first = over
   settle(edit @sounds, edit @next_turn, @table, @now, edit over)
+  prove every change in first { is_right_ending(old self, event, self, change) }
+  prove every name, _ in unsettled {
+    @sounds.has(name) or is_right_ending(old self, event, self, Change { name, status: :expired })
+  }
+
+  over
+}
+
+// Plays from `now` until `time`, and returns the sources that have finished or expired by then.
+fn pass_time(edit sounds: Sounds, table: Table, now: Duration, time: Duration) -> List<Change> {
+  proved require have_time_left(sounds)
+
+  claim every name, sound in sounds {
+    (old sounds).get(name) is some(was)
+      and sound == Sound { ..was, remaining: left_after(table, old sounds, was, time - now) }
+      and not (is_overdue(was, time) and is_silenced(table, old sounds, was))
+  }
+
+  claim have_time_left(sounds)
+  claim every name, _ in old sounds { sounds.has(name) or lists(result, name) }
+  claim every change in result {
+    not sounds.has(change.name)
+      and (old sounds).get(change.name) is some(was)
+      and if is_silenced(table, old sounds, was) {
+        change.status is :expired and is_overdue(was, time)
+      } else {
+        change.status is :ended and was.remaining is some(left) and left <= time - now
+      }
+  }
+
+  // Expiry comes first, so that a source isn't let through at the very moment of its deadline.
+  var over = List<Change>()
+  holders = priority.holders(sounds)
+  drop_expired(edit sounds, table, time, edit over)
+  play_for(edit sounds, table, holders, time - now, edit over)
   over
 }
 
@@ -227,6 +290,9 @@ fn settle(
   edit over: List<Change>,
 ) {
   proved require take_turns(table, sounds, next_turn)
+  proved require every _, sound in sounds {
+    if sound.turn is none { not is_overdue(sound, now) }
+  }
 
   claim every _, sound in sounds {
     if sound.turn is none { is_silenced(table, sounds, sound) }
@@ -238,8 +304,10 @@ fn settle(
 
   claim is_fair_progress(table, old sounds, sounds, now)
   claim take_turns(table, sounds, next_turn)
+  claim reports(old sounds, sounds, old over, over, :expired)
 
   loop {
+    invariant reports(old sounds, sounds, old over, over, :expired)
     invariant is_fair_progress(table, old sounds, sounds, now)
     invariant take_turns(table, sounds, next_turn)
 
@@ -250,10 +318,30 @@ fn settle(
   }
 }
 
-// All that has happened is that overdue sources have gone, and others have begun once all that
-// silenced them had gone.
+// `over` is `earlier`, and a change to this status for each source that has gone.
+spec fn reports(
+  before: Sounds,
+  after: Sounds,
+  earlier: [Change],
+  over: [Change],
+  status: Status,
+) -> Bool {
+  every change in earlier { over.has(change) }
+    and every name, _ in before { after.has(name) or lists(over, name) }
+    and every change in over {
+      earlier.has(change)
+        or (change.status == status and before.has(change.name) and not after.has(change.name))
+    }
+}
+
+// All that has happened is that overdue sources have gone if they were silenced, and others have
+// begun once all that silenced them had gone.
 spec fn is_fair_progress(table: Table, before: Sounds, after: Sounds, now: Duration) -> Bool {
-  every name, sound in before { after.has(name) or is_overdue(sound, now) }
+  every name, sound in before {
+    after.has(name)
+      or (is_overdue(sound, now)
+        and (is_silenced(table, before, sound) or is_silenced(table, after, sound)))
+  }
     and every name, sound in after {
       before.get(name) is some(was)
         and was.kind == sound.kind
@@ -284,8 +372,22 @@ fn drop_expired(edit sounds: Sounds, table: Table, now: Duration, edit over: Lis
     sounds.has(name) != (is_overdue(sound, now) and is_silenced(table, old sounds, sound))
   }
 
+  claim reports(old sounds, sounds, old over, over, :expired)
+
   holders = priority.holders(sounds)
   for name, sound in sounds {
+    invariant every change in old over { over.has(change) }
+    invariant every seen, each in sounds {
+      if not _rest.has(seen) and is_expired(table, holders, each, now) { lists(over, seen) }
+    }
+
+    invariant every change in over {
+      (old over).has(change)
+        or (change.status is :expired
+          and sounds.get(change.name) is some(each)
+          and is_expired(table, holders, each, now))
+    }
+
     if is_expired(table, holders, sound, now) { over.push(Change { name, status: :expired }) }
   }
 
@@ -304,6 +406,9 @@ fn play_for(
   elapsed: Duration,
   edit over: List<Change>,
 ) {
+  proved require have_time_left(sounds)
+
+  claim reports(old sounds, sounds, old over, over, :ended)
   claim every name, sound in sounds {
     (old sounds).get(name) is some(was) and sound == Sound { ..was, remaining: sound.remaining }
   }
@@ -321,6 +426,19 @@ fn play_for(
   }
 
   for name, edit sound in sounds {
+    invariant every change in old over { over.has(change) }
+    invariant every seen, each in sounds {
+      if each.remaining is some(left) and left <= 0s { lists(over, seen) }
+    }
+
+    invariant every change in over {
+      (old over).has(change)
+        or (change.status is :ended
+          and not _rest.has(change.name)
+          and sounds.get(change.name)?.remaining is some(left)
+          and left <= 0s)
+    }
+
     if sound.remaining is some(left) and not priority.is_held(table, holders, sound) {
       sound.remaining = left - elapsed
       if left <= elapsed { over.push(Change { name, status: :ended }) }
