@@ -2,8 +2,11 @@
 // the event list began.
 import time
 
+// The point at which a Duration's arithmetic clamps, after some 36,000 years.
+pub const end_of_clock = 1us * (1 << 60)
+
 // A hundred years, which leaves room for a log that's stamped with Unix time. Sums of a few of
-// these stay far from the point at which a Duration's arithmetic clamps.
+// these stay far from `end_of_clock`.
 pub const max_time = 24h * 36_525
 
 // How long something lasts.

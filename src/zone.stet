@@ -50,6 +50,8 @@ pub type Zone {
   volumes: [Volume; 4] = [first_volume; 4],
   next_turn: Int = 0,
 }
+  claim @now >= 0s
+
   // No source waits without a reason.
   claim every _, sound in @sounds {
     if sound.turn is none { is_silenced(@table, @sounds, sound) }
@@ -64,6 +66,18 @@ pub type Zone {
   claim have_time_left(@sounds)
 
   claim take_turns(@table, @sounds, @next_turn)
+
+// No source is ready to begin or to expire.
+spec fn is_settled(table: Table, sounds: Sounds, now: Duration) -> Bool {
+  opaque
+  every _, sound in sounds {
+    if is_silenced(table, sounds, sound) {
+      not is_overdue(sound, now)
+    } else {
+      sound.turn is not none
+    }
+  }
+}
 
 spec fn have_time_left(sounds: Sounds) -> Bool {
   every _, sound in sounds {
@@ -135,6 +149,7 @@ pub fn Zone.setting(self, kind: Kind) -> Volume { @volumes[Int(kind)] }
 // `next_timer`, or what was due in between would happen late.
 pub fn Zone.apply(edit self, event: Event) -> List<Change> {
   require if event is :start(_, _) { @now <= timing.max_time }
+  require if event is :wait_until(time) { @now <= time }
 
   // **Stopped means stopped.** A source that's stopped is gone, and only its own start adds one.
   claim if event is :stop(name) { not @sounds.has(name) }
@@ -196,6 +211,19 @@ pub fn Zone.apply(edit self, event: Event) -> List<Change> {
     not @sounds.has(change.name) and is_right_ending(old self, event, self, change)
   }
 
+  // A wait brings a source to its end just if one was due.
+  claim if event is :wait_until(time) { result.is_empty() != (old self).has_timer_by(time) }
+
+  // **Paused isn't waiting.** A source that has begun keeps its turn, and one that's waiting
+  // doesn't get one while a source that silenced it is still there.
+  claim every name, sound in @sounds {
+    was = if starts(event, name) { Sound { ..sound, turn: none } } else { (old @sounds)[name] }
+    sound.turn == was.turn
+      or (was.turn is none and every other_name, other in old @sounds {
+        if silences(@table, other, was) { starts(event, other_name) or not @sounds.has(other_name) }
+      })
+  }
+
   // **The user's setting.** It's whatever the latest volume event said.
   claim every kind: Kind {
     @setting(kind)
@@ -241,6 +269,9 @@ pub fn Zone.apply(edit self, event: Event) -> List<Change> {
   }
 
   spec first = over
+  spec is_quiet = event is :wait_until(time) and not (old self).has_timer_by(time)
+  prove if is_quiet { first.first() is none }
+  prove if is_quiet { is_settled(@table, unsettled, @now) }
   settle(edit @sounds, edit @next_turn, @table, @now, edit over)
   prove every change in first { is_right_ending(old self, event, self, change) }
   prove every name, _ in unsettled {
@@ -302,17 +333,27 @@ fn settle(
     if is_overdue(sound, now) { not is_silenced(table, sounds, sound) }
   }
 
+  claim if is_settled(table, old sounds, now) {
+    every name, _ in old sounds { sounds.has(name) }
+  }
+
   claim is_fair_progress(table, old sounds, sounds, now)
   claim take_turns(table, sounds, next_turn)
   claim reports(old sounds, sounds, old over, over, :expired)
 
   loop {
+    invariant if is_settled(table, old sounds, now) { identical(sounds, old sounds) }
     invariant reports(old sounds, sounds, old over, over, :expired)
     invariant is_fair_progress(table, old sounds, sounds, now)
     invariant take_turns(table, sounds, next_turn)
 
     drop_expired(edit sounds, table, now, edit over)
+    prove if is_settled(table, old sounds, now) {
+      every name, sound in old sounds { sounds.get(name) == sound }
+    }
+
     name = first_free(sounds, table) else return
+    prove not is_settled(table, old sounds, now)
     sounds[name].turn = next_turn
     next_turn += 1
   }
@@ -466,8 +507,27 @@ fn first_free(sounds: Sounds, table: Table) -> Text? {
   none
 }
 
+// By this time a silent source reaches its deadline, or one that has the speakers finishes.
+pub spec fn Zone.has_timer_by(self, time: Duration) -> Bool {
+  any _, sound in @sounds {
+    if is_silenced(@table, @sounds, sound) {
+      is_overdue(sound, time)
+    } else {
+      sound.remaining is some(left) and left <= time - @now
+    }
+  }
+}
+
 // When a source will next end or expire, if no event comes first.
 pub fn Zone.next_timer(self) -> Duration? {
+  claim if result is some(due) {
+    @now <= due and (@has_timer_by(due) or due == timing.end_of_clock)
+  }
+
+  claim every time: Duration {
+    if @has_timer_by(time) { result is some(due) and due <= time }
+  }
+
   holders = priority.holders(@sounds)
   timers = @sounds.filter_map((_, sound) => {
     if priority.is_held(@table, holders, sound) { return sound.deadline }
