@@ -15,6 +15,7 @@ pub type Trial {
   pub readonly replay: Frozen<Replay>,
   pub readonly impact: Impact = :same,
 }
+  claim scenario.are_in_order(@entries.value)
 
 fn Trial.new(take file: Document, saved_priorities: Rules) -> Trial {
   entries = Frozen.of(file.parse(scenario.parse))

@@ -1,7 +1,8 @@
 // Plays a scenario through the rules, and records each step so that it can be visited in any order.
 import ./rules { Rules, Seats }
-import ./scenario { Entry, Expectation }
-import ./zone { Event, Status, Zone }
+import ./scenario { Command, Entry, Expectation }
+import ./timing
+import ./zone { Status, Zone }
 
 // The car is kept after every so many steps, and the steps between are played again when wanted.
 const snapshot_interval = 128
@@ -13,7 +14,7 @@ pub fn Car.zone(self, seats: Seats) -> edit Zone { @zones[Int(seats)] }
 pub type Cause =
   | beginning
   | timer  // a source has reached its end or its deadline
-  | event(List<Seats>, Event)
+  | event(List<Seats>, Command)
 
 // A source has a new status in these seats.
 pub data Outcome { seats: Seats, name: Text, status: Status }
@@ -44,14 +45,53 @@ pub type Replay {
   pub readonly check_count: Size = 0,
   pub readonly failures: List<Check> = [],
   snapshots: List<Car> = [],
+  // The car after each step.
+  pub readonly cars: ProofOnly<List<Car>> = proof_only([]),
+}
+  claim is_history(@steps, @cars)
+  claim are_snapshots(@snapshots, @cars)
+
+// Each car is what its step makes of the one before.
+spec fn is_history(steps: [Step], cars: [Car]) -> Bool {
+  cars.size == steps.size and every index in 1..steps.size {
+    leads_to(cars[index - 1], steps[index].at, steps[index].cause, cars[index])
+  }
+}
+
+spec fn are_snapshots(snapshots: [Car], cars: [Car]) -> Bool {
+  snapshots.size == cars.size.ceil_div(snapshot_interval)
+    and every index, car in snapshots { identical(car, cars[index * snapshot_interval]) }
+}
+
+spec fn leads_to(before: Car, at: Duration, cause: Cause, after: Car) -> Bool {
+  opaque
+  before.can_play(at, cause) and identical(before.after(at, cause), after)
+}
+
+spec fn Car.can_play(self, at: Duration, cause: Cause) -> Bool {
+  every each in @zones { each.can_wait_until(at) }
+    and (cause is not :event(_, _) or at <= timing.max_time)
+}
+
+// `play`, in a form that a claim can call.
+fn Car.after(self, at: Duration, cause: Cause) -> Car {
+  proved require @can_play(at, cause)
+
+  var car = copy self
+  _ = car.play(at, cause)
+  car
 }
 
 // Returns the sources that are over because of this step.
-fn Car.play(edit self, step: Step) -> List<Outcome> {
+fn Car.play(edit self, at: Duration, cause: Cause) -> List<Outcome> {
+  proved require @can_play(at, cause)
+
+  claim every each in @zones { each.now == at }
+
   var over = List<Outcome>()
   for seats in Seats.all {
-    var changes = @zone(seats).apply(:wait_until(step.at))
-    if step.cause is :event(reached, event) and reached.has(seats) {
+    var changes = @zone(seats).apply(:wait_until(at))
+    if cause is :event(reached, event) and reached.has(seats) {
       changes += @zone(seats).apply(event)
     }
 
@@ -67,9 +107,15 @@ type Recorder {
   // For each of the seats, the latest status of every source so far.
   statuses: [Map<Text, Status>; 2] = [Map(), Map()],
 }
+  claim if @replay.cars.last() is some(latest) { identical(@car, latest) }
 
 fn Recorder.record(edit self, take step: Step) {
-  step.outcomes = @car.play(step)
+  proved require @car.can_play(step.at, step.cause)
+
+  claim every each in @car.zones { each.now == (old step).at }
+
+  step.outcomes = @car.play(step.at, step.cause)
+  prove leads_to(old @car, step.at, step.cause, @car)
   for seats in Seats.all {
     for position, status in @car.zone(seats).statuses() {
       name = @car.zone(seats).sounds.key_at(position)
@@ -82,11 +128,23 @@ fn Recorder.record(edit self, take step: Step) {
   for outcome in step.outcomes { @statuses[Int(outcome.seats)][outcome.name] = outcome.status }
   if @replay.steps.size % snapshot_interval == 0 { @replay.snapshots.push(@car) }
   @replay.steps.push(step)
+  @replay.cars = proof_only(@replay.cars + [@car])
+}
+
+spec fn Car.is_at_or_before(self, time: Duration?) -> Bool {
+  @zones[0].now == @zones[1].now and @zones[0].now <= (time else timing.end_of_clock)
 }
 
 // Records a step for each timer that's due, up to and including `until`.
 fn Recorder.run_timers(edit self, until: Duration?, line: Size) {
+  proved require @car.is_at_or_before(until)
+
+  claim @car.is_at_or_before(until)
+  claim every each in @car.zones { not each.has_timer_by(until else timing.end_of_clock) }
+
   loop {
+    invariant @car.is_at_or_before(until)
+
     at = @car.zones.filter_map(each => each.next_timer()).min() else return
     if until is some(limit) and at > limit { return }
     @record(Step { at, cause: :timer, line })
@@ -106,10 +164,14 @@ fn Recorder.check(edit self, entry: Entry, expectation: Expectation) {
 
 // Plays the entries, and then carries on until no source is due to end or expire.
 pub fn Replay.new(priorities: Rules, entries: [Entry]) -> Replay {
+  proved require scenario.are_in_order(entries)
+
   car = Car { zones: [Zone(priorities.for_seats(:front)), Zone(priorities.for_seats(:rear))] }
   var recorder = Recorder { car }, line: Size = 0
   recorder.record(Step { at: 0s, cause: :beginning, line })
-  for entry in entries {
+  for done, entry in entries {
+    invariant recorder.car.is_at_or_before(entries.get(done)?.at)
+
     recorder.run_timers(entry.at, line)
     line = entry.line
     match entry.action {
@@ -132,8 +194,15 @@ pub fn Replay.index_at(self, place: (Duration, Size)) -> Size {
 pub fn Replay.car_after(self, index: Size) -> Car {
   require index < @steps.size
 
+  claim identical(result, @cars[index])
+
   var car = @snapshots[index / snapshot_interval]
-  for step in @steps[index - index % snapshot_interval + 1..index + 1] { _ = car.play(step) }
+  for next in index - index % snapshot_interval + 1..index + 1 {
+    invariant identical(car, @cars[next - 1])
+
+    _ = car.play(@steps[next].at, @steps[next].cause)
+  }
+
   car
 }
 

@@ -65,7 +65,7 @@ test "the car at any step is the one that playing from the start gives" {
   expect replay.snapshots.size >= 3
   var car = replay.car_after(0)
   for index in 1..replay.steps.size {
-    _ = car.play(replay.steps[index])
+    _ = car.play(replay.steps[index].at, replay.steps[index].cause)
     for seats in Seats.all {
       visited = replay.car_after(index)
       expect visited.zone(seats).sounds == car.zone(seats).sounds

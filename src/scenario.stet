@@ -1,7 +1,7 @@
 // A scenario is an event list, with any expectations of what's heard along the way.
 import ./rules { Seats }
 import ./syntax { Mistake, expected }
-import ./timing { Span }
+import ./timing { Span, Time }
 import ./zone { Event, Request, Status, Volume }
 
 // An expectation of a source that's heard may leave out its volume.
@@ -9,10 +9,13 @@ pub type Wanted = exactly(Status) | playing | lowered
 
 pub data Expectation { name: Text, wanted: Wanted }
 
-pub type Action = event(Event) | check(Expectation)
+// A line can't ask for a wait. Time only passes between lines.
+pub type Command = Event where it is not :wait_until(_)
+
+pub type Action = event(Command) | check(Expectation)
 
 // What one line of the file says. `line` counts from 1.
-pub data Entry { line: Size, at: Duration, seats: List<Seats>, action: Action }
+pub data Entry { line: Size, at: Time, seats: List<Seats>, action: Action }
 
 pub fn Wanted.is_met_by(self, status: Status) -> Bool {
   match self {
@@ -26,10 +29,18 @@ pub fn Wanted.words(self) -> Text {
   if self is :exactly(status) { status.words() } else { "{self}" }
 }
 
-// Returns the entries, whose times never go backward.
+// Their times never go backward.
+pub spec fn are_in_order(entries: [Entry]) -> Bool {
+  every index in 1..entries.size { entries[index - 1].at <= entries[index].at }
+}
+
 pub fn parse(text: Str) -> List<Entry> {
+  claim if succeeds { are_in_order(result) }
+
   var entries = List<Entry>(), started = Set<(Text, Seats)>(), total_length = 0s
   syntax.each_line(text, (index, words) => {
+    invariant are_in_order(entries)
+
     entry = read_entry(index + 1, words)
     if entries.last() is some(previous) and entry.at < previous.at {
       fail Mistake { message: "its time is earlier than that of line {previous.line}" }

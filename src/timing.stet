@@ -9,6 +9,9 @@ pub const end_of_clock = 1us * (1 << 60)
 // these stay far from `end_of_clock`.
 pub const max_time = 24h * 36_525
 
+// A time that can be written in a file.
+pub type Time = Duration where 0s <= it <= max_time
+
 // How long something lasts.
 pub type Span = Duration where 0s < it <= max_time
 
@@ -21,7 +24,7 @@ pub fn parse_span(word: Str) -> Span? {
 pub fn format_span(span: Duration) -> Text { time.format_duration(span) }
 
 // Reads a time such as 75, 1:15, 1:15.25 or 2:01:15.
-pub fn parse_time(word: Str) -> Duration? {
+pub fn parse_time(word: Str) -> Time? {
   (whole, fraction) = word.cut('.')
   parts = whole.split(':').list()
   if parts.size > 3 { return none }

@@ -145,11 +145,16 @@ pub fn Zone.new(table: Table) -> Zone { Zone { table } }
 // The user's setting for this kind of sound.
 pub fn Zone.setting(self, kind: Kind) -> Volume { @volumes[Int(kind)] }
 
-// Applies an event, and returns the sources that are over because of it. A wait mustn't go past
-// `next_timer`, or what was due in between would happen late.
+// A wait can't go backward. Nor can it pass a timer, or what was due then would happen late.
+pub spec fn Zone.can_wait_until(self, time: Duration) -> Bool {
+  opaque
+  @now <= time and not @has_timer_by(time - 1us)
+}
+
+// Applies an event, and returns the sources that are over because of it.
 pub fn Zone.apply(edit self, event: Event) -> List<Change> {
-  require if event is :start(_, _) { @now <= timing.max_time }
-  require if event is :wait_until(time) { @now <= time }
+  proved require if event is :start(_, _) { @now <= timing.max_time }
+  proved require if event is :wait_until(time) { @can_wait_until(time) }
 
   // **Stopped means stopped.** A source that's stopped is gone, and only its own start adds one.
   claim if event is :stop(name) { not @sounds.has(name) }
