@@ -1,4 +1,6 @@
 // Plays a scenario through the rules, and records each step so that it can be visited in any order.
+part car, board
+
 import ./rules { Rules, Seats }
 import ./scenario { Command, Entry, Expectation }
 import ./timing
@@ -6,18 +8,6 @@ import ./zone { Status, Zone }
 
 // The car is kept after every so many steps, and the steps between are played again when wanted.
 const snapshot_interval = 128
-
-pub data Car { zones: [Zone; 2] }
-
-pub fn Car.zone(self, seats: Seats) -> edit Zone { @zones[Int(seats)] }
-
-pub type Cause =
-  | beginning
-  | timer  // a source has reached its end or its deadline
-  | event(List<Seats>, Command)
-
-// A source has a new status in these seats.
-pub data Outcome { seats: Seats, name: Text, status: Status }
 
 // An expectation, and the status that the source really had.
 pub data Check { line: Size, seats: Seats, expectation: Expectation, found: Status }
@@ -63,50 +53,7 @@ spec fn are_snapshots(snapshots: [Car], cars: [Car]) -> Bool {
     and every index, car in snapshots { identical(car, cars[index * snapshot_interval]) }
 }
 
-spec fn leads_to(before: Car, at: Duration, cause: Cause, after: Car) -> Bool {
-  opaque
-  before.can_play(at, cause) and identical(before.after(at, cause), after)
-}
-
-spec fn Car.can_play(self, at: Duration, cause: Cause) -> Bool {
-  every each in @zones { each.can_wait_until(at) }
-    and (cause is not :event(_, _) or at <= timing.max_time)
-}
-
-// `play`, in a form that a claim can call.
-fn Car.after(self, at: Duration, cause: Cause) -> Car {
-  proved require @can_play(at, cause)
-
-  var car = copy self
-  _ = car.play(at, cause)
-  car
-}
-
-// Returns the sources that are over because of this step.
-fn Car.play(edit self, at: Duration, cause: Cause) -> List<Outcome> {
-  proved require @can_play(at, cause)
-
-  claim every each in @zones { each.now == at }
-
-  var over = List<Outcome>()
-  for seats in Seats.all {
-    var changes = @zone(seats).apply(:wait_until(at))
-    if cause is :event(reached, event) and reached.has(seats) {
-      changes += @zone(seats).apply(event)
-    }
-
-    over += changes.map(change => Outcome { seats, name: change.name, status: change.status })
-  }
-
-  over
-}
-
-type Recorder {
-  car: Car,
-  replay: Replay = Replay {},
-  // For each of the seats, the latest status of every source so far.
-  statuses: [Map<Text, Status>; 2] = [Map(), Map()],
-}
+type Recorder { car: Car, replay: Replay = Replay {}, board: Board = Board {} }
   claim if @replay.cars.last() is some(latest) { identical(@car, latest) }
 
 fn Recorder.record(edit self, take step: Step) {
@@ -116,16 +63,8 @@ fn Recorder.record(edit self, take step: Step) {
 
   step.outcomes = @car.play(step.at, step.cause)
   prove leads_to(old @car, step.at, step.cause, @car)
-  for seats in Seats.all {
-    for position, status in @car.zone(seats).statuses() {
-      name = @car.zone(seats).sounds.key_at(position)
-      if @statuses[Int(seats)].get(name) != status {
-        step.outcomes.push(Outcome { seats, name, status })
-      }
-    }
-  }
-
-  for outcome in step.outcomes { @statuses[Int(outcome.seats)][outcome.name] = outcome.status }
+  step.outcomes += @board.news(@car)
+  @board.post(step.outcomes)
   if @replay.steps.size % snapshot_interval == 0 { @replay.snapshots.push(@car) }
   @replay.steps.push(step)
   @replay.cars = proof_only(@replay.cars + [@car])
@@ -153,7 +92,7 @@ fn Recorder.run_timers(edit self, until: Duration?, line: Size) {
 
 fn Recorder.check(edit self, entry: Entry, expectation: Expectation) {
   for seats in entry.seats {
-    found = @statuses[Int(seats)].get(expectation.name)
+    found = @board.status(seats, expectation.name)
       else panic("a scenario only expects things of sources that it has started")
     check = Check { line: entry.line, seats, expectation, found }
     @replay.check_count += 1
