@@ -1,10 +1,11 @@
 // Plays a scenario through the rules, and records each step so that it can be visited in any order.
-part car, board
+part car, board, guarantees
 
-import ./rules { Rules, Seats }
+import ./priority { silences }
+import ./rules { Kind, Rules, Seats }
 import ./scenario { Command, Entry, Expectation }
 import ./timing
-import ./zone { Status, Zone }
+import ./zone { Status, Volume, Zone }
 
 // The car is kept after every so many steps, and the steps between are played again when wanted.
 const snapshot_interval = 128
@@ -62,7 +63,6 @@ fn Recorder.record(edit self, take step: Step) {
   claim every each in @car.zones { each.now == (old step).at }
 
   step.outcomes = @car.play(step.at, step.cause)
-  prove leads_to(old @car, step.at, step.cause, @car)
   step.outcomes += @board.news(@car)
   @board.post(step.outcomes)
   if @replay.steps.size % snapshot_interval == 0 { @replay.snapshots.push(@car) }

@@ -151,10 +151,17 @@ pub spec fn Zone.can_wait_until(self, time: Duration) -> Bool {
   @now <= time and not @has_timer_by(time - 1us)
 }
 
+pub spec fn Zone.can_take(self, event: Event) -> Bool {
+  match event {
+    :wait_until(time) => @can_wait_until(time)
+    :start(_, _) => @now <= timing.max_time  // so that its deadline isn't clamped
+    :end(_) | :stop(_) | :volume(_, _) => true
+  }
+}
+
 // Applies an event, and returns the sources that are over because of it.
 pub fn Zone.apply(edit self, event: Event) -> List<Change> {
-  proved require if event is :start(_, _) { @now <= timing.max_time }
-  proved require if event is :wait_until(time) { @can_wait_until(time) }
+  proved require @can_take(event)
 
   // **Stopped means stopped.** A source that's stopped is gone, and only its own start adds one.
   claim if event is :stop(name) { not @sounds.has(name) }
@@ -284,6 +291,15 @@ pub fn Zone.apply(edit self, event: Event) -> List<Change> {
   }
 
   over
+}
+
+// `apply`, in a form that a claim can call. To a proof, it's none if the call doesn't return.
+pub fn Zone.after(self, event: Event) -> Zone? {
+  proved require @can_take(event)
+
+  var next = copy self
+  _ = next.apply(event)
+  next
 }
 
 // Plays from `now` until `time`, and returns the sources that have finished or expired by then.

@@ -1,0 +1,135 @@
+// The spec's rules, for every stretch of every replay. Nothing here is run.
+part of replay
+
+// The front or the rear, after the step at this index.
+pub spec fn Replay.zone_at(self, index: Int, seats: Seats) -> Zone {
+  require 0 <= index < @steps.size
+
+  @cars[index].zone(seats)
+}
+
+pub spec fn starts(command: Command?, name: Text) -> Bool {
+  command is some(:start(started, _)) and started == name
+}
+
+// No step after `from`, up to and including `to`, starts this source in these seats.
+pub spec fn Replay.has_no_start(self, from: Int, to: Int, seats: Seats, name: Text) -> Bool {
+  0 <= from <= to < @steps.size
+    and every index in from + 1..=to { not starts(@steps[index].cause.event_in(seats), name) }
+}
+
+// **Stopped means stopped.** The same goes for a source that has been ended.
+pub proof fn stays_stopped(played: Replay, from: Int, to: Int, seats: Seats, name: Text) {
+  require played.has_no_start(from, to, seats, name), from > 0
+  require played.steps[from].cause.event_in(seats) is some(:stop(named) | :end(named))
+    and named == name
+
+  claim not played.zone_at(to, seats).sounds.has(name)
+
+  one_step(played, from, seats)
+  prove not played.zone_at(from, seats).sounds.has(name)
+
+  stays_gone(played, from, to, seats, name)
+}
+
+// However a source went, only a new start brings it back.
+pub proof fn stays_gone(played: Replay, from: Int, to: Int, seats: Seats, name: Text) {
+  require played.has_no_start(from, to, seats, name)
+  require not played.zone_at(from, seats).sounds.has(name)
+
+  claim not played.zone_at(to, seats).sounds.has(name)
+
+  if to > from {
+    one_step(played, to, seats)
+    stays_gone(played, from, to - 1, seats, name)
+  }
+}
+
+// **Every reason has to end.** One source silences another for as long as both are there.
+pub proof fn stays_silenced(
+  played: Replay,
+  from: Int,
+  to: Int,
+  seats: Seats,
+  name: Text,
+  holder: Text,
+) {
+  require played.has_no_start(from, to, seats, name), played.has_no_start(from, to, seats, holder)
+  require holds_back(played.zone_at(from, seats), holder, name)
+  require played.zone_at(to, seats).sounds.has(name), played.zone_at(to, seats).sounds.has(holder)
+
+  claim holds_back(played.zone_at(to, seats), holder, name)
+
+  if to > from {
+    one_step(played, to, seats)
+    step = played.steps[to]
+    still_holds_back(
+      played.zone_at(to - 1, seats),
+      step.at,
+      step.cause.event_in(seats),
+      played.zone_at(to, seats),
+      holder,
+      name,
+    )
+    stays_silenced(played, from, to - 1, seats, name, holder)
+  }
+}
+
+pub spec fn holds_back(speakers: Zone, holder: Text, name: Text) -> Bool {
+  speakers.sounds.get(holder) is some(other)
+    and speakers.sounds.get(name) is some(sound)
+    and silences(speakers.table, other, sound)
+}
+
+// **The latest setting.** A volume stays as the user set it, until it's set again in those seats.
+pub proof fn keeps_setting(
+  played: Replay,
+  from: Int,
+  to: Int,
+  seats: Seats,
+  kind: Kind,
+  level: Volume,
+) {
+  require 0 < from <= to < played.steps.size
+  require played.steps[from].cause.event_in(seats) == :volume(kind, level)
+  require every index in from + 1..=to {
+    not (played.steps[index].cause.event_in(seats) is some(:volume(changed, _)) and changed == kind)
+  }
+
+  claim played.zone_at(to, seats).setting(kind) == level
+
+  one_step(played, to, seats)
+  if to > from { keeps_setting(played, from, to - 1, seats, kind, level) }
+}
+
+proof fn one_step(played: Replay, index: Int, seats: Seats) {
+  require 0 < index < played.steps.size
+
+  claim follows(
+    played.zone_at(index - 1, seats),
+    played.steps[index].at,
+    played.steps[index].cause.event_in(seats),
+    played.zone_at(index, seats),
+  )
+}
+
+proof fn still_holds_back(
+  before: Zone,
+  at: Duration,
+  command: Command?,
+  after: Zone,
+  holder: Text,
+  name: Text,
+) {
+  require follows(before, at, command, after)
+  require not starts(command, name), not starts(command, holder)
+  require after.sounds.has(name), after.sounds.has(holder)
+
+  claim before.sounds.has(name) and before.sounds.has(holder)
+  claim if holds_back(before, holder, name) { holds_back(after, holder, name) }
+
+  if before.after(:wait_until(at)) is some(waited) {
+    prove waited.sounds.has(name) and waited.sounds.has(holder)
+    prove if holds_back(before, holder, name) { holds_back(waited, holder, name) }
+  }
+}
