@@ -18,12 +18,20 @@ pub spec fn Cause.event_in(self, seats: Seats) -> Command? {
   if self is :event(reached, event) and reached.has(seats) { event } else { none }
 }
 
-// No timer is skipped, and one that's due at the same time as an event has come first.
+// The last thing that a step at this time does in these seats.
+pub spec fn Cause.last_event(self, seats: Seats, at: Duration) -> Event {
+  if @event_in(seats) is some(event) { return event }
+  :wait_until(at)
+}
+
 spec fn Car.can_play(self, at: Duration, cause: Cause) -> Bool {
-  every each in @zones {
-    each.can_wait_until(at)
-      and if cause is :event(_, _) { at <= timing.max_time and not each.has_timer_by(at) }
-  }
+  every each in @zones { can_play_in(each, at, cause) }
+}
+
+// No timer is skipped, and one that's due at the same time as an event has come first.
+spec fn can_play_in(speakers: Zone, at: Duration, cause: Cause) -> Bool {
+  speakers.can_wait_until(at)
+    and if cause is :event(_, _) { at <= timing.max_time and not speakers.has_timer_by(at) }
 }
 
 // **Just those seats.** Time passes in the whole car, and an event happens in the seats it names.
@@ -42,6 +50,24 @@ spec fn follows(before: Zone, at: Duration, command: Command?, after: Zone) -> B
   waited.can_take(event) and waited.after(event) is some(next) and identical(after, next)
 }
 
+pub spec fn mentions(outcomes: [Outcome], seats: Seats, name: Text) -> Bool {
+  any outcome in outcomes { outcome.seats == seats and outcome.name == name }
+}
+
+// The source has gone from those seats in this step, for the reason that the outcome gives.
+pub spec fn is_true_ending(
+  before: Car,
+  at: Duration,
+  cause: Cause,
+  after: Car,
+  outcome: Outcome,
+) -> Bool {
+  Outcome { seats, name, status } = outcome
+  event = cause.last_event(seats, at)
+  not after.zone(seats).sounds.has(name)
+    and is_right_ending(before.zone(seats), event, after.zone(seats), Change { name, status })
+}
+
 // Returns the sources that are over because of this step.
 fn Car.play(edit self, at: Duration, cause: Cause) -> List<Outcome> {
   proved require @can_play(at, cause)
@@ -49,15 +75,45 @@ fn Car.play(edit self, at: Duration, cause: Cause) -> List<Outcome> {
   claim leads_to(old self, at, cause, self)
   claim every each in @zones { each.now == at }
 
+  claim every seats: Seats {
+    every name, _ in (old self).zone(seats).sounds {
+      @zone(seats).sounds.has(name) or mentions(result, seats, name)
+    }
+  }
+
+  claim every outcome in result { is_true_ending(old self, at, cause, self, outcome) }
+
   var over = List<Outcome>()
   for seats in Seats.all {
-    var changes = @zone(seats).apply(:wait_until(at))
-    if cause is :event(reached, event) and reached.has(seats) {
-      changes += @zone(seats).apply(event)
-    }
-
+    changes = play_in(edit @zone(seats), seats, at, cause)
     over += changes.map(change => Outcome { seats, name: change.name, status: change.status })
   }
 
   over
+}
+
+fn play_in(edit speakers: Zone, seats: Seats, at: Duration, cause: Cause) -> List<Change> {
+  proved require can_play_in(speakers, at, cause)
+
+  claim follows(old speakers, at, cause.event_in(seats), speakers) and speakers.now == at
+  claim every name, _ in (old speakers).sounds {
+    speakers.sounds.has(name) or zone.lists(result, name)
+  }
+
+  claim every change in result {
+    not speakers.sounds.has(change.name)
+      and is_right_ending(old speakers, cause.last_event(seats, at), speakers, change)
+  }
+
+  var changes = speakers.apply(:wait_until(at))
+  if cause is :event(reached, event) and reached.has(seats) {
+    spec waited = speakers
+    prove sound_alike(old speakers, waited)
+    changes += speakers.apply(event)
+    prove every change in changes { is_right_ending(old speakers, event, speakers, change) } by {
+      ends_alike(old speakers, waited, event, speakers, change)
+    }
+  }
+
+  changes
 }

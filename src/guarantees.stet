@@ -101,35 +101,3 @@ pub proof fn keeps_setting(
   one_step(played, to, seats)
   if to > from { keeps_setting(played, from, to - 1, seats, kind, level) }
 }
-
-proof fn one_step(played: Replay, index: Int, seats: Seats) {
-  require 0 < index < played.steps.size
-
-  claim follows(
-    played.zone_at(index - 1, seats),
-    played.steps[index].at,
-    played.steps[index].cause.event_in(seats),
-    played.zone_at(index, seats),
-  )
-}
-
-proof fn still_holds_back(
-  before: Zone,
-  at: Duration,
-  command: Command?,
-  after: Zone,
-  holder: Text,
-  name: Text,
-) {
-  require follows(before, at, command, after)
-  require not starts(command, name), not starts(command, holder)
-  require after.sounds.has(name), after.sounds.has(holder)
-
-  claim before.sounds.has(name) and before.sounds.has(holder)
-  claim if holds_back(before, holder, name) { holds_back(after, holder, name) }
-
-  if before.after(:wait_until(at)) is some(waited) {
-    prove waited.sounds.has(name) and waited.sounds.has(holder)
-    prove if holds_back(before, holder, name) { holds_back(waited, holder, name) }
-  }
-}

@@ -1,11 +1,11 @@
 // Plays a scenario through the rules, and records each step so that it can be visited in any order.
-part car, board, guarantees
+part car, board, guarantees, replay_lemmas
 
-import ./priority { silences }
+import ./priority { Sound, is_silenced, silences }
 import ./rules { Kind, Rules, Seats }
 import ./scenario { Command, Entry, Expectation }
 import ./timing
-import ./zone { Status, Volume, Zone }
+import ./zone { Change, Event, Status, Volume, Zone, is_right_ending }
 
 // The car is kept after every so many steps, and the steps between are played again when wanted.
 const snapshot_interval = 128

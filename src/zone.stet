@@ -120,12 +120,12 @@ spec fn left_after(table: Table, sounds: Sounds, sound: Sound, elapsed: Duration
   if is_silenced(table, sounds, sound) { left } else { left - elapsed }
 }
 
-spec fn lists(changes: [Change], name: Text) -> Bool {
+pub spec fn lists(changes: [Change], name: Text) -> Bool {
   any change in changes { change.name == name }
 }
 
 // The change says truly why its source has gone.
-spec fn is_right_ending(before: Zone, event: Event, after: Zone, change: Change) -> Bool {
+pub spec fn is_right_ending(before: Zone, event: Event, after: Zone, change: Change) -> Bool {
   opaque
   sound = before.sounds.get(change.name) else return false
   if event is :stop(name) and name == change.name { return change.status is :stopped }

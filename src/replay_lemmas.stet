@@ -1,0 +1,52 @@
+// Steps of the proofs about a replay. You needn't read them to know what's proved.
+part of replay
+
+proof fn one_step(played: Replay, index: Int, seats: Seats) {
+  require 0 < index < played.steps.size
+
+  claim follows(
+    played.zone_at(index - 1, seats),
+    played.steps[index].at,
+    played.steps[index].cause.event_in(seats),
+    played.zone_at(index, seats),
+  )
+}
+
+proof fn still_holds_back(
+  before: Zone,
+  at: Duration,
+  command: Command?,
+  after: Zone,
+  holder: Text,
+  name: Text,
+) {
+  require follows(before, at, command, after)
+  require not starts(command, name), not starts(command, holder)
+  require after.sounds.has(name), after.sounds.has(holder)
+
+  claim before.sounds.has(name) and before.sounds.has(holder)
+  claim if holds_back(before, holder, name) { holds_back(after, holder, name) }
+
+  if before.after(:wait_until(at)) is some(waited) {
+    prove waited.sounds.has(name) and waited.sounds.has(holder)
+    prove if holds_back(before, holder, name) { holds_back(waited, holder, name) }
+  }
+}
+
+// They differ only in how far their sources have played.
+spec fn sound_alike(one: Zone, other: Zone) -> Bool {
+  opaque
+  one.table == other.table
+    and every kind: Kind { one.setting(kind) == other.setting(kind) }
+    and every name, _ in one.sounds { other.sounds.has(name) }
+    and every name, sound in other.sounds {
+      one.sounds.get(name) is some(was) and sound == Sound { ..was, remaining: sound.remaining }
+    }
+}
+
+proof fn ends_alike(before: Zone, waited: Zone, event: Event, after: Zone, change: Change) {
+  require sound_alike(before, waited), not before.has_timer_by(waited.now), after.now == waited.now
+  require is_right_ending(waited, event, after, change)
+
+  claim is_right_ending(before, event, after, change)
+}
