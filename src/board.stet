@@ -4,21 +4,112 @@ part of replay
 // For each of the seats, the latest status of every source so far.
 pub type Board { statuses: [Map<Text, Status>; 2] = [Map(), Map()] }
 
-fn Board.status(self, seats: Seats, name: Str) -> Status? { @statuses[Int(seats)].get(name) }
+pub fn Board.status(self, seats: Seats, name: Str) -> Status? { @statuses[Int(seats)].get(name) }
 
-// The sources in the car whose status isn't the one on this board.
-fn Board.news(self, car: Car) -> List<Outcome> {
-  var news = List<Outcome>()
-  for seats in Seats.all {
-    for position, status in car.zone(seats).statuses() {
-      name = car.zone(seats).sounds.key_at(position)
-      if @status(seats, name) != status { news.push(Outcome { seats, name, status }) }
+// Each source in the car has its true status here, and every other one is over.
+pub spec fn Board.matches(self, car: Car) -> Bool {
+  opaque
+  every seats: Seats {
+    every name: Text {
+      if car.zone(seats).sounds.has(name) {
+        @knows(car, seats, name)
+      } else {
+        @status(seats, name) is none | some(:ended | :stopped | :expired)
+      }
     }
+  }
+}
+
+pub spec fn Board.knows(self, car: Car, seats: Seats, name: Text) -> Bool {
+  @status(seats, name) is some(status) and car.shows(Outcome { seats, name, status })
+}
+
+// The board has taken in these outcomes, and nothing else.
+pub spec fn is_posted(before: Board, outcomes: [Outcome], after: Board) -> Bool {
+  opaque
+  every outcome in outcomes { after.status(outcome.seats, outcome.name) == outcome.status }
+    and every seats: Seats {
+      every name: Text {
+        mentions(outcomes, seats, name) or after.status(seats, name) == before.status(seats, name)
+      }
+    }
+}
+
+// No source is given two statuses.
+spec fn agree(outcomes: [Outcome]) -> Bool {
+  every one in outcomes {
+    every other in outcomes {
+      if one.seats == other.seats and one.name == other.name { one.status == other.status }
+    }
+  }
+}
+
+// Plays a step, and returns all that it changes on the board.
+fn Board.follow(edit self, edit car: Car, at: Duration, cause: Cause) -> List<Outcome> {
+  proved require @matches(car) and car.can_play(at, cause)
+
+  claim leads_to(old car, at, cause, car) and every each in car.zones { each.now == at }
+  claim @matches(car)
+  claim is_posted(old self, result, self)
+  claim are_true_news(result, old self, old car, at, cause, car)
+
+  var outcomes = car.play(at, cause)
+  for seats in Seats.all { outcomes += @news(car, seats) }
+  prove are_true_news(outcomes, self, old car, at, cause, car)
+  proof true_news_agrees(outcomes, self, old car, at, cause, car)
+  @post(outcomes)
+  proof still_matches(old self, outcomes, self, old car, at, cause, car)
+  outcomes
+}
+
+// Each outcome is a true ending, or a true status that the board didn't have yet.
+pub spec fn are_true_news(
+  outcomes: [Outcome],
+  board: Board,
+  before: Car,
+  at: Duration,
+  cause: Cause,
+  after: Car,
+) -> Bool {
+  opaque
+  every outcome in outcomes {
+    is_true_ending(before, at, cause, after, outcome)
+      or (after.shows(outcome) and board.status(outcome.seats, outcome.name) != outcome.status)
+  }
+}
+
+// The sources in these seats whose status isn't the one on this board.
+fn Board.news(self, car: Car, seats: Seats) -> List<Outcome> {
+  claim every outcome in result {
+    car.shows(outcome) and @status(outcome.seats, outcome.name) != outcome.status
+  }
+
+  claim every name, _ in car.zone(seats).sounds {
+    mentions(result, seats, name) or @knows(car, seats, name)
+  }
+
+  sounds = car.zone(seats).sounds
+  var news = List<Outcome>()
+  for position, status in car.zone(seats).statuses() {
+    invariant every done in 0..position {
+      mentions(news, seats, sounds.key_at(done)) or @knows(car, seats, sounds.key_at(done))
+    }
+
+    name = sounds.key_at(position)
+    if @status(seats, name) != status { news.push(Outcome { seats, name, status }) }
   }
 
   news
 }
 
 fn Board.post(edit self, outcomes: [Outcome]) {
-  for outcome in outcomes { @statuses[Int(outcome.seats)][outcome.name] = outcome.status }
+  proved require agree(outcomes)
+
+  claim is_posted(old self, outcomes, self)
+
+  for done, outcome in outcomes {
+    invariant is_posted(old self, outcomes[..done], self)
+
+    @statuses[Int(outcome.seats)][outcome.name] = outcome.status
+  }
 }

@@ -50,6 +50,13 @@ spec fn follows(before: Zone, at: Duration, command: Command?, after: Zone) -> B
   waited.can_take(event) and waited.after(event) is some(next) and identical(after, next)
 }
 
+// The source is there, and has the status that the outcome gives.
+pub spec fn Car.shows(self, outcome: Outcome) -> Bool {
+  speakers = @zone(outcome.seats)
+  speakers.sounds.get(outcome.name) is some(sound)
+    and speakers.is_right_status(sound, outcome.status)
+}
+
 pub spec fn mentions(outcomes: [Outcome], seats: Seats, name: Text) -> Bool {
   any outcome in outcomes { outcome.seats == seats and outcome.name == name }
 }

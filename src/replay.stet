@@ -55,6 +55,7 @@ spec fn are_snapshots(snapshots: [Car], cars: [Car]) -> Bool {
 }
 
 type Recorder { car: Car, replay: Replay = Replay {}, board: Board = Board {} }
+  claim @board.matches(@car)
   claim if @replay.cars.last() is some(latest) { identical(@car, latest) }
 
 fn Recorder.record(edit self, take step: Step) {
@@ -62,9 +63,7 @@ fn Recorder.record(edit self, take step: Step) {
 
   claim every each in @car.zones { each.now == (old step).at }
 
-  step.outcomes = @car.play(step.at, step.cause)
-  step.outcomes += @board.news(@car)
-  @board.post(step.outcomes)
+  step.outcomes = @board.follow(edit @car, step.at, step.cause)
   if @replay.steps.size % snapshot_interval == 0 { @replay.snapshots.push(@car) }
   @replay.steps.push(step)
   @replay.cars = proof_only(@replay.cars + [@car])

@@ -50,3 +50,58 @@ proof fn ends_alike(before: Zone, waited: Zone, event: Event, after: Zone, chang
 
   claim is_right_ending(before, event, after, change)
 }
+
+proof fn has_one_status(speakers: Zone, sound: Sound, one: Status, other: Status) {
+  require speakers.is_right_status(sound, one), speakers.is_right_status(sound, other)
+
+  claim one == other
+}
+
+proof fn true_news_agrees(
+  outcomes: [Outcome],
+  board: Board,
+  before: Car,
+  at: Duration,
+  cause: Cause,
+  after: Car,
+) {
+  require are_true_news(outcomes, board, before, at, cause, after)
+
+  claim agree(outcomes)
+
+  prove every one in outcomes {
+    every other in outcomes {
+      if one.seats == other.seats and one.name == other.name { one.status == other.status }
+    }
+  } by {
+    if after.zone(one.seats).sounds.get(one.name) is some(sound) {
+      has_one_status(after.zone(one.seats), sound, one.status, other.status)
+    }
+  }
+}
+
+proof fn still_matches(
+  was: Board,
+  outcomes: [Outcome],
+  board: Board,
+  before: Car,
+  at: Duration,
+  cause: Cause,
+  after: Car,
+) {
+  require was.matches(before), is_posted(was, outcomes, board)
+  require are_true_news(outcomes, was, before, at, cause, after)
+  require every seats: Seats {
+    every name, _ in before.zone(seats).sounds {
+      after.zone(seats).sounds.has(name) or mentions(outcomes, seats, name)
+    }
+  }
+
+  require every seats: Seats {
+    every name, _ in after.zone(seats).sounds {
+      mentions(outcomes, seats, name) or was.knows(after, seats, name)
+    }
+  }
+
+  claim board.matches(after)
+}

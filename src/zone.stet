@@ -561,7 +561,8 @@ pub fn Zone.next_timer(self) -> Duration? {
 // A source is silent just when another silences it, and is paused if it has begun. Otherwise it
 // plays at exactly the user's setting, unless others lower it. Then it has the deepest share of
 // that setting, rounded up, which neither makes it louder nor turns it off.
-spec fn Zone.is_right_status(self, sound: Sound, status: Status) -> Bool {
+pub spec fn Zone.is_right_status(self, sound: Sound, status: Status) -> Bool {
+  opaque
   setting = @setting(sound.kind)
   if is_silenced(@table, @sounds, sound) {
     if sound.turn is none { status is :waiting } else { status is :paused }
