@@ -14,7 +14,7 @@ pub spec fn Board.matches(self, car: Car) -> Bool {
       if car.zone(seats).sounds.has(name) {
         @knows(car, seats, name)
       } else {
-        @status(seats, name) is none | some(:ended | :stopped | :expired)
+        @status(seats, name) is none or @is_over(seats, name)
       }
     }
   }
@@ -22,6 +22,10 @@ pub spec fn Board.matches(self, car: Car) -> Bool {
 
 pub spec fn Board.knows(self, car: Car, seats: Seats, name: Text) -> Bool {
   @status(seats, name) is some(status) and car.shows(Outcome { seats, name, status })
+}
+
+pub spec fn Board.is_over(self, seats: Seats, name: Text) -> Bool {
+  @status(seats, name) is some(:ended | :stopped | :expired)
 }
 
 // The board has taken in these outcomes, and nothing else.

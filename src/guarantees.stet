@@ -101,3 +101,36 @@ pub proof fn keeps_setting(
   one_step(played, to, seats)
   if to > from { keeps_setting(played, from, to - 1, seats, kind, level) }
 }
+
+// **One view.** If a step lists a status, or judges an expectation by it, the panel is given it
+// too.
+pub proof fn panels_agree(played: Replay, index: Size, seats: Seats, name: Text, status: Status) {
+  require index < played.steps.size
+  require played.steps[index].outcomes.has(Outcome { seats, name, status })
+    or any check in played.steps[index].checks {
+      check.seats == seats and check.expectation.name == name and check.found == status
+    }
+
+  claim if played.car_after(index) returns car
+      and played.gone_after(index, seats) returns gone
+      and car.zone(seats).statuses() returns statuses {
+    if car.zone(seats).sounds.position(name) is some(position) {
+      statuses[position] == status
+    } else {
+      any departure in gone { departure.name == name and departure.status == status }
+    }
+  }
+
+  prove played.boards[index].status(seats, name) == status
+  prove played.boards[index].matches(played.cars[index])
+
+  speakers = played.zone_at(index, seats)
+  if speakers.sounds.get(name) is some(sound) {
+    prove speakers.is_right_status(sound, status)
+    prove every other: Status {
+      if speakers.is_right_status(sound, other) { other == status }
+    } by {
+      has_one_status(speakers, sound, status, other)
+    }
+  }
+}

@@ -36,16 +36,48 @@ pub type Replay {
   pub readonly check_count: Size = 0,
   pub readonly failures: List<Check> = [],
   snapshots: List<Car> = [],
-  // The car after each step.
+  // The car and the board after each step.
   pub readonly cars: ProofOnly<List<Car>> = proof_only([]),
+  pub readonly boards: ProofOnly<List<Board>> = proof_only([]),
 }
   claim is_history(@steps, @cars)
   claim are_snapshots(@snapshots, @cars)
+  claim is_true_record(@steps, @cars, @boards)
+  claim are_true_checks(@steps, @boards)
 
 // Each car is what its step makes of the one before.
 spec fn is_history(steps: [Step], cars: [Car]) -> Bool {
   cars.size == steps.size and every index in 1..steps.size {
     leads_to(cars[index - 1], steps[index].at, steps[index].cause, cars[index])
+  }
+}
+
+// Each step's outcomes are true, and adding them up gives a board that matches the car.
+spec fn is_true_record(steps: [Step], cars: [Car], boards: [Board]) -> Bool {
+  steps.size == cars.size and steps.size == boards.size and every index, step in steps {
+    boards[index].matches(cars[index])
+      and is_posted(board_before(boards, index), step.outcomes, boards[index])
+      and if index > 0 {
+        are_true_news(
+          step.outcomes,
+          boards[index - 1],
+          cars[index - 1],
+          step.at,
+          step.cause,
+          cars[index],
+        )
+      }
+  }
+}
+
+spec fn board_before(boards: [Board], index: Int) -> Board { boards.get(index - 1) else Board {} }
+
+// Each expectation is judged by the board of the step that it's shown with.
+spec fn are_true_checks(steps: [Step], boards: [Board]) -> Bool {
+  steps.size == boards.size and every index, step in steps {
+    every check in step.checks {
+      boards[index].status(check.seats, check.expectation.name) == check.found
+    }
   }
 }
 
@@ -56,17 +88,19 @@ spec fn are_snapshots(snapshots: [Car], cars: [Car]) -> Bool {
 
 type Recorder { car: Car, replay: Replay = Replay {}, board: Board = Board {} }
   claim @board.matches(@car)
+  claim identical(@board, board_before(@replay.boards, @replay.steps.size))
   claim if @replay.cars.last() is some(latest) { identical(@car, latest) }
 
-fn Recorder.record(edit self, take step: Step) {
-  proved require @car.can_play(step.at, step.cause)
+fn Recorder.record(edit self, at: Duration, take cause: Cause, line: Size) {
+  proved require @car.can_play(at, cause)
 
-  claim every each in @car.zones { each.now == (old step).at }
+  claim every each in @car.zones { each.now == at }
 
-  step.outcomes = @board.follow(edit @car, step.at, step.cause)
+  outcomes = @board.follow(edit @car, at, cause)
   if @replay.steps.size % snapshot_interval == 0 { @replay.snapshots.push(@car) }
-  @replay.steps.push(step)
+  @replay.steps.push(Step { at, cause, line, outcomes })
   @replay.cars = proof_only(@replay.cars + [@car])
+  @replay.boards = proof_only(@replay.boards + [@board])
 }
 
 spec fn Car.is_at_or_before(self, time: Duration?) -> Bool {
@@ -85,7 +119,7 @@ fn Recorder.run_timers(edit self, until: Duration?, line: Size) {
 
     at = @car.zones.filter_map(each => each.next_timer()).min() else return
     if until is some(limit) and at > limit { return }
-    @record(Step { at, cause: :timer, line })
+    @record(at, :timer, line)
   }
 }
 
@@ -106,15 +140,14 @@ pub fn Replay.new(priorities: Rules, entries: [Entry]) -> Replay {
 
   car = Car { zones: [Zone(priorities.for_seats(:front)), Zone(priorities.for_seats(:rear))] }
   var recorder = Recorder { car }, line: Size = 0
-  recorder.record(Step { at: 0s, cause: :beginning, line })
+  recorder.record(0s, :beginning, line)
   for done, entry in entries {
     invariant recorder.car.is_at_or_before(entries.get(done)?.at)
 
     recorder.run_timers(entry.at, line)
     line = entry.line
     match entry.action {
-      :event(event) =>
-        recorder.record(Step { at: entry.at, cause: :event(entry.seats, event), line })
+      :event(event) => recorder.record(entry.at, :event(entry.seats, event), line)
       :check(expectation) => recorder.check(entry, expectation)
     }
   }
@@ -147,13 +180,50 @@ pub fn Replay.car_after(self, index: Size) -> Car {
 // How and when a source came to be over.
 pub data Departure { name: Text, status: Status, at: Duration }
 
+pub spec fn Departure.is_on(self, board: Board, seats: Seats) -> Bool {
+  board.is_over(seats, @name) and board.status(seats, @name) == @status
+}
+
 // The sources that are over in these seats after the step at this index, the latest first.
 pub fn Replay.gone_after(self, index: Size, seats: Seats) -> List<Departure> {
   require index < @steps.size
 
+  claim every departure in result { departure.is_on(@boards[index], seats) }
+  claim every name: Text {
+    if @boards[index].is_over(seats, name) {
+      any departure in result { departure.name == name }
+    }
+  }
+
+  spec board = @boards[index]
   var gone = List<Departure>(), seen = Set<Text>()
-  for step in reverse @steps[..index + 1] {
-    for outcome in reverse step.outcomes {
+  for earlier, step in reverse @steps[..index + 1] {
+    invariant every departure in gone { departure.is_on(board, seats) }
+    invariant every name in seen {
+      if board.is_over(seats, name) {
+        any departure in gone { departure.name == name }
+      }
+    }
+
+    invariant every name: Text {
+      seen.has(name)
+        or board.status(seats, name) == board_before(@boards, earlier).status(seats, name)
+    }
+
+    for left, outcome in reverse step.outcomes {
+      invariant every departure in gone { departure.is_on(board, seats) }
+      invariant every name in seen {
+        if board.is_over(seats, name) {
+          any departure in gone { departure.name == name }
+        }
+      }
+
+      invariant every name: Text {
+        seen.has(name) or board.status(seats, name) == @boards[earlier].status(seats, name)
+      }
+
+      invariant every done in step.outcomes[left..] { done.seats != seats or seen.has(done.name) }
+
       if outcome.seats != seats or seen.has(outcome.name) { continue }
       seen.add(outcome.name)
       if outcome.status.is_over() {
