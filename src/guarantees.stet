@@ -32,6 +32,25 @@ pub proof fn stays_stopped(played: Replay, from: Int, to: Int, seats: Seats, nam
   stays_gone(played, from, to, seats, name)
 }
 
+// **Never late.** Once a step says that a source has expired, ended or been stopped, it's absent
+// and keeps that status.
+pub proof fn stays_over(played: Replay, from: Int, to: Int, outcome: Outcome) {
+  require played.has_no_start(from, to, outcome.seats, outcome.name)
+  require played.steps[from].outcomes.has(outcome), outcome.status is :ended | :stopped | :expired
+
+  claim not played.zone_at(to, outcome.seats).sounds.has(outcome.name)
+  claim played.boards[to].status(outcome.seats, outcome.name) == outcome.status
+
+  prove played.boards[from].status(outcome.seats, outcome.name) == outcome.status
+  prove played.boards[from].matches(played.cars[from])
+
+  stays_gone(played, from, to, outcome.seats, outcome.name)
+  if to > from {
+    stays_over(played, from, to - 1, outcome)
+    prove not mentions(played.steps[to].outcomes, outcome.seats, outcome.name)
+  }
+}
+
 // However a source went, only a new start brings it back.
 pub proof fn stays_gone(played: Replay, from: Int, to: Int, seats: Seats, name: Text) {
   require played.has_no_start(from, to, seats, name)
@@ -100,6 +119,35 @@ pub proof fn keeps_setting(
 
   one_step(played, to, seats)
   if to > from { keeps_setting(played, from, to - 1, seats, kind, level) }
+}
+
+// **Just those seats.** An event changes no status in seats that it doesn't name.
+pub proof fn leaves_other_seats(played: Replay, index: Int, outcome: Outcome) {
+  require 0 < index < played.steps.size, played.steps[index].outcomes.has(outcome)
+
+  claim if played.steps[index].cause is :event(reached, _) { reached.has(outcome.seats) }
+
+  step = played.steps[index]
+  if step.cause is :event(reached, _) and not reached.has(outcome.seats) {
+    (before, after) =
+      (played.zone_at(index - 1, outcome.seats), played.zone_at(index, outcome.seats))
+    one_step(played, index, outcome.seats)
+    prove not before.has_timer_by(step.at)
+    quiet_wait(before, step.at, after)
+    prove not is_true_ending(
+      played.cars[index - 1],
+      step.at,
+      step.cause,
+      played.cars[index],
+      outcome,
+    )
+    prove played.cars[index].shows(outcome)
+    same_status(before, after, outcome.name, outcome.status)
+    prove played.boards[index - 1].knows(played.cars[index - 1], outcome.seats, outcome.name)
+    if played.boards[index - 1].status(outcome.seats, outcome.name) is some(known) {
+      has_one_status(before, before.sounds[outcome.name], known, outcome.status)
+    }
+  }
 }
 
 // **One view.** If a step lists a status, or judges an expectation by it, the panel is given it

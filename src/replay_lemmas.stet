@@ -105,3 +105,32 @@ proof fn still_matches(
 
   claim board.matches(after)
 }
+
+proof fn quiet_wait(before: Zone, at: Duration, after: Zone) {
+  require follows(before, at, none, after), not before.has_timer_by(at)
+
+  claim sound_alike(before, after)
+}
+
+proof fn same_status(before: Zone, after: Zone, name: Text, status: Status) {
+  require sound_alike(before, after)
+  require after.sounds.get(name) is some(sound) and after.is_right_status(sound, status)
+
+  claim before.sounds.get(name) is some(was) and before.is_right_status(was, status)
+
+  (table, was, sound) = (before.table, before.sounds[name], after.sounds[name])
+  prove is_silenced(table, before.sounds, was) == is_silenced(table, after.sounds, sound)
+  prove priority.is_lowered(table, before.sounds, was)
+    == priority.is_lowered(table, after.sounds, sound)
+  prove every other_name, other in before.sounds {
+    after.sounds.get(other_name) is some(later)
+      and later.kind == other.kind
+      and later.turn == other.turn
+  }
+
+  prove every share: rules.Percent {
+    if priority.is_deepest_share(table, after.sounds, sound, share) {
+      priority.is_deepest_share(table, before.sounds, was, share)
+    }
+  }
+}
