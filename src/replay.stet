@@ -1,5 +1,5 @@
 // Plays a scenario through the rules, and records each step so that it can be visited in any order.
-part car, board, guarantees, replay_lemmas
+part car, board, jobs, guarantees, replay_lemmas
 
 import ./priority { Sound, is_silenced, silences }
 import ./rules { Kind, Rules, Seats }
@@ -44,6 +44,8 @@ pub type Replay {
   claim are_snapshots(@snapshots, @cars)
   claim is_true_record(@steps, @cars, @boards)
   claim are_true_checks(@steps, @boards)
+  claim @check_count == checks_of(@steps).size
+  claim @failures == checks_of(@steps).filter(check => not check.passes())
 
 // Each car is what its step makes of the one before.
 spec fn is_history(steps: [Step], cars: [Car]) -> Bool {
@@ -81,6 +83,8 @@ spec fn are_true_checks(steps: [Step], boards: [Board]) -> Bool {
   }
 }
 
+spec fn checks_of(steps: [Step]) -> [Check] { steps.flat_map(step => step.checks) }
+
 spec fn are_snapshots(snapshots: [Car], cars: [Car]) -> Bool {
   snapshots.size == cars.size.ceil_div(snapshot_interval)
     and every index, car in snapshots { identical(car, cars[index * snapshot_interval]) }
@@ -95,6 +99,9 @@ fn Recorder.record(edit self, at: Duration, take cause: Cause, line: Size) {
   proved require @car.can_play(at, cause)
 
   claim every each in @car.zones { each.now == at }
+  claim @replay.extends(old @replay, event_jobs(line, at, old cause))
+  claim identical(@replay.cars, old @replay.cars + [@car])
+  claim leads_to(old @car, at, old cause, @car)
 
   outcomes = @board.follow(edit @car, at, cause)
   if @replay.steps.size % snapshot_interval == 0 { @replay.snapshots.push(@car) }
@@ -113,8 +120,10 @@ fn Recorder.run_timers(edit self, until: Duration?, line: Size) {
 
   claim @car.is_at_or_before(until)
   claim every each in @car.zones { not each.has_timer_by(until else timing.end_of_clock) }
+  claim @replay.extends(old @replay, [])
 
   loop {
+    invariant @replay.extends(old @replay, [])
     invariant @car.is_at_or_before(until)
 
     at = @car.zones.filter_map(each => each.next_timer()).min() else return
@@ -124,24 +133,70 @@ fn Recorder.run_timers(edit self, until: Duration?, line: Size) {
 }
 
 fn Recorder.check(edit self, entry: Entry, expectation: Expectation) {
-  for seats in entry.seats {
+  // The car is as it will be at the expectation's time.
+  proved require @replay.steps.size > 0
+    and every each in @car.zones { each.now <= entry.at and not each.has_timer_by(entry.at) }
+
+  claim @replay.extends(old @replay, check_jobs(entry.line, entry.seats, expectation))
+  claim identical(@car, old @car)
+
+  for done, seats in entry.seats {
+    invariant @replay.extends(old @replay, check_jobs(entry.line, entry.seats[..done], expectation))
+    invariant identical(@replay.cars, old @replay.cars)
+      and identical(@replay.boards, old @replay.boards)
+
     found = @board.status(seats, expectation.name)
       else panic("a scenario only expects things of sources that it has started")
-    check = Check { line: entry.line, seats, expectation, found }
-    @replay.check_count += 1
-    if not check.passes() { @replay.failures.push(check) }
-    @replay.steps[@replay.steps.size - 1].checks.push(check)
+    @replay.add_check(Check { line: entry.line, seats, expectation, found })
   }
+}
+
+fn Replay.add_check(edit self, take check: Check) {
+  proved require @boards.last() is some(board)
+    and board.status(check.seats, check.expectation.name) == check.found
+
+  claim @extends(old self, [(old check).job()])
+  claim identical(@cars, old @cars) and identical(@boards, old @boards)
+
+  @check_count += 1
+  if not check.passes() { @failures.push(check) }
+  last = @steps.size - 1
+  @steps[last].checks.push(check)
+  prove old @steps == @steps[..last] + [(old @steps)[last]]
+  prove @steps == @steps[..last] + [@steps[last]]
+  prove checks_of(@steps) == checks_of(old @steps) + [old check]
+  prove @steps[last].jobs() == (old @steps)[last].jobs() + [(old check).job()]
 }
 
 // Plays the entries, and then carries on until no source is due to end or expire.
 pub fn Replay.new(priorities: Rules, entries: [Entry]) -> Replay {
   proved require scenario.are_in_order(entries)
 
+  // It does just what the entries ask for, in their order.
+  claim result.jobs() == entries.flat_map(jobs_of)
+
+  // It begins in silence, with each table in its own seats, and ends with nothing due.
+  claim result.steps.size > 0 and every seats: Seats {
+    result.zone_at(0, seats).sounds.is_empty()
+      and result.zone_at(0, seats).table == priorities.for_seats(seats)
+      and not result.zone_at(result.steps.size - 1, seats).has_timer_by(timing.end_of_clock)
+  }
+
   car = Car { zones: [Zone(priorities.for_seats(:front)), Zone(priorities.for_seats(:rear))] }
   var recorder = Recorder { car }, line: Size = 0
+  spec silent = recorder.car
   recorder.record(0s, :beginning, line)
+  spec begun = recorder.replay
+  prove every seats: Seats {
+    begun.zone_at(0, seats).sounds.is_empty()
+      and begun.zone_at(0, seats).table == priorities.for_seats(seats)
+  } by {
+    quiet_wait(silent.zone(seats), 0s, begun.zone_at(0, seats))
+    prove begun.zone_at(0, seats).sounds.keys().first() is none
+  }
+
   for done, entry in entries {
+    invariant recorder.replay.extends(begun, entries[..done].flat_map(jobs_of))
     invariant recorder.car.is_at_or_before(entries.get(done)?.at)
 
     recorder.run_timers(entry.at, line)
