@@ -1,6 +1,9 @@
-// Compares a Zone with a slow model that works the other way round: each source stores who has
-// paused it, and time goes by a second at a time.
-import ./rules { Kind, Row, Table, Treatment }
+// Compares a Zone, and a whole Replay, with a slow model that works the other way round: each
+// source stores who has paused it, and time goes by a second at a time.
+import ./pin
+import ./replay { Replay }
+import ./rules { Kind, Row, Rules, Seats, Table, Treatment }
+import ./scenario
 import ./zone { Request, Status, Volume, Zone }
 
 type Name = a | b | c | d | e
@@ -147,13 +150,17 @@ fn make_in_zone(edit real: Zone, move: Move) -> List<zone.Change> {
   }
 }
 
-test "a zone agrees with the model, for any table" (rows: [ModelRow; 4], moves: List<[Move; 4]>) {
+fn table_of(rows: [ModelRow; 4]) -> Table {
   var table = Table {}
   for index, row in rows {
     table.rows[index] = Row { treats: row.treats, expires: row.expires.map(n => 1s * n) }
   }
 
-  var real = Zone.new(table), model = Model { rows }
+  table
+}
+
+test "a zone agrees with the model, for any table" (rows: [ModelRow; 4], moves: List<[Move; 4]>) {
+  var real = Zone.new(table_of(rows)), model = Model { rows }
   for move in moves.flat_map(group => copy group[..]) {
     model.over.clear()
     model.make(move)
@@ -167,4 +174,70 @@ test "a zone agrees with the model, for any table" (rows: [ModelRow; 4], moves: 
         == names.map(name => "{name}").sorted()
     }
   }
+}
+
+type Reach = front | rear | both
+
+fn event_words(move: Move) -> Text? {
+  match move {
+    :start(name, kind, length, within) => {
+      options = [length.map(n => " for {n}s"), within.map(n => " within {n}s")]
+      "start {name} {kind}{options.filter_map(option => option).join("")}"
+    }
+    :end(name) => "end {name}"
+    :stop(name) => "stop {name}"
+    :volume(kind, level) => "volume {kind} {level}"
+    :wait(_) => none
+  }
+}
+
+// The status of every source that has ever been started.
+fn Model.statuses(self) -> Map<Text, Status> {
+  var statuses = copy @over
+  for source in @sources { statuses[source.name.name] = @status(source) }
+  statuses
+}
+
+// Writes the moves as a scenario, which expects every status that the model has after each.
+fn scenario_of(tables: [[ModelRow; 4]; 2], moves: [(Reach, Move)]) -> Text {
+  var models = tables.map(rows => Model { rows }), text = ""
+  for (reach, move) in moves {
+    reached =
+      Seats.all.filter(seats => move is :wait(_) or reach is :both or reach.name == seats.name)
+
+    // It's a mistake in a file to end or stop a source that it hasn't started.
+    if move is :end(name) | :stop(name)
+        and not reached.any(seats => models[Int(seats)].statuses().has(name.name)) {
+      continue
+    }
+
+    for seats in reached { models[Int(seats)].make(move) }
+    now = models[0].now
+    if event_words(move) is some(words) { text.add("{now} {reach} {words}\n") }
+    for seats in Seats.all {
+      for name, status in models[Int(seats)].statuses() {
+        text.add("{now} {seats} expect {name} {status.words()}\n")
+      }
+    }
+  }
+
+  text
+}
+
+test "a scenario that the model wrote passes, and still does once a step is pinned" (
+  tables: [[ModelRow; 4]; 2],
+  moves: List<[(Reach, Move); 4]>,
+  choice: u8,
+) {
+  priorities = Rules { tables: [table_of(tables[0]), table_of(tables[1])] }
+  text = scenario_of(tables, moves.flat_map(group => copy group[..]))
+  played = Replay(priorities, scenario.parse(text))
+  expect played.failures == [] and played.check_count == text.count(" expect ")
+  for index, step in played.steps { expect played.index_at(step.place()) == index }
+
+  chosen = choice % played.steps.size
+  pinned = pin.add_expectations(text, played, chosen)
+  again = Replay(priorities, scenario.parse(pinned))
+  expect again.failures == [] and again.steps.size == played.steps.size
+  expect pin.add_expectations(pinned, again, chosen) == pinned
 }
