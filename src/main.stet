@@ -9,7 +9,11 @@ import terminal
 import extra/term_ui as ui
 import ./app { App }
 import ./bench { Bench }
+import ./document { Document }
 import ./view
+
+// Every write goes through the check for someone else's changes.
+claim never uses files except [files.read, Document.save]
 
 // Replays event lists through a car's audio priority rules, and says why each source is heard or
 // not.
