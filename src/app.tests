@@ -1,0 +1,75 @@
+import system { FakeDisk }
+import ./impact
+import ./rules { Kind, Seats, Treatment }
+import ./samples
+import ./scenario
+
+with Fs, Disk, FileInfo, FileControl = FakeDisk.new()
+
+type Seconds = Int where 1 <= it <= 12
+
+type Deed =
+  | choose(is_first: Bool)
+  | go(u8)
+  | treat(Seats, Kind, Treatment, Kind)
+  | limit(Seats, Kind, Seconds?)
+  | undo
+  | save
+  | pin
+  | reload
+  | mend_elsewhere  // another engineer saves the mended rules
+
+type Deeds = List<Deed> where it.size <= 24
+
+fn App.perform(edit self, deed: Deed) {
+  var edited = copy @bench.priorities
+  match deed {
+    :choose(is_first) => @choose_trial(if is_first { 0 } else { 1 })
+    :go(number) => @go_to_step(number % @steps().size)
+    :treat(seats, holder, treatment, other) => {
+      edited.for_seats(seats).treatment(holder, other) = treatment
+      @try_rules(edited)
+    }
+    :limit(seats, kind, seconds) => {
+      edited.for_seats(seats).row(kind).expires = seconds.map(n => 1s * n)
+      @try_rules(edited)
+    }
+    :undo => @try_rules(@bench.saved_priorities)
+    :save => _ = @save_rules()
+    :pin => _ = @pin_step()
+    :reload => _ = @reload()
+    :mend_elsewhere => Fs.files["car.rules"] = copy samples.mended_car.bytes
+  }
+}
+
+// Works out from the files all that the app keeps between keys.
+fn expect_nothing_stale(state: App) {
+  for trial in state.bench.trials {
+    entries = scenario.parse(Fs.files[trial.file.name()].utf8_lossy())
+    fresh = Replay(state.bench.priorities, entries)
+    expect trial.replay.steps == fresh.steps
+    expect trial.impact == impact.between(Replay(state.bench.saved_priorities, entries), fresh)
+  }
+
+  played = state.trial().replay
+  expect state.scene.car == played.car_after(state.step_index)
+  expect state.scene.gone_in_front == played.gone_after(state.step_index, :front)
+  expect state.scene.gone_in_rear == played.gone_after(state.step_index, :rear)
+}
+
+fn try_deeds(deeds: [Deed]) {
+  Fs.files["car.rules"] = copy samples.test_car.bytes
+  Fs.files["lost.events"] = copy samples.lost_radio.bytes
+  Fs.files["junction.events"] = copy samples.busy_junction.bytes
+  var state = App(Bench.load("car.rules", ["lost.events", "junction.events"]))
+  for deed in deeds {
+    state.perform(deed)
+    expect_nothing_stale(state)
+  }
+}
+
+test "the panels and the verdicts are never out of date" (deeds: Deeds) { try_deeds(deeds) }
+
+test "a step that's pinned under unsaved edits is still replayed under them" {
+  try_deeds([:limit(:front, :direction, 10), :go(7), :pin, each(Deed.undo, Deed.save, Deed.reload)])
+}
