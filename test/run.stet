@@ -13,9 +13,11 @@ const lost_radio: Str = embed "../examples/lost-radio.events"
 const conversation: List<(Str, Str)> = [
   ("", "step 0 of 9"),
   ("f", "turn-left: direction pauses music"),
+  ("2\x1b[B\x1b[B\r\x1b[F", "step 10002 of 10002"),
+  ("", "2 expectations met"),
   ("3\x1b[B\x1b[C\x1b[C\x1b[C\x1b[C ", "mend it"),
   ("s", "The rules are saved."),
-  ("2\x1b[B\r\x1b[F", "step 140001 of 140001"),
+  ("2\x1b[A\r\x1b[F", "step 140001 of 140001"),
   ("", "1 expectation met"),
 ]
 
@@ -36,6 +38,17 @@ fn long_drive() -> Text {
   }
 
   text
+}
+
+// The slow case, since each step looks at every source: 10,000 directions queue behind one that
+// never ends.
+fn pile_up() -> Text {
+  var text = "0 front start radio music\n0 front start stuck direction\n"
+  for second in 1..=10_000 {
+    text.add("{second} front start turn-{second} direction for 4s\n")
+  }
+
+  text + "10000 front expect turn-1 waiting\n10000 front expect radio paused\n"
 }
 
 // Plays the program's output on `screen`, which is a terminal emulator, until that shows `text`.
@@ -59,8 +72,9 @@ fn main() {
   io.save("car.rules", test_car)
   io.save("lost.events", lost_radio)
   io.save("long.events", long_drive())
-  :started(child) =
-    exec.start("{program} car.rules lost.events long.events", options) else panic("it didn't start")
+  io.save("pile.events", pile_up())
+  :started(child) = exec.start("{program} car.rules lost.events long.events pile.events", options)
+    else panic("it didn't start")
   terminal = Exec.stream(child, :input) else panic("it has no terminal")
   var screen = tui.Pane.new(80, 24, 0)
   for (keys, text) in conversation {
