@@ -1,4 +1,5 @@
-// The spec's rules, for every stretch of every replay. Nothing here is run.
+// The spec's rules, for every stretch of every replay. Nothing here is run. In each, `require`
+// gives the situation, `claim` gives what's true in it, and the rest is the proof.
 part of replay
 
 // The front or the rear, after the step at this index.

@@ -1,5 +1,5 @@
 // Plays a scenario through the rules, and records each step so that it can be visited in any order.
-part car, board, jobs, guarantees, replay_lemmas
+part car, board, history, jobs, guarantees, replay_lemmas
 
 import ./priority { Sound, is_silenced, silences }
 import ./rules { Kind, Rules, Seats }
@@ -46,49 +46,6 @@ pub type Replay {
   claim are_true_checks(@steps, @boards)
   claim @check_count == checks_of(@steps).size
   claim @failures == checks_of(@steps).filter(check => not check.passes())
-
-// Each car is what its step makes of the one before.
-spec fn is_history(steps: [Step], cars: [Car]) -> Bool {
-  cars.size == steps.size and every index in 1..steps.size {
-    leads_to(cars[index - 1], steps[index].at, steps[index].cause, cars[index])
-  }
-}
-
-// Each step's outcomes are true, and adding them up gives a board that matches the car.
-spec fn is_true_record(steps: [Step], cars: [Car], boards: [Board]) -> Bool {
-  steps.size == cars.size and steps.size == boards.size and every index, step in steps {
-    boards[index].matches(cars[index])
-      and is_posted(board_before(boards, index), step.outcomes, boards[index])
-      and if index > 0 {
-        are_true_news(
-          step.outcomes,
-          boards[index - 1],
-          cars[index - 1],
-          step.at,
-          step.cause,
-          cars[index],
-        )
-      }
-  }
-}
-
-spec fn board_before(boards: [Board], index: Int) -> Board { boards.get(index - 1) else Board {} }
-
-// Each expectation is judged by the board of the step that it's shown with.
-spec fn are_true_checks(steps: [Step], boards: [Board]) -> Bool {
-  steps.size == boards.size and every index, step in steps {
-    every check in step.checks {
-      boards[index].status(check.seats, check.expectation.name) == check.found
-    }
-  }
-}
-
-spec fn checks_of(steps: [Step]) -> [Check] { steps.flat_map(step => step.checks) }
-
-spec fn are_snapshots(snapshots: [Car], cars: [Car]) -> Bool {
-  snapshots.size == cars.size.ceil_div(snapshot_interval)
-    and every index, car in snapshots { identical(car, cars[index * snapshot_interval]) }
-}
 
 type Recorder { car: Car, replay: Replay = Replay {}, board: Board = Board {} }
   claim @board.matches(@car)
