@@ -59,7 +59,6 @@ fn Board.follow(edit self, edit car: Car, at: Duration, cause: Cause) -> List<Ou
 
   var outcomes = car.play(at, cause)
   for seats in Seats.all { outcomes += @news(car, seats) }
-  prove are_true_news(outcomes, self, old car, at, cause, car)
   proof true_news_agrees(outcomes, self, old car, at, cause, car)
   @post(outcomes)
   proof still_matches(old self, outcomes, self, old car, at, cause, car)

@@ -28,8 +28,6 @@ pub proof fn stays_stopped(played: Replay, from: Int, to: Int, seats: Seats, nam
   claim not played.zone_at(to, seats).sounds.has(name)
 
   one_step(played, from, seats)
-  prove not played.zone_at(from, seats).sounds.has(name)
-
   stays_gone(played, from, to, seats, name)
 }
 
@@ -81,7 +79,6 @@ pub proof fn stays_silenced(
   claim holds_back(played.zone_at(to, seats), holder, name)
 
   if to > from {
-    one_step(played, to, seats)
     step = played.steps[to]
     still_holds_back(
       played.zone_at(to - 1, seats),
@@ -133,7 +130,6 @@ pub proof fn leaves_other_seats(played: Replay, index: Int, outcome: Outcome) {
     (before, after) =
       (played.zone_at(index - 1, outcome.seats), played.zone_at(index, outcome.seats))
     one_step(played, index, outcome.seats)
-    prove not before.has_timer_by(step.at)
     quiet_wait(before, step.at, after)
     prove not is_true_ending(
       played.cars[index - 1],
@@ -171,15 +167,12 @@ pub proof fn panels_agree(played: Replay, index: Size, seats: Seats, name: Text,
   }
 
   prove played.boards[index].status(seats, name) == status
-  prove played.boards[index].matches(played.cars[index])
 
   speakers = played.zone_at(index, seats)
   if speakers.sounds.get(name) is some(sound) {
     prove speakers.is_right_status(sound, status)
     prove every other: Status {
       if speakers.is_right_status(sound, other) { other == status }
-    } by {
-      has_one_status(speakers, sound, status, other)
     }
   }
 }

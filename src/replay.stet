@@ -97,11 +97,7 @@ fn Recorder.check(edit self, entry: Entry, expectation: Expectation) {
   claim @replay.extends(old @replay, check_jobs(entry.line, entry.seats, expectation))
   claim identical(@car, old @car)
 
-  for done, seats in entry.seats {
-    invariant @replay.extends(old @replay, check_jobs(entry.line, entry.seats[..done], expectation))
-    invariant identical(@replay.cars, old @replay.cars)
-      and identical(@replay.boards, old @replay.boards)
-
+  for seats in entry.seats {
     found = @board.status(seats, expectation.name)
       else panic("a scenario only expects things of sources that it has started")
     @replay.add_check(Check { line: entry.line, seats, expectation, found })

@@ -44,13 +44,6 @@ spec fn sound_alike(one: Zone, other: Zone) -> Bool {
     }
 }
 
-proof fn ends_alike(before: Zone, waited: Zone, event: Event, after: Zone, change: Change) {
-  require sound_alike(before, waited), not before.has_timer_by(waited.now), after.now == waited.now
-  require is_right_ending(waited, event, after, change)
-
-  claim is_right_ending(before, event, after, change)
-}
-
 proof fn has_one_status(speakers: Zone, sound: Sound, one: Status, other: Status) {
   require speakers.is_right_status(sound, one), speakers.is_right_status(sound, other)
 
@@ -68,16 +61,6 @@ proof fn true_news_agrees(
   require are_true_news(outcomes, board, before, at, cause, after)
 
   claim agree(outcomes)
-
-  prove every one in outcomes {
-    every other in outcomes {
-      if one.seats == other.seats and one.name == other.name { one.status == other.status }
-    }
-  } by {
-    if after.zone(one.seats).sounds.get(one.name) is some(sound) {
-      has_one_status(after.zone(one.seats), sound, one.status, other.status)
-    }
-  }
 }
 
 proof fn still_matches(

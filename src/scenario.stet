@@ -39,8 +39,6 @@ pub fn parse(text: Str) -> List<Entry> {
 
   var entries = List<Entry>(), started = Set<(Text, Seats)>(), total_length = 0s
   syntax.each_line(text, (index, words) => {
-    invariant are_in_order(entries)
-
     entry = read_entry(index + 1, words)
     if entries.last() is some(previous) and entry.at < previous.at {
       fail Mistake { message: "its time is earlier than that of line {previous.line}" }

@@ -275,11 +275,14 @@ pub fn Zone.apply(edit self, event: Event) -> List<Change> {
   }
 
   proof still_take_turns(@table, old @sounds, @sounds, @next_turn)
+
+  // No source has begun yet, so none is newly silenced.
   spec unsettled = @sounds
   prove every _, sound in old @sounds {
     if is_silenced(@table, unsettled, sound) { is_silenced(@table, old @sounds, sound) }
   }
 
+  // A wait that reaches no timer leaves nothing to settle.
   spec first = over
   spec is_quiet = event is :wait_until(time) and not (old self).has_timer_by(time)
   prove if is_quiet { first.first() is none }
@@ -369,12 +372,7 @@ fn settle(
     invariant take_turns(table, sounds, next_turn)
 
     drop_expired(edit sounds, table, now, edit over)
-    prove if is_settled(table, old sounds, now) {
-      every name, sound in old sounds { sounds.get(name) == sound }
-    }
-
     name = first_free(sounds, table) else return
-    prove not is_settled(table, old sounds, now)
     sounds[name].turn = next_turn
     next_turn += 1
   }
@@ -438,7 +436,6 @@ fn drop_expired(edit sounds: Sounds, table: Table, now: Duration, edit over: Lis
 
   holders = priority.holders(sounds)
   for name, sound in sounds {
-    invariant every change in old over { over.has(change) }
     invariant every seen, each in sounds {
       if not _rest.has(seen) and is_expired(table, holders, each, now) { lists(over, seen) }
     }
@@ -614,6 +611,11 @@ pub fn Zone.reasons(self, sound: Sound) -> List<Reason> {
 
   var found = List<Reason>()
   for name, other in @sounds {
+    invariant every seen, each in @sounds {
+      (any reason in found { reason.name == seen })
+        == (not _rest.has(seen) and (silences(@table, each, sound) or lowers(@table, each, sound)))
+    }
+
     turn = other.turn else continue
     treatment = priority.effect(@table, Holder { kind: other.kind, turn }, sound)
     if treatment is not :mix { found.push(Reason { name, kind: other.kind, treatment }) }
