@@ -26,3 +26,16 @@ test "whatever is pinned holds at that step, and pinning it again adds nothing" 
     expect pinned(once, index) == once
   }
 }
+
+test "a status is pinned even if a later time already expects it" {
+  expect pinned("5 front start radio music\n30 front expect radio playing 50\n", 1)
+    == "5 front start radio music\n0:05  front  expect radio playing 50\n30 front expect radio playing 50\n"
+}
+
+test "pinning the end of a call catches an edit that plays an expired direction then" {
+  text = "0 rear start mum call\n1 rear start left direction for 3s\n30 rear end mum\n"
+  var edited = samples.mended_rules()
+  edited.for_seats(:rear).row(:direction).expires = none
+  failures = Replay(edited, scenario.parse(pinned(text, 4))).failures
+  expect failures.map(check => (check.expectation.name, check.found)) == [("left", :playing(50))]
+}
