@@ -176,6 +176,10 @@ test "a zone agrees with the model, for any table" (rows: [ModelRow; 4], moves: 
   }
 }
 
+fn rules_of(tables: [[ModelRow; 4]; 2]) -> Rules {
+  Rules { tables: [table_of(tables[0]), table_of(tables[1])] }
+}
+
 type Reach = front | rear | both
 
 fn event_words(move: Move) -> Text? {
@@ -229,7 +233,7 @@ test "a scenario that the model wrote passes, and still does once a step is pinn
   moves: List<[(Reach, Move); 4]>,
   choice: u8,
 ) {
-  priorities = Rules { tables: [table_of(tables[0]), table_of(tables[1])] }
+  priorities = rules_of(tables)
   text = scenario_of(tables, moves.flat_map(group => copy group[..]))
   played = Replay(priorities, scenario.parse(text))
   expect played.failures == [] and played.check_count == text.count(" expect ")
@@ -240,4 +244,37 @@ test "a scenario that the model wrote passes, and still does once a step is pinn
   again = Replay(priorities, scenario.parse(pinned))
   expect again.failures == [] and again.steps.size == played.steps.size
   expect pin.add_expectations(pinned, again, chosen) == pinned
+}
+
+// The status of every source so far, at this place in the scenario.
+fn statuses_at(played: Replay, place: (Duration, Size)) -> Map<(Seats, Text), Status> {
+  outcomes = played.steps.filter(step => step.place() <= place).flat_map(step => step.outcomes)
+  Map.of(outcomes, outcome => ((outcome.seats, outcome.name), outcome.status))
+}
+
+test "a pinned step fails for each source that other rules give another status there" (
+  tables: [[ModelRow; 4]; 2],
+  other_tables: [[ModelRow; 4]; 2],
+  moves: List<[(Reach, Move); 4]>,
+  kept: [Bool; 5],
+  choice: u8,
+) {
+  // Only some of the model's expectations are kept, so that there's something left to pin.
+  var text = ""
+  for index, line in scenario_of(tables, moves.flat_map(group => copy group[..])).lines() {
+    if kept[index % 5] or not line.contains(" expect ") { text.add("{line}\n") }
+  }
+
+  played = Replay(rules_of(tables), scenario.parse(text))
+  chosen = choice % played.steps.size
+  step = played.steps[chosen]
+  pinned = scenario.parse(pin.add_expectations(text, played, chosen))
+  failed_then = Replay(rules_of(other_tables), pinned).failures
+    .filter(check => pinned[check.line - 1].at == step.at)
+    .map(check => (check.seats, check.expectation.name))
+
+  others = statuses_at(Replay(rules_of(other_tables), scenario.parse(text)), step.place())
+  for source, status in statuses_at(played, step.place()) {
+    expect others[source] == status or failed_then.has(source)
+  }
 }
