@@ -23,18 +23,19 @@ pub fn add_expectations(text: Str, played: Replay, index: Size) -> Text {
   (lines[..step.line] + added + lines[step.line..]).join("\n")
 }
 
-// Every source that's there after this step, and those that it has brought to an end.
+// Every source so far. Those that are over count too, since other rules might play them here.
 fn statuses_at(played: Replay, index: Size) -> List<Outcome> {
   car = played.car_after(index)
-  present = Seats.all.flat_map(seats => {
+  Seats.all.flat_map(seats => {
     speakers = car.zone(seats)
     statuses = speakers.statuses()
-    List.filled_by(statuses.size, at => Outcome {
+    present = List.filled_by(statuses.size, at => Outcome {
       seats,
       name: speakers.sounds.key_at(at),
       status: statuses[at],
     })
-  })
 
-  present + played.steps[index].outcomes.filter(outcome => outcome.status.is_over())
+    gone = played.gone_after(index, seats)
+    present + gone.map(each => Outcome { seats, name: each.name, status: each.status })
+  })
 }

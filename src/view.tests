@@ -162,7 +162,7 @@ test "q asks before it discards edits" {
 test "p saves a step as expected, so that a later edit can break it" {
   var desk = Desk()
   screen = desk.press("{right.repeat(6)}p")
-  expect screen.contains("✓ 5 expectations met") and screen.contains("step 6 of 9")
+  expect screen.contains("✓ 6 expectations met") and screen.contains("step 6 of 9")
   expect Fs.files["lost.events"].contains("0:31  rear   expect radio lowered 15\n")
   expect desk.press("p").contains("nothing more to pin")
   expect desk.press("3{down.repeat(4)}{right.repeat(3)}+").contains("break it")
