@@ -3,12 +3,12 @@ part of replay
 
 pub type Job =
   | play(line: Size, at: Duration, List<Seats>, Command)
-  | check(line: Size, Seats, Expectation)
+  | check(line: Size, at: Duration, Seats, Expectation)
 
 pub spec fn jobs_of(entry: Entry) -> [Job] {
   match entry.action {
     :event(event) => [:play(entry.line, entry.at, entry.seats, event)]
-    :check(expectation) => check_jobs(entry.line, entry.seats, expectation)
+    :check(expectation) => check_jobs(entry.line, entry.at, entry.seats, expectation)
   }
 }
 
@@ -18,14 +18,14 @@ spec fn Step.jobs(self) -> [Job] {
   event_jobs(@line, @at, @cause) + @checks.map(check => check.job())
 }
 
-spec fn Check.job(self) -> Job { :check(@line, @seats, @expectation) }
+spec fn Check.job(self) -> Job { :check(@line, @at, @seats, @expectation) }
 
 spec fn event_jobs(line: Size, at: Duration, cause: Cause) -> [Job] {
   if cause is :event(reached, event) { [:play(line, at, reached, event)] } else { [] }
 }
 
-spec fn check_jobs(line: Size, reached: [Seats], expectation: Expectation) -> [Job] {
-  reached.map(seats => Job.check(line, seats, expectation))
+spec fn check_jobs(line: Size, at: Duration, reached: [Seats], expectation: Expectation) -> [Job] {
+  reached.map(seats => Job.check(line, at, seats, expectation))
 }
 
 // This replay has the same beginning as `before`, and has gone on to do these jobs.

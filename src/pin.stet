@@ -9,7 +9,10 @@ import ./timing { format_time }
 pub fn add_expectations(text: Str, played: Replay, index: Size) -> Text {
   step = played.steps[index]
   line_end = if text.contains("\r\n") { "\r" } else { "" }
-  expected = Set.of(step.checks.map(check => (check.seats, check.expectation)))
+
+  // A step's checks run up to the next step, and one at a later time says nothing about this one.
+  checked_then = step.checks.filter(check => check.at == step.at)
+  expected = Set.of(checked_then.map(check => (check.seats, check.expectation)))
   var added = List<Text>()
   for Outcome { seats, name, status } in statuses_at(played, index) {
     if expected.has((seats, Expectation { name, wanted: :exactly(status) })) { continue }

@@ -11,7 +11,7 @@ import ./zone { Change, Event, Status, Volume, Zone, is_right_ending }
 const snapshot_interval = 128
 
 // An expectation, and the status that the source really had.
-pub data Check { line: Size, seats: Seats, expectation: Expectation, found: Status }
+pub data Check { line: Size, at: Duration, seats: Seats, expectation: Expectation, found: Status }
 
 pub fn Check.passes(self) -> Bool { @expectation.wanted.is_met_by(@found) }
 
@@ -94,13 +94,13 @@ fn Recorder.check(edit self, entry: Entry, expectation: Expectation) {
   proved require @replay.steps.size > 0
     and every each in @car.zones { each.now <= entry.at and not each.has_timer_by(entry.at) }
 
-  claim @replay.extends(old @replay, check_jobs(entry.line, entry.seats, expectation))
+  claim @replay.extends(old @replay, check_jobs(entry.line, entry.at, entry.seats, expectation))
   claim identical(@car, old @car)
 
   for seats in entry.seats {
     found = @board.status(seats, expectation.name)
       else panic("a scenario only expects things of sources that it has started")
-    @replay.add_check(Check { line: entry.line, seats, expectation, found })
+    @replay.add_check(Check { line: entry.line, at: entry.at, seats, expectation, found })
   }
 }
 
