@@ -197,6 +197,17 @@ test "r takes in someone else's change to the rules, and keeps the edits" {
       .replace("pause  10s", "queue  10s")
 }
 
+test "r and s don't overwrite someone else's change to a cell that's been edited" {
+  var desk = Desk()
+  _ = desk.press(mend)
+  theirs = samples.test_car.replace("queue  pause  never", "queue  pause  20s")
+  Fs.files["car.rules"] = copy theirs.bytes
+  screen = desk.press("r")
+  _ = desk.press("s")
+  expect Fs.files["car.rules"] == theirs
+  expect screen.contains("someone else's change replaced your edit: front direction's expires")
+}
+
 test "r reads a scenario again, and keeps what it had if that's damaged" {
   var desk = Desk()
   Fs.files["lost.events"] = copy "0 both start radio musak".bytes
