@@ -35,8 +35,24 @@ pub data Rules { tables: [Table; 2] = [Table {}; 2] }
 
 pub fn Rules.for_seats(self, seats: Seats) -> edit Table { @tables[Int(seats)] }
 
+// **Nothing is overwritten.** Someone else's change to a cell is kept, and otherwise mine is.
+spec fn is_merge<T: Exact>(was: T, mine: T, theirs: T, merged: T) -> Bool {
+  merged == if theirs != was { theirs } else { mine }
+}
+
 // Makes the same edits to these rules that turned `before` into `after`.
 pub fn Rules.repeat_edits(edit self, before: Rules, after: Rules) {
+  claim every seats: Seats {
+    every kind: Kind {
+      (was, mine) = (before.for_seats(seats).row(kind), after.for_seats(seats).row(kind))
+      (theirs, merged) = ((old self).for_seats(seats).row(kind), @for_seats(seats).row(kind))
+      is_merge(was.expires, mine.expires, theirs.expires, merged.expires)
+        and every column, treatment in merged.treats {
+          is_merge(was.treats[column], mine.treats[column], theirs.treats[column], treatment)
+        }
+    }
+  }
+
   for seats in Seats.all {
     for kind in Kind.all {
       (was, now) = (before.for_seats(seats).row(kind), after.for_seats(seats).row(kind))
