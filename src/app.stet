@@ -100,7 +100,15 @@ pub fn App.pin_step(edit self) -> Notice {
 
 pub fn App.reload(edit self) -> Notice {
   place = @step().place()
+  (saved, edited) = (@bench.saved_priorities, @bench.priorities)
   @bench = @bench.reloaded() catch e { return :failed("Not reloaded: {e.message}") }
   @show_step(@trial().replay.index_at(place))
-  :done("The files are reloaded.")
+
+  lost = cell.all.filter(each => {
+    each.word(edited) != each.word(saved) and each.word(edited) != each.word(@bench.priorities)
+  })
+
+  if lost.is_empty() { return :done("The files are reloaded.") }
+  titles = lost.map(each => each.title()).join(", ")
+  :failed("Reloaded; someone else's change replaced your edit: {titles}")
 }

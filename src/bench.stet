@@ -43,7 +43,7 @@ pub fn Bench.load(rules_path: Path, scenario_paths: [Path]) -> Bench {
   Bench { rules_document, saved_priorities: priorities, priorities, trials }
 }
 
-// Reads all the files again. The cells that have been edited keep their edits.
+// Reads all the files again. An edited cell keeps its edit, unless it has changed in the file too.
 pub fn Bench.reloaded(self) -> Bench {
   var fresh = Bench.load(@rules_document.path, @trials.map(trial => trial.file.path))
   var edited = copy fresh.priorities

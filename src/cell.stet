@@ -11,6 +11,10 @@ const first_expiry = 10s
 
 pub type Column = treats(Kind) | expires
 
+pub fn Column.title(self) -> Str {
+  if self is :treats(kind) { kind.name } else { "expires" }
+}
+
 pub const columns: [Column; 5] = [
   :treats(:call),
   :treats(:direction),
@@ -23,6 +27,11 @@ pub const rows: List<(Seats, Kind)> =
   Seats.all.flat_map(seats => Kind.all.map(kind => (seats, kind)))
 
 pub data Cell { seats: Seats = :front, kind: Kind = :call, column: Column = :treats(:call) }
+
+pub const all: List<Cell> =
+  rows.flat_map(((seats, kind)) => columns.map(column => Cell { seats, kind, column }))
+
+pub fn Cell.title(self) -> Text { "{@seats} {@kind}'s {@column.title()}" }
 
 pub type Direction = Int where -1 <= it <= 1
 

@@ -40,7 +40,8 @@ spec fn is_merge<T: Exact>(was: T, mine: T, theirs: T, merged: T) -> Bool {
   merged == if theirs != was { theirs } else { mine }
 }
 
-// Makes the same edits to these rules that turned `before` into `after`.
+// Makes the same edits to these rules that turned `before` into `after`, in the cells that are
+// still as they were in `before`.
 pub fn Rules.repeat_edits(edit self, before: Rules, after: Rules) {
   claim every seats: Seats {
     every kind: Kind {
@@ -55,12 +56,15 @@ pub fn Rules.repeat_edits(edit self, before: Rules, after: Rules) {
 
   for seats in Seats.all {
     for kind in Kind.all {
-      (was, now) = (before.for_seats(seats).row(kind), after.for_seats(seats).row(kind))
       edit row = @for_seats(seats).row(kind)
-      if now.expires != was.expires { row.expires = now.expires }
-      for column, treatment in now.treats {
-        if treatment != was.treats[column] { row.treats[column] = treatment }
-      }
+      row.repeat_edits(before.for_seats(seats).row(kind), after.for_seats(seats).row(kind))
     }
+  }
+}
+
+fn Row.repeat_edits(edit self, before: Row, after: Row) {
+  if @expires == before.expires { @expires = after.expires }
+  for column, treatment in after.treats {
+    if @treats[column] == before.treats[column] { @treats[column] = treatment }
   }
 }

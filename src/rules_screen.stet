@@ -25,10 +25,7 @@ pub fn show(edit state: App) {
 fn grid(state: App, has_focus: Bool) {
   ui.row(style: look.muted, () => {
     ui.label("", width: :fixed(row_title_width))
-    for column in cell.columns {
-      title = if column is :treats(kind) { kind.name } else { "expires" }
-      ui.label(" {title}", width: :fixed(cell_width))
-    }
+    for column in cell.columns { ui.label(" {column.title()}", width: :fixed(cell_width)) }
   })
 
   for (seats, kind) in cell.rows {

@@ -189,7 +189,8 @@ test "r takes in someone else's change to the rules, and keeps the edits" {
   var desk = Desk()
   _ = desk.press("{mend}{left} ")
   Fs.files["car.rules"] = samples.test_car.replace("60%", "75%").replace("3s", "4s").into_bytes()
-  expect desk.press("rs").contains("The rules are saved.")
+  expect desk.press("r").contains("The files are reloaded.")
+  expect desk.press("s").contains("The rules are saved.")
   expect Fs.files["car.rules"]
     == samples.mended_car
       .replace("60%", "75%")
