@@ -1,5 +1,6 @@
 // Types into the built program, PROGRAM, on a terminal of its own, and checks what it draws.
 import exec
+import file_details
 import io
 import net
 import settings
@@ -59,8 +60,7 @@ fn wait_for(terminal: net.Conn, edit screen: tui.Pane, text: Str) {
   }
 }
 
-fn main() {
-  program = settings.program("PROGRAM") else panic("PROGRAM isn't set")
+fn start(command: Command) -> exec.Child {
   options = exec.Start {
     input: :terminal,
     output: :terminal,
@@ -69,15 +69,15 @@ fn main() {
     input_permit: exec.any_input(),
   }
 
-  io.save("car.rules", test_car)
-  io.save("lost.events", lost_radio)
-  io.save("long.events", long_drive())
-  io.save("pile.events", pile_up())
-  :started(child) = exec.start("{program} car.rules lost.events long.events pile.events", options)
-    else panic("it didn't start")
+  :started(child) = exec.start(command, options) else panic("it didn't start")
+  child
+}
+
+// Types each of the keys and waits for its text, and then quits.
+fn converse(take child: exec.Child, turns: [(Str, Str)]) {
   terminal = Exec.stream(child, :input) else panic("it has no terminal")
   var screen = tui.Pane.new(80, 24, 0)
-  for (keys, text) in conversation {
+  for (keys, text) in turns {
     terminal.add(keys.bytes)
     wait_for(terminal, edit screen, text)
   }
@@ -87,7 +87,38 @@ fn main() {
   // Read to the end, since it can't end while the terminal's buffer is full.
   while tasks.limit_waits(30s, () => terminal.next()) is not none {}
   if not exec.wait_for_end(child) is :exited(0) { panic("it didn't end cleanly") }
+}
+
+// Writes to a named pipe, once the program has opened it.
+fn feed(pipe: Path, text: Str) {
+  for _ in 0..3000 {
+    if Exec.open_stream(pipe, :writes) is :ok(stream) {
+      stream.add(text.bytes)
+      return
+    }
+
+    _ = tasks.sleep(10ms)
+  }
+
+  panic("it didn't open {pipe.display()}")
+}
+
+fn main() {
+  program = settings.program("PROGRAM") else panic("PROGRAM isn't set")
+  io.save("car.rules", test_car)
+  io.save("lost.events", lost_radio)
+  io.save("long.events", long_drive())
+  io.save("pile.events", pile_up())
+  converse(start("{program} car.rules lost.events long.events pile.events"), conversation)
   if io.read_text("car.rules") != test_car.replace("queue  pause  never", "queue  pause  10s") {
     panic("it didn't save the mended rules")
   }
+
+  // A pipe can only be read once, so a reload has to keep what came through it.
+  file_details.make_pipe("piped.rules", 0x180)
+  file_details.make_pipe("piped.events", 0x180)
+  child = start("{program} piped.rules piped.events")
+  feed("piped.rules", test_car)
+  feed("piped.events", lost_radio)
+  converse(child, [("", "step 0 of 9"), ("r", "The files are reloaded."), ("f", "step 9 of 9")])
 }
