@@ -1,4 +1,5 @@
 // What's around every screen, and the keys that work on all of them.
+import io
 import extra/term_ui as ui
 import ./app { App, Screen }
 import ./look
@@ -7,6 +8,11 @@ import ./rules_screen
 import ./scenarios_screen
 
 pub fn show(edit state: App) {
+  // No key reads from a pipe or a device, which would be empty by now, or would freeze the screen.
+  claim before io.read_text(path, _) {
+    io.stat(path) returned none | some(io.Stat { kind: :file | :folder, .. })
+  }
+
   // A notice stays until the next key.
   ui.intercept_keys(_ => {
     state.notice = none
