@@ -37,15 +37,18 @@ pub type Bench {
 }
 
 pub fn Bench.load(rules_path: Path, scenario_paths: [Path]) -> Bench {
-  rules_document = Document.read(rules_path)
+  Bench(Document.read(rules_path), scenario_paths.map(path => Document.read(path)))
+}
+
+fn Bench.new(take rules_document: Document, scenario_documents: [Document]) -> Bench {
   priorities = rules_document.parse(rules_file.parse)
-  trials = scenario_paths.map(path => Trial(Document.read(path), priorities))
+  trials = scenario_documents.map(file => Trial(file, priorities))
   Bench { rules_document, saved_priorities: priorities, priorities, trials }
 }
 
 // Reads all the files again. An edited cell keeps its edit, unless it has changed in the file too.
 pub fn Bench.reloaded(self) -> Bench {
-  var fresh = Bench.load(@rules_document.path, @trials.map(trial => trial.file.path))
+  var fresh = Bench(@rules_document.reloaded(), @trials.map(trial => trial.file.reloaded()))
   var edited = copy fresh.priorities
   edited.repeat_edits(@saved_priorities, @priorities)
   fresh.try_rules(edited)

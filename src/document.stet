@@ -9,6 +9,13 @@ pub fn Document.read(path: Path) -> Document {
   Document { path, text }
 }
 
+// Reads the file again. A pipe or a device can only be read once, so what it gave is kept.
+pub fn Document.reloaded(self) -> Document {
+  found = io.stat(@path) catch e { fail Mistake { message: e.unquoted() } }
+  if found is some(stat) and stat.kind is not :file | :folder { return self }
+  Document.read(@path)
+}
+
 // The file's name, without its folder.
 pub fn Document.name(self) -> Text {
   whole = @path.display()
