@@ -69,3 +69,8 @@ test "lengths that would run the clock out are refused" {
   expect complaint("9 front start a call for 30000d\n9 front start b call for 30000d")
     == "line 3: the lengths add up to more than a hundred years"
 }
+
+test "a comment doesn't swallow lines that end with just a carriage return" {
+  expect complaint("# A call.\r9 front start mum call\r9 front expect radio playing\r")
+    == "line 2: a line has to end with LF or CR LF, and not with CR alone"
+}
