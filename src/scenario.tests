@@ -74,3 +74,19 @@ test "a comment doesn't swallow lines that end with just a carriage return" {
   expect complaint("# A call.\r9 front start mum call\r9 front expect radio playing\r")
     == "line 2: a line has to end with LF or CR LF, and not with CR alone"
 }
+
+test "however its lines end, a scenario is read whole or refused" {
+  var text = "", ends = List<Text>()
+  for line in ["# A drive.", "0 both start radio music  # on", "1 both stop radio"] {
+    end = each("\n", "\r\n", "\r\r\n", "\n\r", "\r")
+    text.add("{line}{end}")
+    ends.push(end)
+  }
+
+  entries = parse(text) catch _ {
+    expect ends.has("\r")
+    return
+  }
+
+  expect entries.map(entry => entry.at) == [0s, 1s]
+}
