@@ -18,10 +18,19 @@ pub fn words_of(line: Str) -> List<Str> { line.cut('#').0.words().list() }
 // to its failure.
 pub fn each_line(text: Str, handle: fn(Size, [Str]) fails Mistake) {
   for index, line in split_lines(text.trim_prefix("\u{feff}")) {
+    // Otherwise a comment would swallow what an editor shows as the next lines.
+    if line.trim().has('\r') {
+      fail on_line(index, "a line has to end with LF or CR LF, and not with CR alone")
+    }
+
     words = words_of(line)
     if words.is_empty() { continue }
-    handle(index, words) catch e { fail Mistake { message: "line {index + 1}: {e.message}" } }
+    handle(index, words) catch e { fail on_line(index, e.message) }
   }
+}
+
+fn on_line(index: Size, message: Str) -> Mistake {
+  Mistake { message: "line {index + 1}: {message}" }
 }
 
 pub fn read_kind(word: Str) -> Kind {
