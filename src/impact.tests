@@ -35,3 +35,31 @@ test "a change that no expectation notices is still reported, with its time" {
 test "an earlier expiry differs from when it happens, and not from the request" {
   expect impact_on(samples.missed_turn, mended_rules()) == :differs(30s)
 }
+
+test "an edit that only changes the order of a step's expiries changes nothing" {
+  // When mum hangs up, the radio interrupts the direction, and then the office the chime.
+  entries = scenario.parse("""
+    0 front start mum call
+    0 front start belt chime within 1s
+    0 front start left direction within 1s
+    0 front start radio music
+    0 front start office call
+    5 front end mum
+    5 front expect belt expired
+    5 front expect left expired
+    5 front expect radio playing 50
+    5 front expect office playing 50
+    """)
+
+  var saved = Rules {}
+  edit front = saved.for_seats(:front)
+  front.row(:call).treats = [:queue, :mix, :pause, :queue]
+  front.treatment(:chime, :call) = :pause
+  front.treatment(:music, :direction) = :pause
+
+  var edited = copy saved
+  edited.for_seats(:front).treatment(:music, :chime) = :pause
+  (before, after) = (Replay(saved, entries), Replay(edited, entries))
+  expect before.failures.is_empty() and after.failures.is_empty()
+  expect between(before, after) == :same
+}
