@@ -29,5 +29,5 @@ fn first_difference(before: [Step], after: [Step]) -> Duration? {
 
 // This leaves out the checks, which move from one step to another when a timer does.
 fn sound_alike(one: Step, other: Step) -> Bool {
-  one.at == other.at and one.outcomes == other.outcomes
+  one.at == other.at and Set.of(one.outcomes) == Set.of(other.outcomes)
 }
