@@ -91,6 +91,20 @@ test "the scenarios are listed with their verdicts and failures" {
   expect desk.press(down).contains("None.")
 }
 
+test "scenarios with one name in different folders can be told apart" {
+  Fs.files["mon/drive.events"] = copy samples.lost_radio.bytes
+  Fs.files["tue/drive.events"] = copy samples.busy_junction.bytes
+  var desk = Desk()
+  desk.state = App(Bench.load("car.rules", ["mon/drive.events", "tue/drive.events"]))
+  expect desk.press("").contains("mon/drive.events: step 0")
+  expect desk.press(" p").contains("expected by mon/drive.events")
+
+  screen = desk.press("2")
+  for text in ["mon/drive.events ✗", "tue/drive.events ✓", "Failures in mon/drive.events"] {
+    expect screen.contains(text)
+  }
+}
+
 test "Enter replays a scenario, from its first failure if it has one" {
   var desk = Desk()
   expect desk.press("2\r").contains("lost.events: step 9 of 9")
