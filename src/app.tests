@@ -73,3 +73,18 @@ test "the panels and the verdicts are never out of date" (deeds: Deeds) { try_de
 test "a step that's pinned under unsaved edits is still replayed under them" {
   try_deeds([:limit(:front, :direction, 10), :go(7), :pin, each(Deed.undo, Deed.save, Deed.reload)])
 }
+
+type Part = a | b | c
+
+test "no two files are shown by the same name" (first: [Part; 3], others: List<[Part; 3]>) {
+  Fs.files["car.rules"] = copy samples.test_car.bytes
+  var paths = List<Path>()
+  for parts in Set.of([first] + others) {
+    path: Path = "./{parts[0].name}/{parts[1].name}/{parts[2].name}"
+    Fs.files[parts.map(part => part.name).join("/")] = []
+    paths.push(path)
+  }
+
+  trials = Bench.load("car.rules", paths).trials
+  expect Set.of(trials.map(trial => trial.file.name())).size == paths.size
+}
