@@ -28,6 +28,7 @@
 - An expectation isn't a step. It's shown with the last step before it.
 - Times and lengths are in whole milliseconds. Each is at most a hundred years, and so is the total of a scenario's lengths. A share is from 1% to 99%.
 - Lines end with LF or CR LF. A CR in the middle of a line is a mistake in the file.
+- A scenario is shown by its file's name, or by its whole path if another has that name too.
 - A mistake in any file stops the program from starting, with the file, the line and exit code 1. At a reload, what was loaded before is kept.
 - A file may be a pipe. It's read once, kept at a reload, and can't be saved or pinned.
 - Saving the rules changes only the edited cells, and keeps comments. A reload keeps unsaved edits, cell by cell. If someone else has changed the same cell, their value is kept, and the notice names the cell.

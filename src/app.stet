@@ -44,6 +44,8 @@ pub fn App.new(take loaded: Bench) -> App {
 
 pub fn App.trial(self) -> read Trial { @bench.trials[@trial_index] }
 
+pub fn App.trial_name(self) -> Text { @bench.name_of(@trial()) }
+
 pub fn App.steps(self) -> [Step] { @trial().replay.steps }
 
 pub fn App.step(self) -> read Step { @steps()[@step_index] }
@@ -95,7 +97,7 @@ pub fn App.pin_step(edit self) -> Notice {
   text = pin.add_expectations(@trial().file.text, @trial().replay.value, @step_index)
   if text == @trial().file.text { return :done("There's nothing more to pin at this step.") }
   @bench.save_scenario(@trial_index, text) catch e { return :failed("Not pinned: {e.message}") }
-  :done("This step is now expected by {@trial().file.name()}.")
+  :done("This step is now expected by {@trial_name()}.")
 }
 
 pub fn App.reload(edit self) -> Notice {

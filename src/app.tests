@@ -85,6 +85,6 @@ test "no two files are shown by the same name" (first: [Part; 3], others: List<[
     paths.push(path)
   }
 
-  trials = Bench.load("car.rules", paths).trials
-  expect Set.of(trials.map(trial => trial.file.name())).size == paths.size
+  loaded = Bench.load("car.rules", paths)
+  expect Set.of(loaded.trials.map(trial => loaded.name_of(trial))).size == paths.size
 }

@@ -55,6 +55,13 @@ pub fn Bench.reloaded(self) -> Bench {
   fresh
 }
 
+// The name of the scenario's file, or its whole path if another has that name too.
+pub fn Bench.name_of(self, trial: Trial) -> Text {
+  name = trial.file.name()
+  if @trials.count(other => other.file.name() == name) > 1 { return trial.file.path.display() }
+  name
+}
+
 pub fn Bench.has_edits(self) -> Bool { @priorities != @saved_priorities }
 
 // Replays every scenario under these rules, without saving them.

@@ -15,7 +15,7 @@ const columns = [
 
 pub fn show(edit state: App) {
   verdicts(edit state)
-  ui.panel("Failures in {state.trial().file.name()}", () => {
+  ui.panel("Failures in {state.trial_name()}", () => {
     failures = state.trial().replay.failures
     if failures.is_empty() { ui.label("None.", style: look.muted) }
     ui.scroll_list("failures", failures.size, index => ui.text(explain.failure(failures[index])))
@@ -28,7 +28,7 @@ pub fn verdicts(edit state: App) {
     selected = ui.table_list("scenarios", columns, count, state.trial_index, (row, column) => {
       trial = state.bench.trials[row]
       match column {
-        0 => ui.label(trial.file.name())
+        0 => ui.label(state.bench.name_of(trial))
         1 => verdict(trial)
         else => if state.bench.has_edits() { impact_label(trial.impact) }
       }
