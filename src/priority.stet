@@ -146,8 +146,22 @@ pub fn lowest_share(table: Table, among: [Holder], sound: Sound) -> Percent? {
   lowest
 }
 
-// **No circle.** Whatever the table says, if each waiting source has a reason, as in every Zone,
-// then some source has the speakers.
+// **No circle.** In a chain of sources that each silence the next, the last never silences the
+// first.
+pub proof fn no_circle(table: Table, chain: [Sound]) {
+  require chain.size > 0
+  require every index in 1..chain.size { silences(table, chain[index - 1], chain[index]) }
+
+  claim not silences(table, chain[chain.size - 1], chain[0])
+  claim if chain[chain.size - 1].turn is some(last) {
+    chain[0].turn is some(first) and last <= first
+  }
+
+  if chain.size > 1 { no_circle(table, chain[..chain.size - 1]) }
+}
+
+// **Something plays.** Whatever the table says, if each waiting source has a reason, as in every
+// Zone, then some source has the speakers.
 pub proof fn something_plays(table: Table, sounds: Sounds) {
   require not sounds.is_empty()
   require every _, sound in sounds {
