@@ -236,6 +236,16 @@ pub fn Zone.apply(edit self, event: Event) -> List<Change> {
       })
   }
 
+  // **The newcomer wins.** A source that begins now is later than every one that began earlier,
+  // so it's the one that plays, if the two pause each other.
+  claim every name, sound in @sounds {
+    if sound.turn is some(turn) and (starts(event, name) or (old @sounds)[name].turn is none) {
+      every _, other in old @sounds {
+        if other.turn is some(earlier) { earlier < turn }
+      }
+    }
+  }
+
   // **The user's setting.** It's whatever the latest volume event said.
   claim every kind: Kind {
     @setting(kind)
@@ -362,6 +372,7 @@ fn settle(
   }
 
   claim is_fair_progress(table, old sounds, sounds, now)
+  claim begin_from(old sounds, sounds, old next_turn)
   claim take_turns(table, sounds, next_turn)
   claim reports(old sounds, sounds, old over, over, :expired)
 
@@ -369,12 +380,20 @@ fn settle(
     invariant if is_settled(table, old sounds, now) { identical(sounds, old sounds) }
     invariant reports(old sounds, sounds, old over, over, :expired)
     invariant is_fair_progress(table, old sounds, sounds, now)
+    invariant next_turn >= old next_turn and begin_from(old sounds, sounds, old next_turn)
     invariant take_turns(table, sounds, next_turn)
 
     drop_expired(edit sounds, table, now, edit over)
     name = first_free(sounds, table) else return
     sounds[name].turn = next_turn
     next_turn += 1
+  }
+}
+
+// Each source that has begun meanwhile has this turn, or a later one.
+spec fn begin_from(before: Sounds, after: Sounds, first_turn: Int) -> Bool {
+  every name, sound in after {
+    if sound.turn is some(turn) { turn >= first_turn or before.get(name)?.turn == turn }
   }
 }
 
