@@ -66,6 +66,7 @@ pub type Zone {
   claim have_time_left(@sounds)
 
   claim take_turns(@table, @sounds, @next_turn)
+  claim begin_in_order(@sounds)
 
 // No source is ready to begin or to expire.
 spec fn is_settled(table: Table, sounds: Sounds, now: Duration) -> Bool {
@@ -110,6 +111,58 @@ proof fn still_take_turns(table: Table, before: Sounds, after: Sounds, next_turn
   }
 
   claim take_turns(table, after, next_turn)
+}
+
+spec fn is_ahead(sounds: Sounds, name: Text, other: Text) -> Bool {
+  sounds.position(name) is some(first) and sounds.position(other) is some(second) and first < second
+}
+
+// The sources that remain are in the same order, except that the newcomer is at the back.
+spec fn keeps_order(before: Sounds, after: Sounds, newcomer: Text?) -> Bool {
+  opaque
+  every name, _ in after {
+    (before.has(name) or name == newcomer) and every other, _ in after {
+      is_ahead(after, name, other)
+        == (name != newcomer and (other == newcomer or is_ahead(before, name, other)))
+    }
+  }
+}
+
+proof fn still_keeps_order(first: Sounds, second: Sounds, third: Sounds, newcomer: Text?) {
+  require keeps_order(first, second, newcomer), keeps_order(second, third, none)
+
+  claim keeps_order(first, third, newcomer)
+}
+
+// A source that has begun did so after each of its kind that's ahead of it.
+spec fn begin_in_order(sounds: Sounds) -> Bool {
+  opaque
+  every name, sound in sounds {
+    every other_name, other in sounds {
+      if sound.turn is some(turn)
+          and other.kind == sound.kind
+          and is_ahead(sounds, other_name, name) {
+        other.turn is some(earlier) and earlier < turn
+      }
+    }
+  }
+}
+
+proof fn still_begin_in_order(before: Sounds, after: Sounds, newcomer: Text?) {
+  require begin_in_order(before), keeps_order(before, after, newcomer)
+  require every name, sound in after {
+    if name == newcomer {
+      sound.turn is none
+    } else {
+      before.get(name) is some(was) and was.kind == sound.kind and was.turn == sound.turn
+    }
+  }
+
+  claim begin_in_order(after)
+}
+
+spec fn newcomer_of(event: Event) -> Text? {
+  if event is :start(name, _) { name } else { none }
 }
 
 spec fn starts(event: Event, name: Text) -> Bool { event is :start(started, _) and started == name }
@@ -246,6 +299,10 @@ pub fn Zone.apply(edit self, event: Event) -> List<Change> {
     }
   }
 
+  // **No jumping the queue.** Sources stay in the order of their requests, and those of one kind
+  // begin in that order.
+  claim keeps_order(old @sounds, @sounds, newcomer_of(event))
+
   // **The user's setting.** It's whatever the latest volume event said.
   claim every kind: Kind {
     @setting(kind)
@@ -285,6 +342,7 @@ pub fn Zone.apply(edit self, event: Event) -> List<Change> {
   }
 
   proof still_take_turns(@table, old @sounds, @sounds, @next_turn)
+  proof still_begin_in_order(old @sounds, @sounds, newcomer_of(event))
 
   // No source has begun yet, so none is newly silenced.
   spec unsettled = @sounds
@@ -298,6 +356,7 @@ pub fn Zone.apply(edit self, event: Event) -> List<Change> {
   prove if is_quiet { first.first() is none }
   prove if is_quiet { is_settled(@table, unsettled, @now) }
   settle(edit @sounds, edit @next_turn, @table, @now, edit over)
+  proof still_keeps_order(old @sounds, unsettled, @sounds, newcomer_of(event))
   prove every change in first { is_right_ending(old self, event, self, change) }
   prove every name, _ in unsettled {
     @sounds.has(name) or is_right_ending(old self, event, self, Change { name, status: :expired })
@@ -326,6 +385,7 @@ fn pass_time(edit sounds: Sounds, table: Table, now: Duration, time: Duration) -
   }
 
   claim have_time_left(sounds)
+  claim keeps_order(old sounds, sounds, none)
   claim every name, _ in old sounds { sounds.has(name) or lists(result, name) }
   claim every change in result {
     not sounds.has(change.name)
@@ -355,6 +415,7 @@ fn settle(
   edit over: List<Change>,
 ) {
   proved require take_turns(table, sounds, next_turn)
+  proved require begin_in_order(sounds)
   proved require every _, sound in sounds {
     if sound.turn is none { not is_overdue(sound, now) }
   }
@@ -372,6 +433,7 @@ fn settle(
   }
 
   claim is_fair_progress(table, old sounds, sounds, now)
+  claim keeps_order(old sounds, sounds, none) and begin_in_order(sounds)
   claim begin_from(old sounds, sounds, old next_turn)
   claim take_turns(table, sounds, next_turn)
   claim reports(old sounds, sounds, old over, over, :expired)
@@ -381,6 +443,8 @@ fn settle(
     invariant reports(old sounds, sounds, old over, over, :expired)
     invariant is_fair_progress(table, old sounds, sounds, now)
     invariant next_turn >= old next_turn and begin_from(old sounds, sounds, old next_turn)
+    invariant keeps_order(old sounds, sounds, none)
+    invariant begin_in_order(sounds)
     invariant take_turns(table, sounds, next_turn)
 
     drop_expired(edit sounds, table, now, edit over)
@@ -443,7 +507,11 @@ fn deadline(table: Table, request: Request, now: Duration) -> Duration? {
 }
 
 // Keeps the others in order, since that's the order of the queue.
-fn remove(edit sounds: Sounds, name: Str) { sounds.retain((other, _) => other != name) }
+fn remove(edit sounds: Sounds, name: Str) {
+  claim keeps_order(old sounds, sounds, none)
+
+  sounds.retain((other, _) => other != name)
+}
 
 fn drop_expired(edit sounds: Sounds, table: Table, now: Duration, edit over: List<Change>) {
   claim every name, sound in sounds { (old sounds).get(name) == sound }
@@ -452,6 +520,7 @@ fn drop_expired(edit sounds: Sounds, table: Table, now: Duration, edit over: Lis
   }
 
   claim reports(old sounds, sounds, old over, over, :expired)
+  claim keeps_order(old sounds, sounds, none)
 
   holders = priority.holders(sounds)
   for name, sound in sounds {
@@ -487,6 +556,7 @@ fn play_for(
   proved require have_time_left(sounds)
 
   claim reports(old sounds, sounds, old over, over, :ended)
+  claim keeps_order(old sounds, sounds, none)
   claim every name, sound in sounds {
     (old sounds).get(name) is some(was) and sound == Sound { ..was, remaining: sound.remaining }
   }
@@ -528,6 +598,12 @@ fn play_for(
 
 // The source that has waited longest, of those that nothing holds back.
 fn first_free(sounds: Sounds, table: Table) -> Text? {
+  claim every name, sound in sounds {
+    if result is some(chosen) and is_ahead(sounds, name, chosen) and sound.turn is none {
+      is_silenced(table, sounds, sound)
+    }
+  }
+
   claim if result is some(name) {
     sounds.get(name) is some(sound) and sound.turn is none and not is_silenced(table, sounds, sound)
   } else {
