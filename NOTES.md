@@ -1,10 +1,12 @@
 # Notes
 
 ## Open questions
-- **Is a direction cut off if it's still being spoken at its deadline?** Here it may finish. But it never begins or resumes at or after its deadline, so it expires as soon as something interrupts it.
+- **Is a direction cut off if it's still being spoken at its deadline?** Here it may finish. But it never begins or resumes at or after its deadline, so it expires as soon as something interrupts it. That leaves a way to lose the radio, even with `expires 10s`: a direction that nothing ends resumes after a 5-second call, and holds the radio for good. Cutting it off at its deadline would mend that, but would cut long directions short.
 - **Does a paused source keep holding others back?** Here it does, until it's over. A radio that a direction paused stays paused while a call interrupts that direction.
+- **Does that go for a source that has never been heard?** Here it does, if it took the speakers and lost them in the same step. A direction that's waiting when one call gives way to the next counts as paused, and holds chimes back until it expires. It could stay waiting instead.
 - **May a source play again after the user has stopped it?** Only if the event list starts it again, which counts as a new request and not as resuming.
 - **Is a source that's sent to both seats one stream or two?** Here it's two. The front and the rear each pause, finish and expire it by themselves.
+- **Can thousands of sources be there at once?** Here a replay is built for up to about a thousand, and beyond that its time and memory grow with the square of their number (see README.md). More would need a different design, or a limit.
 
 ## Rules that must always hold
 1. A source resumes only when every reason for pausing it has ended.
