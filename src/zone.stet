@@ -448,6 +448,9 @@ fn settle(
     invariant take_turns(table, sounds, next_turn)
 
     drop_expired(edit sounds, table, now, edit over)
+
+    // Without this step, the proof needs a long search.
+    prove is_fair_progress(table, old sounds, sounds, now)
     name = first_free(sounds, table) else return
     sounds[name].turn = next_turn
     next_turn += 1
