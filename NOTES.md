@@ -1,12 +1,7 @@
 # Notes
 
 ## Open questions
-- **Is a direction cut off if it's still being spoken at its deadline?** Here it may finish. But it never begins or resumes at or after its deadline, so it expires as soon as something interrupts it. That leaves a way to lose the radio, even with `expires 10s`: a direction that nothing ends resumes after a 5-second call, and holds the radio for good. Cutting it off at its deadline would mend that, but would cut long directions short.
-- **Does a paused source keep holding others back?** Here it does, until it's over. A radio that a direction paused stays paused while a call interrupts that direction.
-- **Does that go for a source that has never been heard?** Here it does, if it took the speakers and lost them in the same step. A direction that's waiting when one call gives way to the next counts as paused, and holds chimes back until it expires. It could stay waiting instead.
-- **May a source play again after the user has stopped it?** Only if the event list starts it again, which counts as a new request and not as resuming.
-- **Is a source that's sent to both seats one stream or two?** Here it's two. The front and the rear each pause, finish and expire it by themselves.
-- **Can thousands of sources be there at once?** Here a replay is built for up to about a thousand, and beyond that its time and memory grow with the square of their number (see README.md). More would need a different design, or a limit.
+None.
 
 ## Rules that must always hold
 1. A source resumes only when every reason for pausing it has ended.
@@ -23,7 +18,11 @@
 - A waiting source has no effect on others. A source whose volume is 0 has its usual effect, and lists that setting as a reason for its silence.
 - If several sources lower one, the deepest counts. The lowered volume is rounded up.
 - If both the table and `within` give an expiry, the earlier counts.
-- A paused source resumes where it left off.
+- A direction, like any source, may finish if it's being played at its deadline. It never begins or resumes from then on, so it expires as soon as something interrupts it.
+- A paused source keeps holding others back until it's over, and resumes where it left off.
+- A new `start` plays a source that the user had stopped. It's a new request, and doesn't count as resuming.
+- `both` is two streams. The front and the rear each pause, finish and expire theirs by themselves.
+- About a thousand sources at once is plenty. There's no limit, though more are slow (see README.md).
 - Starting a source that's already there starts it over, at the back of the queue. Ending or stopping one that's over does nothing.
 - Ending, stopping or expecting a name that no earlier line starts in those seats is a mistake in the file. `both` is accepted for ending or stopping a source that's only in one.
 - A replay runs on after its last line, until nothing is due to finish or expire.

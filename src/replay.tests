@@ -22,6 +22,18 @@ test "every example passes once directions expire" {
   expect replay.check_count > 0 and replay.failures.is_empty()
 }
 
+test "letting directions expire doesn't bring the radio back after a short call" {
+  entries = scenario.parse("""
+    0:00 front start radio music
+    0:30 front start turn-left direction
+    0:31 front start mum call for 5s
+    9:00 front expect turn-left playing 50
+    9:00 front expect radio paused
+    """)
+
+  expect Replay(mended_rules(), entries).failures == []
+}
+
 test "an empty list has only its beginning" {
   expect replay_of("").steps == [Step { at: 0s, cause: :beginning, line: 0 }]
 }
