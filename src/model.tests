@@ -1,5 +1,6 @@
 // Compares a Zone, and a whole Replay, with a slow model that works the other way round: each
 // source stores who has paused it, and time goes by a second at a time.
+import arrays
 import ./pin
 import ./replay { Replay }
 import ./rules { Kind, Row, Rules, Seats, Table, Treatment }
@@ -79,11 +80,21 @@ fn Model.begin(edit self, index: Size) {
   @sources[index].has_begun = true
 }
 
+fn Model.is_free(self, source: Source) -> Bool {
+  not source.has_begun and @held_by(source).is_empty()
+}
+
+fn Model.gives_way(self, source: Source) -> Bool {
+  rivals = @sources.filter(other => other.name != source.name and @is_free(other))
+  rivals.any(other => @cell(other, source) == :pause and @cell(source, other) is :mix | :lower(_))
+}
+
 fn Model.settle(edit self) {
   loop {
     @expire()
-    next = @sources.find_where(source => not source.has_begun and @held_by(source).is_empty())
-    @begin(next else return)
+    earliest = @sources.find_where(source => @is_free(source)) else return
+    next = @sources.find_where(source => @is_free(source) and not @gives_way(source))
+    @begin(next else earliest)
   }
 }
 
@@ -159,9 +170,9 @@ fn table_of(rows: [ModelRow; 4]) -> Table {
   table
 }
 
-test "a zone agrees with the model, for any table" (rows: [ModelRow; 4], moves: List<[Move; 4]>) {
+fn expect_agreement(rows: [ModelRow; 4], moves: [Move]) {
   var real = Zone.new(table_of(rows)), model = Model { rows }
-  for move in moves.flat_map(group => copy group[..]) {
+  for move in moves {
     model.over.clear()
     model.make(move)
     over = make_in_zone(edit real, move)
@@ -172,6 +183,47 @@ test "a zone agrees with the model, for any table" (rows: [ModelRow; 4], moves: 
       names = model.held_by(source) + source.lowered_by.map(((name, _)) => name)
       expect real.reasons(real.sounds[source.name.name]).map(reason => reason.name).sorted()
         == names.map(name => "{name}").sorted()
+    }
+  }
+}
+
+test "a zone agrees with the model, for any table" (rows: [ModelRow; 4], moves: List<[Move; 4]>) {
+  expect_agreement(rows, moves.flat_map(group => copy group[..]))
+}
+
+test "a zone agrees with the model when one ending frees many sources" (
+  drawn: [ModelRow; 4],
+  first: Kind,
+  queued: [Kind; 4],
+  later: [Move; 4],
+) {
+  var rows = drawn, moves: List<Move> = [:start(:a, first, none, none)]
+  rows[Int(first)].treats = [:queue; 4]
+  for index, kind in queued { moves.push(:start(Name.all[index + 1], kind, none, none)) }
+  expect_agreement(rows, moves + [:end(:a)] + later[..])
+}
+
+// Only sources that pause one another, or an expiry partway through a step, can excuse that.
+test "no source is paused before it's heard, if kinds only pause those of a lower rank" (
+  treats: [[Treatment; 4]; 4],
+  ranks: [u8; 4],
+  groups: List<[(Name, Kind?); 8]>,
+) {
+  var rows = arrays.map(treats, row => ModelRow { treats: row, expires: none })
+  for holder, edit row in rows {
+    for other, edit treatment in row.treats {
+      if treatment is :pause and ranks[holder] <= ranks[other] { treatment = :queue }
+    }
+  }
+
+  var real = Zone.new(table_of(rows)), heard = Set<Text>()
+  for (name, started) in groups.flat_map(group => copy group[..]) {
+    move: Move = if started is some(kind) { :start(name, kind, none, none) } else { :end(name) }
+    _ = make_in_zone(edit real, move)
+    heard.swap_remove(name.name)
+    for position, status in real.statuses() {
+      if status is :playing(_) | :lowered(_) { heard.add(real.sounds.key_at(position)) }
+      expect status is not :paused or heard.has(real.sounds.key_at(position))
     }
   }
 }

@@ -30,6 +30,20 @@ pub spec fn is_silenced(table: Table, sounds: Sounds, sound: Sound) -> Bool {
   any _, other in sounds { silences(table, other, sound) }
 }
 
+// It's waiting, and nothing that has begun holds it back.
+pub spec fn is_free(table: Table, sounds: Sounds, sound: Sound) -> Bool {
+  sound.turn is none and not is_silenced(table, sounds, sound)
+}
+
+// A free source would pause this one, which would neither pause nor queue it in return.
+pub spec fn gives_way(table: Table, sounds: Sounds, sound: Sound) -> Bool {
+  any _, other in sounds {
+    is_free(table, sounds, other)
+      and table.treatment(other.kind, sound.kind) is :pause
+      and table.treatment(sound.kind, other.kind) is not :pause | :queue
+  }
+}
+
 pub spec fn lowers(table: Table, other: Sound, sound: Sound) -> Bool {
   (some(other_turn), some(turn)) = (other.turn, sound.turn) else return false
   table.treatment(other.kind, sound.kind) is :lower(_)

@@ -3,7 +3,7 @@
 // Neither "paused" nor a lowered volume is ever stored. Both are worked out from the sources that
 // are there and the user's setting, so there's nothing to forget to put back.
 import ./priority {
-  Holder, Sound, Sounds, are_newest, is_deepest_share, is_lowered, is_overdue, is_silenced, lowers,
+  Holder, Sound, Sounds, are_newest, gives_way, is_deepest_share, is_free, is_lowered, is_overdue, is_silenced, lowers,
   silences,
 }
 import ./rules { Kind, Percent, Table, Treatment }
@@ -612,6 +612,13 @@ fn first_free(sounds: Sounds, table: Table) -> Text? {
   } else {
     every _, sound in sounds {
       if sound.turn is none { is_silenced(table, sounds, sound) }
+    }
+  }
+
+  // **Giving way.** A source that gives way never begins ahead of a free one that doesn't.
+  claim if result is some(chosen) and gives_way(table, sounds, sounds[chosen]) {
+    every _, sound in sounds {
+      if is_free(table, sounds, sound) { gives_way(table, sounds, sound) }
     }
   }
 
