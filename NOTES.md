@@ -11,11 +11,16 @@ None.
 5. Each silent source lists all that's holding it back, and it plays as soon as nothing is.
 6. Sources never hold each other back in a circle, whatever the table says.
 7. Saving never overwrites a change that someone else made to the file.
+8. A waiting source that gives way never begins ahead of a free one that doesn't.
+9. Sources of one kind begin in the order of their requests.
 
 ## Other rules
 - Lines with the same time happen in the file's order, after any source that finishes or expires at that time. So a call that ends exactly at a direction's deadline doesn't let it through.
-- Waiting sources are tried in the order of their requests, and one that's still held doesn't block those behind it. A source can take the speakers and be paused by the next in the same step.
-- A waiting source has no effect on others. A source whose volume is 0 has its usual effect, and lists that setting as a reason for its silence.
+- A waiting source is *free* if nothing that has begun holds it back. A free source *gives way* if another free source's kind pauses its kind, while its own kind neither pauses nor queues the other's.
+- In each of the seats, the earliest request among the free sources that don't give way begins. If they all give way, the earliest of them all does. That's decided afresh after each one begins, until none is free. So a source can still begin and be paused in one step, as when two kinds pause each other.
+- Two lines with the same time are two steps, so nothing gives way to a source that hasn't been started yet.
+- A waiting source keeps its place in the queue, its length and its deadline, and one that's held has no effect on others.
+- A source whose volume is 0 has its usual effect, and lists that setting as a reason for its silence.
 - If several sources lower one, the deepest counts. The lowered volume is rounded up.
 - If both the table and `within` give an expiry, the earlier counts.
 - A direction, like any source, may finish if it's being played at its deadline. It never begins or resumes from then on, so it expires as soon as something interrupts it.

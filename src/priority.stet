@@ -97,6 +97,11 @@ pub fn effect(table: Table, holder: Holder, sound: Sound) -> Treatment {
   if applies { treatment } else { :mix }
 }
 
+// If a source of each kind is free, the `other` gives way, since it would only begin to be paused.
+pub fn outranks(table: Table, kind: Kind, other: Kind) -> Bool {
+  table.treatment(kind, other) is :pause and table.treatment(other, kind) is :mix | :lower(_)
+}
+
 // The newest holder of each kind. An older one has no effect that this one lacks, so these few
 // decide every status, however many sources have piled up.
 pub fn holders(sounds: Sounds) -> List<Holder> {

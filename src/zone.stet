@@ -3,8 +3,8 @@
 // Neither "paused" nor a lowered volume is ever stored. Both are worked out from the sources that
 // are there and the user's setting, so there's nothing to forget to put back.
 import ./priority {
-  Holder, Sound, Sounds, are_newest, gives_way, is_deepest_share, is_free, is_lowered, is_overdue, is_silenced, lowers,
-  silences,
+  Holder, Sound, Sounds, are_newest, gives_way, is_deepest_share, is_free, is_lowered, is_overdue,
+  is_silenced, lowers, silences,
 }
 import ./rules { Kind, Percent, Table, Treatment }
 import ./timing { Span }
@@ -451,7 +451,7 @@ fn settle(
 
     // Without this step, the proof needs a long search.
     prove is_fair_progress(table, old sounds, sounds, now)
-    name = first_free(sounds, table) else return
+    name = next_to_begin(sounds, table) else return
     sounds[name].turn = next_turn
     next_turn += 1
   }
@@ -599,20 +599,12 @@ fn play_for(
   sounds.retain((_, sound) => not (sound.remaining is some(left) and left <= 0s))
 }
 
-// The source that has waited longest, of those that nothing holds back.
-fn first_free(sounds: Sounds, table: Table) -> Text? {
-  claim every name, sound in sounds {
-    if result is some(chosen) and is_ahead(sounds, name, chosen) and sound.turn is none {
-      is_silenced(table, sounds, sound)
-    }
-  }
-
-  claim if result is some(name) {
-    sounds.get(name) is some(sound) and sound.turn is none and not is_silenced(table, sounds, sound)
+// The earliest of the free sources that don't give way, or of them all if they all do.
+fn next_to_begin(sounds: Sounds, table: Table) -> Text? {
+  claim if result is some(chosen) {
+    sounds.get(chosen) is some(sound) and is_free(table, sounds, sound)
   } else {
-    every _, sound in sounds {
-      if sound.turn is none { is_silenced(table, sounds, sound) }
-    }
+    every _, sound in sounds { not is_free(table, sounds, sound) }
   }
 
   // **Giving way.** A source that gives way never begins ahead of a free one that doesn't.
@@ -622,9 +614,53 @@ fn first_free(sounds: Sounds, table: Table) -> Text? {
     }
   }
 
+  // A free source is only passed over if it gives way, and for one that doesn't.
+  claim every name, sound in sounds {
+    if result is some(chosen) and is_ahead(sounds, name, chosen) and is_free(table, sounds, sound) {
+      gives_way(table, sounds, sound) and not gives_way(table, sounds, sounds[chosen])
+    }
+  }
+
+  free = free_kinds(sounds, table)
+  if free.is_empty() { return none }
+  foremost = free.filter(kind => not free.any(other => priority.outranks(table, other, kind)))
+  prove every _, sound in sounds {
+    if is_free(table, sounds, sound) { foremost.has(sound.kind) != gives_way(table, sounds, sound) }
+  }
+
+  first_waiting(sounds, if foremost.is_empty() { free } else { foremost })
+}
+
+// The kinds that have a free source. Of one kind, the waiting sources are all free or all held.
+fn free_kinds(sounds: Sounds, table: Table) -> List<Kind> {
+  claim every kind: Kind {
+    result.has(kind)
+      == any _, sound in sounds { sound.kind == kind and is_free(table, sounds, sound) }
+  }
+
   holders = priority.holders(sounds)
+  var kinds = List<Kind>()
+  for _, sound in sounds {
+    if sound.turn is not none or kinds.has(sound.kind) { continue }
+    if not priority.is_held(table, holders, sound) { kinds.push(sound.kind) }
+  }
+
+  kinds
+}
+
+fn first_waiting(sounds: Sounds, kinds: [Kind]) -> Text? {
+  claim if result is some(first) {
+    sounds.get(first) is some(sound) and sound.turn is none and kinds.has(sound.kind)
+  }
+
+  claim every name, sound in sounds {
+    if sound.turn is none and kinds.has(sound.kind) {
+      result is some(first) and not is_ahead(sounds, name, first)
+    }
+  }
+
   for name, sound in sounds {
-    if sound.turn is none and not priority.is_held(table, holders, sound) { return name }
+    if sound.turn is none and kinds.has(sound.kind) { return name }
   }
 
   none
