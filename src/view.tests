@@ -1,7 +1,9 @@
 // These tests type into the whole interface, with no terminal and with the examples on a fake disk.
 import system { FakeDisk }
 import ./bench { Bench }
+import ./explain
 import ./samples
+import ./timing
 
 const up = "\x1b[A"
 const down = "\x1b[B"
@@ -231,6 +233,77 @@ test "r reads a scenario again, and keeps what it had if that's damaged" {
 
   Fs.files["lost.events"] = copy "0 both start radio music".bytes
   expect desk.press("r").contains("step 1 of 1")
+}
+
+// Returns the screen after a reload that finds this text in lost.events.
+fn Desk.reload(edit self, text: Str) -> Text {
+  Fs.files["lost.events"] = copy text.bytes
+  @press("r")
+}
+
+fn Desk.step_words(self) -> Text {
+  "{timing.format_time(@state.step().at)} {explain.cause(@state.step())}"
+}
+
+test "r stays on a step whose line has moved, and goes back if it's deleted" {
+  var text: Text = """
+    0:00 front start radio music
+    0:05 front start mum call
+    0:06 front start turn-left direction for 3s
+    0:07 front start office call
+    0:10 front end mum
+    0:12 front start low-fuel chime for 1s
+    0:30 front end office
+    """
+
+  var desk = Desk()
+  _ = desk.reload(text)
+  _ = desk.press(right.repeat(5))
+
+  text = "# A note.\n{text}"
+  expect desk.reload(text).contains("step 5 of") and desk.step_words() == "0:10 mum ends"
+  text = text.replace("radio music\n", "radio music\n0:01 front volume music 40\n")
+  expect desk.reload(text).contains("step 6 of") and desk.step_words() == "0:10 mum ends"
+  text = text.replace("0:10 front end mum\n", "")
+  expect desk.reload(text).contains("step 5 of") and desk.step_words() == "0:07 office starts"
+}
+
+test "r tells two steps with the same time apart" {
+  text = """
+    0:05 front start mum call
+    0:06 front start turn-left direction for 3s
+    0:10 front end mum
+    0:10 front start office call
+    """
+
+  var desk = Desk()
+  index = each(3, 4)
+  _ = desk.reload(text)
+  _ = desk.press(right.repeat(index))
+  expect desk.reload("# A note.\n".repeat(3) + text).contains("step {index} of 4")
+  expect desk.reload(text).contains("step {index} of 4")
+}
+
+test "r stays where a source finishes, for as long as it finishes then" {
+  text = """
+    0:00 front start belt chime for 2s
+    0:00 rear start door chime for 3s
+    0:02 front start radio music
+    """
+
+  var desk = Desk()
+  _ = desk.reload(text)
+  _ = desk.press(right.repeat(3))
+  _ = desk.reload("# A note.\n{text}")
+  expect desk.step_words() == "0:02 belt finishes"
+  _ = desk.reload(text.replace("3s", "2s"))
+  expect desk.step_words() == "0:02 belt finishes, door finishes"
+  _ = desk.reload(text)
+  expect desk.step_words() == "0:02 belt finishes"
+
+  // Another source's finishing at that time isn't the same step.
+  _ = desk.reload(text.replace("2s", "1s").replace("3s", each("2s", "3s")))
+  expect desk.step_words() == "0:02 radio starts"
 }
 
 test "any keys on a screen of any size leave files that load" (
