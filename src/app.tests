@@ -74,6 +74,50 @@ test "a step that's pinned under unsaved edits is still replayed under them" {
   try_deeds([:limit(:front, :direction, 10), :go(7), :pin, each(Deed.undo, Deed.save, Deed.reload)])
 }
 
+// There are so few of these that lines are often identical, or coincide with a timer.
+table Happening | words: Str {
+  call          | "front start mum call for 2s"
+  chime         | "both start belt chime for 1s"
+  stop          | "front stop radio"
+}
+
+type Padding = nothing | comment | blank | expectation
+
+// An event, and what's above it in each of two versions of the file.
+data Line { is_later: Bool, happening: Happening, paddings: [[Padding; 2]; 2] }
+
+fn write_version(lines: [Line], version: Size) {
+  var text = "0 front start radio music\n", now = 0
+  for line in lines {
+    if line.is_later { now += 1 }
+    for padding in line.paddings[version] {
+      text.add(match padding {
+        :nothing => ""
+        :comment => "# A note.\n"
+        :blank => "\n"
+        :expectation => "{now} front expect radio playing\n"
+      })
+    }
+
+    text.add("{now} {line.happening.words}\n")
+  }
+
+  Fs.files["drive.events"] = text.into_bytes()
+}
+
+test "comments, blank lines and expectations never move my place at a reload" (lines: [Line; 8]) {
+  Fs.files["car.rules"] = copy samples.test_car.bytes
+  write_version(lines, 0)
+  loaded = App(Bench.load("car.rules", ["drive.events"]))
+  write_version(lines, 1)
+  for index, step in loaded.steps() {
+    var state = copy loaded
+    state.go_to_step(index)
+    expect state.reload() is :done(_)
+    expect state.step_index == index and state.step().cause == step.cause
+  }
+}
+
 type Part = a | b | c
 
 test "no two files are shown by the same name" (first: [Part; 3], others: List<[Part; 3]>) {
