@@ -13,6 +13,7 @@ None.
 7. Saving never overwrites a change that someone else made to the file.
 8. A waiting source that gives way never begins ahead of a free one that doesn't.
 9. Sources of one kind begin in the order of their requests.
+10. Adding or removing comments, blank lines or expectations never moves my place at a reload.
 
 ## Other rules
 - Lines with the same time happen in the file's order, after any source that finishes or expires at that time. So a call that ends exactly at a direction's deadline doesn't let it through.
@@ -36,6 +37,7 @@ None.
 - Lines end with LF or CR LF. A CR in the middle of a line is a mistake in the file.
 - A scenario is shown by its file's name, or by its whole path if another has that name too.
 - A mistake in any file stops the program from starting, with the file, the line and exit code 1. At a reload, what was loaded before is kept.
+- A reload keeps me on the same step if it still happens at that time, and otherwise goes to the last step at or before that time. A line is the same if its time, seats and whole event are, and identical lines go by count. A step at which sources finish or expire is the same if any of them still does so then.
 - A file may be a pipe. It's read once, kept at a reload, and can't be saved or pinned.
 - Saving the rules changes only the edited cells, and keeps comments. A reload keeps unsaved edits, cell by cell. If someone else has changed the same cell, their value is kept, and the notice names the cell.
 - `p` saves at once, and pins every source that the panels list, even one that's over, under the rules as edited. It refuses a step at which an expectation fails.

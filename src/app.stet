@@ -101,10 +101,10 @@ pub fn App.pin_step(edit self) -> Notice {
 }
 
 pub fn App.reload(edit self) -> Notice {
-  place = @step().place()
+  earlier = @trial().replay
   (saved, edited) = (@bench.saved_priorities, @bench.priorities)
   @bench = @bench.reloaded() catch e { return :failed("Not reloaded: {e.message}") }
-  @show_step(@trial().replay.index_at(place))
+  @show_step(@trial().replay.find_again(earlier.value, @step_index))
 
   lost = cell.all.filter(each => {
     each.word(edited) != each.word(saved) and each.word(edited) != each.word(@bench.priorities)

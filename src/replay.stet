@@ -28,6 +28,14 @@ pub data Step {
 // A time and a line. No two steps have the same, and they only go up.
 pub fn Step.place(self) -> (Duration, Size) { (@at, @line) }
 
+// The same thing happens at the same time: an event, or some source's finishing or expiring.
+fn Step.is_like(self, other: Step) -> Bool {
+  if @at != other.at or @cause != other.cause { return false }
+  if @cause is not :timer { return true }
+  endings = Set.of(@outcomes.filter(outcome => outcome.status.is_over()))
+  other.outcomes.any(outcome => endings.has(outcome))
+}
+
 pub fn Step.has_failure(self) -> Bool { @checks.any(check => not check.passes()) }
 
 // The first step is always the beginning, when nothing is playing.
@@ -167,6 +175,20 @@ pub fn Replay.new(priorities: Rules, entries: [Entry]) -> Replay {
 // The index of the last step that's at or before this place.
 pub fn Replay.index_at(self, place: (Duration, Size)) -> Size {
   @steps.partition_point(step => step.place() <= place) - 1
+}
+
+// The index here of a step of `earlier`, whose lines may have moved since. Of steps that are alike,
+// it's the same one by count. If that no longer happens, it's the last step at or before its time.
+pub fn Replay.find_again(self, earlier: Replay, earlier_index: Size) -> Size {
+  wanted = earlier.steps[earlier_index]
+  var to_skip = earlier.steps[..earlier_index].count(step => step.is_like(wanted))
+  for index, step in @steps {
+    if not step.is_like(wanted) { continue }
+    if to_skip == 0 { return index }
+    to_skip -= 1
+  }
+
+  @steps.partition_point(step => step.at <= wanted.at) - 1
 }
 
 // The car just after the step at this index.

@@ -284,6 +284,15 @@ test "r tells two steps with the same time apart" {
   expect desk.reload(text).contains("step {index} of 4")
 }
 
+test "r counts identical lines, and goes to the last step at that time if too few are left" {
+  (same, other) = ("5 front volume music 10\n", "5 rear volume music 10\n")
+  var desk = Desk()
+  _ = desk.reload(same.repeat(3))
+  _ = desk.press(right.repeat(2))
+  expect desk.reload(other + same.repeat(3)).contains("step 3 of 4")
+  expect desk.reload(same + other.repeat(3) + "6 front volume music 10").contains("step 4 of 5")
+}
+
 test "r stays where a source finishes, for as long as it finishes then" {
   text = """
     0:00 front start belt chime for 2s
