@@ -107,6 +107,42 @@ test "scenarios with one name in different folders can be told apart" {
   }
 }
 
+// Loads scenarios with these names and texts.
+fn desk_with(scenarios: [(Text, Text)], width: Int) -> Desk {
+  var paths = List<Path>()
+  for (name, text) in scenarios {
+    Fs.files[name] = copy text.bytes
+    paths.push("./{name}")
+  }
+
+  Desk { state: App(Bench.load("car.rules", paths)), session: ui.Session.new((width, 24)) }
+}
+
+fn long_name(run: Int) -> Text { "2027-01-07-test-car-motorway-north-run-{run}.events" }
+
+fn desk_with_long_names(width: Int) -> Desk {
+  desk_with([(long_name(1), samples.lost_radio), (long_name(2), samples.busy_junction)], width)
+}
+
+test "long names are whole if there's room" {
+  var desk = desk_with_long_names(each(80, 120))
+  screen = desk.press(each("2", "3", "{louder_in_rear}u"))
+  expect screen.contains("{long_name(1)} ✗ 1 of 3 failed")
+  expect screen.contains("{long_name(2)} ✓ 5 met") and screen.contains("Your edits")
+}
+
+// Opens the table, and makes a call lower the rear's music less.
+const louder_in_rear = "3{down.repeat(4)}{right.repeat(3)}+"
+
+test "long names lose their middles if the other columns need the room" {
+  var desk = desk_with_long_names(80)
+  screen = desk.press(louder_in_rear + each("", "2"))
+  expect screen.contains(
+    "2027-01-07-test-car-…y-north-run-1.events ✗ 1 of 3 failed change it from 0:31"
+  )
+  expect screen.contains("2027-01-07-test-car-…y-north-run-2.events ✓ 5 met         change nothing")
+}
+
 test "Enter replays a scenario, from its first failure if it has one" {
   var desk = Desk()
   expect desk.press("2\r").contains("lost.events: step 9 of 9")
