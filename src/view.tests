@@ -1,5 +1,6 @@
 // These tests type into the whole interface, with no terminal and with the examples on a fake disk.
 import system { FakeDisk }
+import unicode
 import ./bench { Bench }
 import ./explain
 import ./samples
@@ -141,6 +142,36 @@ test "long names lose their middles if the other columns need the room" {
     "2027-01-07-test-car-…y-north-run-1.events ✗ 1 of 3 failed change it from 0:31"
   )
   expect screen.contains("2027-01-07-test-car-…y-north-run-2.events ✓ 5 met         change nothing")
+}
+
+type Columns = Int where 80 <= it <= 130
+type Repeats = Int where 0 <= it <= 40
+
+test "a name has all the room that the other columns leave, and only loses its middle" (
+  width: Columns,
+  repeats: Repeats,
+  is_ascii: Bool,
+  has_scrollbar: Bool,
+) {
+  name = "0123456789{(if is_ascii { "abc" } else { "東e\u{301}" }).repeat(repeats)}.events"
+  others = List.filled_by(if has_scrollbar { 20 } else { 0 }, index => ("{index}", Text()))
+  var desk = desk_with([(name, samples.lost_radio)] + others, width)
+  for (keys, edits) in [("2", ""), (louder_in_rear, "change it from 0:31"), ("u", "")] {
+    screen = desk.press(keys)
+    row = screen.lines().first_where(line => line.starts_with("│0123"))
+      else panic("it isn't listed")
+    (shown, rest) =
+      row.trim_prefix("│").cut_text(" ✗ 1 of 3 failed {edits.pad_end("Your edits".size)}")
+    spare = unicode.display_width(rest else panic("another column is cut in {row}"))
+    if shown == name { continue }
+
+    // What's left is the scrollbar, the border, and perhaps half of a wide character.
+    expect spare <= if is_ascii { 2 } else { 3 }
+    (head, some(tail)) = shown.trim().cut_text("…") else panic("{shown} has no ellipsis")
+    expect name.starts_with(head) and name.ends_with(tail)
+    imbalance = (unicode.display_width(head) - unicode.display_width(tail)).abs()
+    expect imbalance <= if is_ascii { 1 } else { 2 }
+  }
 }
 
 test "Enter replays a scenario, from its first failure if it has one" {
