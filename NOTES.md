@@ -35,7 +35,7 @@ None.
 - An expectation isn't a step. It's shown with the last step before it.
 - Times and lengths are in whole milliseconds. Each is at most a hundred years, and so is the total of a scenario's lengths. A share is from 1% to 99%.
 - Lines end with LF or CR LF. A CR in the middle of a line is a mistake in the file.
-- A scenario is shown by its file's name, or by its whole path if another has that name too. In the list, names have all the room that the other two columns don't need. One that's still too long loses its middle to a `…`, and keeps about as much of each end.
+- A scenario is shown by its file's name, or by its whole path if another has that name too. In the list, names have all the room that the other two columns don't need. One that's too long, there or in a panel's title, loses its middle to a `…`, and keeps about as much of each end.
 - A mistake in any file stops the program from starting, with the file, the line and exit code 1. At a reload, what was loaded before is kept.
 - A reload keeps me on the same step if it still happens at that time, and otherwise goes to the last step at or before that time. A line is the same if its time, seats and whole event are, and identical lines go by count. A step at which sources finish or expire is the same if any of them still does so then.
 - A file may be a pipe. It's read once, kept at a reload, and can't be saved or pinned.

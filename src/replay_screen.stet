@@ -34,8 +34,8 @@ pub fn show(edit state: App) {
 
 fn step_list(edit state: App) {
   count = state.steps().size
-  title = "{state.trial_name()}: step {state.step_index} of {count - 1}"
-  ui.panel(title, height: :weighted(2), () => {
+  place = ": step {state.step_index} of {count - 1}"
+  look.named_panel("", state.trial_name(), place, :weighted(2), () => {
     selected = ui.table_list("steps", step_columns, count, state.step_index, (row, column) => {
       step_cell(state.steps()[row], column)
     })

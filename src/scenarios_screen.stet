@@ -20,7 +20,7 @@ fn Label.show(self) { ui.label(@text, style: @style) }
 
 pub fn show(edit state: App) {
   verdicts(edit state)
-  ui.panel("Failures in {state.trial_name()}", () => {
+  look.named_panel("Failures in ", state.trial_name(), "", :fill, () => {
     failures = state.trial().replay.failures
     if failures.is_empty() { ui.label("None.", style: look.muted) }
     ui.scroll_list("failures", failures.size, index => ui.text(explain.failure(failures[index])))

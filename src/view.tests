@@ -144,6 +144,16 @@ test "long names lose their middles if the other columns need the room" {
   expect screen.contains("2027-01-07-test-car-…y-north-run-2.events ✓ 5 met         change nothing")
 }
 
+test "a name that's too long for a panel's title loses its middle there too" {
+  var desk = desk_with([("2027-{"north-".repeat(20)}run-1.events", samples.lost_radio)], 80)
+  (key, start, finish) = each(
+    ("1", "╭ 2027-north", "run-1.events: step 0 of 9 ╮"),
+    ("2", "╭ Failures in 2027-north", "run-1.events ╮"),
+  )
+
+  expect desk.press(key).lines().any(line => line.starts_with(start) and line.ends_with(finish))
+}
+
 type Columns = Int where 80 <= it <= 130
 type Repeats = Int where 0 <= it <= 40
 
