@@ -449,9 +449,10 @@ fn settle(
 
     drop_expired(edit sounds, table, now, edit over)
 
-    // Without this step, the proof needs a long search.
+    // Without these two steps, the proof needs a long search.
     prove is_fair_progress(table, old sounds, sounds, now)
     name = next_to_begin(sounds, table) else return
+    prove not is_settled(table, old sounds, now)
     sounds[name].turn = next_turn
     next_turn += 1
   }
