@@ -20,7 +20,7 @@ None.
 - A waiting source is *free* if nothing that has begun holds it back. A free source *gives way* if another free source's kind pauses its kind, while its own kind neither pauses nor queues the other's.
 - In each of the seats, the earliest request among the free sources that don't give way begins. If they all give way, the earliest of them all does. That's decided afresh after each one begins, until none is free. So a source can still begin and be paused in one step, as when two kinds pause each other.
 - Two lines with the same time are two steps, so nothing gives way to a source that hasn't been started yet.
-- A waiting source keeps its place in the queue, its length and its deadline, and one that's held has no effect on others.
+- A source that's left waiting keeps its place in the queue, its length and its deadline, and affects nobody.
 - A source whose volume is 0 has its usual effect, and lists that setting as a reason for its silence.
 - If several sources lower one, the deepest counts. The lowered volume is rounded up.
 - If both the table and `within` give an expiry, the earlier counts.
