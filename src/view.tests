@@ -155,7 +155,7 @@ test "a name that's too long for a panel's title loses its middle there too" {
 }
 
 type Columns = Int where 80 <= it <= 130
-type Repeats = Int where 0 <= it <= 40
+type Repeats = Int where 0 <= it <= 39  // A file's name has at most 255 bytes.
 
 test "a name has all the room that the other columns leave, and only loses its middle" (
   width: Columns,
