@@ -1,6 +1,5 @@
 // Compares a Zone, and a whole Replay, with a slow model that works the other way round: each
 // source stores who has paused it, and time goes by a second at a time.
-import arrays
 import ./pin
 import ./replay { Replay }
 import ./rules { Kind, Row, Rules, Seats, Table, Treatment }
@@ -205,12 +204,13 @@ test "a zone agrees with the model when one ending frees many sources" (
 
 // Only sources that pause one another, or an expiry partway through a step, can excuse that.
 test "no source is paused before it's heard, if kinds only pause those of a lower rank" (
-  treats: [[Treatment; 4]; 4],
+  drawn: [ModelRow; 4],
   ranks: [u8; 4],
   groups: List<[(Name, Kind?); 8]>,
 ) {
-  var rows = arrays.map(treats, row => ModelRow { treats: row, expires: none })
+  var rows = drawn
   for holder, edit row in rows {
+    row.expires = none
     for other, edit treatment in row.treats {
       if treatment is :pause and ranks[holder] <= ranks[other] { treatment = :queue }
     }
