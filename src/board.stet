@@ -25,7 +25,7 @@ pub spec fn Board.knows(self, car: Car, seats: Seats, name: Text) -> Bool {
 }
 
 pub spec fn Board.is_over(self, seats: Seats, name: Text) -> Bool {
-  @status(seats, name) is some(:ended | :stopped | :expired)
+  @status(seats, name) is some(:ended | :stopped | :expired | :cut)
 }
 
 // The board has taken in these outcomes, and nothing else.

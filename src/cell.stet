@@ -66,7 +66,8 @@ table next_treatment(treatment: Treatment) -> Treatment {
   :mix      => :lower(first_share)
   :lower(_) => :pause
   :pause    => :queue
-  :queue    => :mix
+  :queue    => :cut
+  :cut      => :mix
 }
 
 // Gives the cell its next kind of value.

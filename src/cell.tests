@@ -1,9 +1,9 @@
 import ./samples { faulty_rules }
 
-// What the cell says after each of four edits.
-fn words_after(cell: Cell, change: fn(Rules) -> Rules) -> List<Text> {
+// What the cell says after each of so many edits.
+fn words_after(cell: Cell, count: Size, change: fn(Rules) -> Rules) -> List<Text> {
   var priorities = faulty_rules(), words = List<Text>()
-  for _ in 0..4 {
+  for _ in 0..count {
     priorities = change(priorities)
     words.push(cell.word(priorities))
   }
@@ -13,16 +13,17 @@ fn words_after(cell: Cell, change: fn(Rules) -> Rules) -> List<Text> {
 
 test "a cell goes round its kinds of value" {
   treats = Cell {}
-  expect words_after(treats, now => treats.cycled(now)) == ["mix", "50%", "pause", "queue"]
+  expect words_after(treats, 5, now => treats.cycled(now))
+    == ["cut", "mix", "50%", "pause", "queue"]
   expires = Cell { column: :expires }
-  expect words_after(expires, now => expires.cycled(now)) == ["10s", "never", "10s", "never"]
+  expect words_after(expires, 4, now => expires.cycled(now)) == ["10s", "never", "10s", "never"]
 }
 
 test "a number moves in steps, and stops at the end of its range" {
   share = Cell { seats: :rear, column: :treats(:music) }
-  expect words_after(share, now => share.nudged(now, 1)) == ["35%", "40%", "45%", "50%"]
+  expect words_after(share, 4, now => share.nudged(now, 1)) == ["35%", "40%", "45%", "50%"]
   expires = Cell { kind: :chime, column: :expires }
-  expect words_after(expires, now => expires.nudged(now, -1)) == ["2s", "1s", "1s", "1s"]
+  expect words_after(expires, 4, now => expires.nudged(now, -1)) == ["2s", "1s", "1s", "1s"]
   expect Cell {}.nudged(faulty_rules(), 1) == faulty_rules()
 }
 

@@ -12,6 +12,7 @@ pub fn rule(holder: Kind, treatment: Treatment, other: Kind) -> Text {
     :lower(share) => "{holder} lowers {other} to {share}%"
     :pause => "{holder} pauses {other}"
     :queue => "{holder} queues {other}"
+    :cut => "{holder} cuts {other}"
   }
 }
 

@@ -55,8 +55,8 @@ test "it says why it can't start" with scenarios {
 test "of two engineers who save at once, one is saved and the other is told" with scenarios {
   with_files(() => {
     (first, second) = (start(), start())
-    press(first, "3 ", "mix*")
-    press(second, "3  ", "50%*")
+    press(first, "3 ", "cut*")
+    press(second, "3   ", "50%*")
     first.type_text("s")
     second.type_text("s")
     expect becomes_true(5s, () => [first, second].any(each => screen(each).contains("Not saved")))
@@ -64,7 +64,7 @@ test "of two engineers who save at once, one is saved and the other is told" wit
     (winner, word) = if screen(first).contains("Not saved") {
       (second, "50%")
     } else {
-      (first, "mix")
+      (first, "cut")
     }
 
     press(winner, "", "The rules are saved.")

@@ -40,10 +40,14 @@ fn Model.cell(self, row: Source, column: Source) -> Treatment {
   @rows[Int(row.kind)].treats[Int(column.kind)]
 }
 
+fn Model.would_pause(self, row: Source, column: Source) -> Bool {
+  @cell(row, column) is :pause | :cut
+}
+
 fn Model.held_by(self, source: Source) -> List<Name> {
   if source.has_begun { return source.paused_by }
   blockers = @sources.filter(other => {
-    is_outranked = @cell(other, source) == :pause and @cell(source, other) != :pause
+    is_outranked = @would_pause(other, source) and not @would_pause(source, other)
     other.has_begun and (is_outranked or @cell(other, source) == :queue)
   })
 
@@ -69,7 +73,7 @@ fn Model.begin(edit self, index: Size) {
   new = copy @sources[index]
   for at, other in copy @sources {
     if not other.has_begun { continue }
-    if @cell(new, other) == :pause { @sources[at].paused_by.push(new.name) }
+    if @would_pause(new, other) { @sources[at].paused_by.push(new.name) }
     if @cell(new, other) is :lower(share) { @sources[at].lowered_by.push((new.name, share)) }
     if @cell(other, new) is :lower(share) and other.kind != new.kind {
       @sources[index].lowered_by.push((other.name, share))
@@ -77,6 +81,10 @@ fn Model.begin(edit self, index: Size) {
   }
 
   @sources[index].has_begun = true
+  @expire()
+  for other in copy @sources {
+    if other.paused_by.has(new.name) and @cell(new, other) == :cut { @leave(other.name, :cut) }
+  }
 }
 
 fn Model.is_free(self, source: Source) -> Bool {
@@ -85,7 +93,7 @@ fn Model.is_free(self, source: Source) -> Bool {
 
 fn Model.gives_way(self, source: Source) -> Bool {
   rivals = @sources.filter(other => other.name != source.name and @is_free(other))
-  rivals.any(other => @cell(other, source) == :pause and @cell(source, other) is :mix | :lower(_))
+  rivals.any(other => @would_pause(other, source) and @cell(source, other) is :mix | :lower(_))
 }
 
 fn Model.settle(edit self) {
@@ -202,7 +210,7 @@ test "a zone agrees with the model when one ending frees many sources" (
   expect_agreement(rows, moves + [:end(:a)] + later[..])
 }
 
-// Only sources that pause one another, or an expiry partway through a step, can excuse that.
+// Only sources that pause one another, or an ending partway through a step, can excuse that.
 test "no source is paused before it's heard, if kinds only pause those of a lower rank" (
   drawn: [ModelRow; 4],
   ranks: [u8; 4],
@@ -212,6 +220,7 @@ test "no source is paused before it's heard, if kinds only pause those of a lowe
   for holder, edit row in rows {
     row.expires = none
     for other, edit treatment in row.treats {
+      if treatment is :cut { treatment = :pause }
       if treatment is :pause and ranks[holder] <= ranks[other] { treatment = :queue }
     }
   }

@@ -18,12 +18,17 @@ pub type Sounds = Map<Text, Sound>
 // A source that has taken the speakers. It keeps its hold on others even while it's paused itself.
 pub data Holder { kind: Kind, turn: Int }
 
-// What README.md says of pause and queue, for claims to use.
+pub spec fn interrupts(table: Table, kind: Kind, other: Kind) -> Bool {
+  table.treatment(kind, other) is :pause | :cut
+}
+
+// What README.md says of pause, cut and queue, for claims to use.
 pub spec fn silences(table: Table, other: Sound, sound: Sound) -> Bool {
   other_turn = other.turn else return false
-  cell = table.treatment(other.kind, sound.kind)
-  if sound.turn is some(turn) { return cell is :pause and turn < other_turn }
-  cell is :queue or (cell is :pause and table.treatment(sound.kind, other.kind) is not :pause)
+  would_interrupt = interrupts(table, other.kind, sound.kind)
+  if sound.turn is some(turn) { return would_interrupt and turn < other_turn }
+  table.treatment(other.kind, sound.kind) is :queue
+    or (would_interrupt and not interrupts(table, sound.kind, other.kind))
 }
 
 pub spec fn is_silenced(table: Table, sounds: Sounds, sound: Sound) -> Bool {
@@ -35,12 +40,12 @@ pub spec fn is_free(table: Table, sounds: Sounds, sound: Sound) -> Bool {
   sound.turn is none and not is_silenced(table, sounds, sound)
 }
 
-// A free source would pause this one, which would neither pause nor queue it in return.
+// A free source would interrupt this one, which would neither interrupt nor queue it in return.
 pub spec fn gives_way(table: Table, sounds: Sounds, sound: Sound) -> Bool {
   any _, other in sounds {
     is_free(table, sounds, other)
-      and table.treatment(other.kind, sound.kind) is :pause
-      and table.treatment(sound.kind, other.kind) is not :pause | :queue
+      and interrupts(table, other.kind, sound.kind)
+      and table.treatment(sound.kind, other.kind) is not :pause | :cut | :queue
   }
 }
 
@@ -86,9 +91,9 @@ pub spec fn are_newest(among: [Holder], sounds: Sounds) -> Bool {
 pub fn effect(table: Table, holder: Holder, sound: Sound) -> Treatment {
   treatment = table.treatment(holder.kind, sound.kind)
   applies = match (treatment, sound.turn) {
-    // Of two that would pause each other, the newcomer wins.
-    (:pause, none) => table.treatment(sound.kind, holder.kind) is not :pause
-    (:pause, some(turn)) => holder.turn > turn
+    // Of two that would interrupt each other, the newcomer wins.
+    (:pause | :cut, none) => table.treatment(sound.kind, holder.kind) is not :pause | :cut
+    (:pause | :cut, some(turn)) => holder.turn > turn
     (:queue, none) => true
     (:lower(_), some(turn)) => holder.kind != sound.kind or holder.turn > turn
     (:queue, some(_)) | (:lower(_), none) | (:mix, _) => false
@@ -97,9 +102,9 @@ pub fn effect(table: Table, holder: Holder, sound: Sound) -> Treatment {
   if applies { treatment } else { :mix }
 }
 
-// If a source of each kind is free, the `other` gives way, since it would only begin to be paused.
+// If a source of each kind is free, the `other` gives way, or it would begin to be interrupted.
 pub fn outranks(table: Table, kind: Kind, other: Kind) -> Bool {
-  table.treatment(kind, other) is :pause and table.treatment(other, kind) is :mix | :lower(_)
+  table.treatment(kind, other) is :pause | :cut and table.treatment(other, kind) is :mix | :lower(_)
 }
 
 // The newest holder of each kind. An older one has no effect that this one lacks, so these few
@@ -132,7 +137,7 @@ pub fn is_held(table: Table, among: [Holder], sound: Sound) -> Bool {
     if are_newest(among, sounds) { result == is_silenced(table, sounds, sound) }
   }
 
-  among.any(holder => effect(table, holder, sound) is :pause | :queue)
+  among.any(holder => effect(table, holder, sound) is :pause | :cut | :queue)
 }
 
 // If several holders lower a source, the deepest counts. They don't multiply.

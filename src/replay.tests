@@ -1,4 +1,4 @@
-import ./samples { faulty_rules, lost_radio, mended_rules }
+import ./samples { cutting_rules, faulty_rules, lost_radio, mended_rules }
 
 fn replay_of(text: Str) -> Replay { Replay(faulty_rules(), scenario.parse(text)) }
 
@@ -212,4 +212,67 @@ test "nothing gives way to a source that a later line starts at the same time" {
     """)
 
   expect replay.failures == []
+}
+
+test "a call cuts the direction that has begun, and the one behind it just waits" {
+  entries = scenario.parse("""
+    0:00 front start radio music
+    0:10 front start roundabout direction for 6s
+    0:11 front start second-exit direction for 3s
+    0:12 front start low-fuel chime for 1s
+    0:13 front start mum call
+    0:13 front expect roundabout cut
+    0:13 front expect second-exit waiting
+    0:13 front expect low-fuel lowered 25
+    0:20 front end mum
+    0:20 front expect roundabout cut
+    0:20 front expect second-exit playing 50
+    0:23 front expect radio playing 50
+    """)
+
+  replay = Replay(cutting_rules(), entries)
+  expect replay.failures == []
+  expect replay.reasons_at(5, "second-exit") == ["mum"]
+  expect replay.reasons_at(5, "radio") == ["low-fuel", "mum"]
+}
+
+test "a direction gives way to a call that would cut it" {
+  entries = scenario.parse("""
+    0:05 front start mum call
+    0:06 front start turn-left direction for 3s
+    0:07 front start office call
+    0:10 front end mum
+    0:10 front expect office playing 50
+    0:10 front expect turn-left waiting
+    """)
+
+  expect Replay(cutting_rules(), entries).failures == []
+}
+
+test "a direction that a call would cut at or after its deadline has expired" {
+  (at, status) = each(("0:04.999", "cut"), ("0:05", "expired"), ("0:06", "expired"))
+  entries = scenario.parse("""
+    0:00 front start a direction within 5s
+    {at} front start mum call
+    {at} front expect a {status}
+    """)
+
+  expect Replay(cutting_rules(), entries).failures == []
+}
+
+test "of two that cut each other the newcomer plays, and only a new start brings the other back" {
+  var edited = faulty_rules()
+  edited.for_seats(:front).treatment(:music, :music) = :cut
+  entries = scenario.parse("""
+    0:00 front start radio music
+    0:10 front start podcast music
+    0:10 front expect podcast playing 50
+    0:10 front expect radio cut
+    0:20 front end podcast
+    0:20 front expect radio cut
+    0:30 front start radio music
+    0:30 front expect radio playing 50
+    """)
+
+  expect Replay(edited, entries).failures == []
 }

@@ -13,6 +13,7 @@ pub type Treatment =
   | lower(Percent)  // turns it down
   | pause           // silences it, whether or not it has begun
   | queue           // keeps it from beginning, but leaves it alone if it has begun
+  | cut             // is like `pause`, but ends it if it has begun
 
 // The rules for one kind of sound.
 pub data Row {

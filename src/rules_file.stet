@@ -64,7 +64,7 @@ fn read_line(index: Size, words: [Str]) -> Line {
 }
 
 fn read_cell(word: Str) -> Treatment {
-  parse_treatment(word) else fail expected("mix, pause, queue or a share from 1% to 99%", word)
+  parse_treatment(word) else fail expected("mix, pause, queue, cut or a share from 1% to 99%", word)
 }
 
 fn parse_treatment(word: Str) -> Treatment? {
@@ -72,6 +72,7 @@ fn parse_treatment(word: Str) -> Treatment? {
     "mix" => :mix
     "pause" => :pause
     "queue" => :queue
+    "cut" => :cut
     else => {
       digits = try word.strip_suffix("%")
       :lower(try Percent.of(try digits.parse_digits(10)))

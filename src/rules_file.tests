@@ -21,7 +21,7 @@ test "a file from Windows reads the same" {
 
 test "a mistake is reported with its line" {
   expect complaint("60%", "100%")
-    == `line 7: expected mix, pause, queue or a share from 1% to 99%, but found "100%"`
+    == `line 7: expected mix, pause, queue, cut or a share from 1% to 99%, but found "100%"`
   expect complaint("10s", "0s") == `line 11: expected a length such as 4s or 300ms, but found "0s"`
   expect complaint("10s", "") == "line 11: a row has 7 columns, but this has 6"
   expect complaint("rear ", "back ") == `line 10: expected front or rear, but found "back"`

@@ -18,3 +18,10 @@ pub fn mended_rules() -> Rules {
   mended.for_seats(:front).row(:direction).expires = 10s
   mended
 }
+
+// The test car's rules, except that a call cuts a direction in the front.
+pub fn cutting_rules() -> Rules {
+  var cutting = faulty_rules()
+  cutting.for_seats(:front).treatment(:call, :direction) = :cut
+  cutting
+}

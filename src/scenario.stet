@@ -127,8 +127,12 @@ fn read_wanted(words: [Str]) -> Wanted {
     ["ended"] => :exactly(:ended)
     ["stopped"] => :exactly(:stopped)
     ["expired"] => :exactly(:expired)
+    ["cut"] => :exactly(:cut)
     else => {
-      fail expected("playing, lowered, paused, waiting, ended, stopped or expired", words.join(" "))
+      fail expected(
+        "playing, lowered, paused, waiting, ended, stopped, expired or cut",
+        words.join(" "),
+      )
     }
   }
 }

@@ -24,16 +24,24 @@ pub type Event =
   | volume(Kind, Volume)
   | wait_until(Duration)
 
-pub type Status = playing(Volume) | lowered(Volume) | paused | waiting | ended | stopped | expired
+pub type Status =
+  | playing(Volume)
+  | lowered(Volume)
+  | paused
+  | waiting
+  | ended
+  | stopped
+  | expired
+  | cut
 
-pub fn Status.is_over(self) -> Bool { self is :ended | :stopped | :expired }
+pub fn Status.is_over(self) -> Bool { self is :ended | :stopped | :expired | :cut }
 
 // The status as it's written in a scenario and on the screen.
 pub fn Status.words(self) -> Text {
   match self {
     :playing(level) => "playing {level}"
     :lowered(level) => "lowered {level}"
-    :paused | :waiting | :ended | :stopped | :expired => "{self}"
+    :paused | :waiting | :ended | :stopped | :expired | :cut => "{self}"
   }
 }
 
@@ -405,8 +413,8 @@ fn pass_time(edit sounds: Sounds, table: Table, now: Duration, time: Duration) -
   over
 }
 
-// Lets waiting sources take the speakers, one at a time. Each can interrupt one that's overdue,
-// whose going frees others.
+// Lets waiting sources take the speakers, one at a time. Each can cut others, or interrupt one
+// that's overdue, whose going frees more.
 fn settle(
   edit sounds: Sounds,
   edit next_turn: Int,
@@ -453,9 +461,32 @@ fn settle(
     prove is_fair_progress(table, old sounds, sounds, now)
     name = next_to_begin(sounds, table) else return
     prove not is_settled(table, old sounds, now)
+    cut_for(edit sounds, table, name, now, edit over)
     sounds[name].turn = next_turn
     next_turn += 1
   }
+}
+
+// Drops the sources that this one cuts as it begins. One that's overdue is left to expire.
+fn cut_for(
+  edit sounds: Sounds,
+  table: Table,
+  newcomer: Text,
+  now: Duration,
+  edit over: List<Change>,
+) {
+  kind = sounds[newcomer].kind
+  for name, sound in sounds {
+    if is_cut_by(table, kind, sound, now) { over.push(Change { name, status: :cut }) }
+  }
+
+  sounds.retain((_, sound) => not is_cut_by(table, kind, sound, now))
+}
+
+fn is_cut_by(table: Table, kind: Kind, sound: Sound, now: Duration) -> Bool {
+  sound.turn is not none
+    and table.treatment(kind, sound.kind) is :cut
+    and not (sound.deadline is some(due) and due <= now)
 }
 
 // Each source that has begun meanwhile has this turn, or a later one.

@@ -119,3 +119,20 @@ test "a table that goes round in a circle still lets something play" {
   zone.start("radio", :music)
   expect zone.statuses() == [:paused, :playing(50), :waiting]
 }
+
+test "a source that's already paused is cut too" {
+  var zone = zone_with([(:direction, :pause, :music), (:call, :cut, :music)])
+  zone.start("radio", :music)
+  zone.start("left", :direction)
+  expect zone.apply(:start("mum", Request { kind: :call }))
+    == [Change { name: "radio", status: :cut }]
+}
+
+test "a source doesn't cut a newcomer that pauses it, even when it resumes" {
+  var zone = zone_with([(:music, :cut, :call), (:call, :pause, :music)])
+  zone.start("radio", :music)
+  zone.start("mum", :call)
+  zone.start("office", :call)
+  zone.end("mum")
+  expect zone.statuses() == [:paused, :playing(50)]
+}

@@ -15,6 +15,7 @@ table badge(status: Status) -> (Str, Style) {
   :ended      => ("·", look.muted)
   :stopped    => ("■", look.plain)
   :expired    => ("×", Style { color: :red })
+  :cut        => ("/", Style { color: :red })
 }
 
 // Lists the sources that are there, and then those that are over.
