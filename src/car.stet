@@ -11,7 +11,7 @@ pub type Cause =
   | event(List<Seats>, Command)
 
 // A source has a new status in these seats.
-pub data Outcome { seats: Seats, name: Text, status: Status }
+pub data Outcome { seats: Seats, name: Text, status: Status, cutoff: Frozen<Cutoff>? = none }
 
 // The event that reaches these seats, if there is one.
 pub spec fn Cause.event_in(self, seats: Seats) -> Command? {
@@ -69,10 +69,14 @@ pub spec fn is_true_ending(
   after: Car,
   outcome: Outcome,
 ) -> Bool {
-  Outcome { seats, name, status } = outcome
+  Outcome { seats, name, status, cutoff } = outcome
   event = cause.last_event(seats, at)
   not after.zone(seats).sounds.has(name)
-    and is_right_ending(before.zone(seats), event, after.zone(seats), Change { name, status })
+    and is_right_ending(before.zone(seats), event, after.zone(seats), Change {
+      name,
+      status,
+      cutoff,
+    })
 }
 
 // Returns the sources that are over because of this step.
@@ -93,7 +97,12 @@ fn Car.play(edit self, at: Duration, cause: Cause) -> List<Outcome> {
   var over = List<Outcome>()
   for seats in Seats.all {
     changes = play_in(edit @zone(seats), seats, at, cause)
-    over += changes.map(change => Outcome { seats, name: change.name, status: change.status })
+    over += changes.map(change => Outcome {
+      seats,
+      name: change.name,
+      status: change.status,
+      cutoff: change.cutoff,
+    })
   }
 
   over

@@ -3,7 +3,7 @@ import ./priority { Sound }
 import ./replay { Check, Step }
 import ./rules { Kind, Seats, Treatment }
 import ./timing { Span, format_span, format_time }
-import ./zone { Event, Status, Zone }
+import ./zone { Cutoff, Event, Status, Zone }
 
 // A cell of the table, as in "call pauses music".
 pub fn rule(holder: Kind, treatment: Treatment, other: Kind) -> Text {
@@ -29,6 +29,12 @@ pub fn reasons(speakers: Zone, sound: Sound) -> List<Text> {
 
   if speakers.setting(sound.kind) == 0 { lines.push("the user: {sound.kind} volume is 0") }
   lines
+}
+
+pub fn cutoff(why: Cutoff) -> Text {
+  match why {
+    :by(name, holder, kind) => "{name}: {rule(holder, :cut, kind)}"
+  }
 }
 
 // What's ahead for this source, as in "3s left, expires at 0:40". It may be empty.

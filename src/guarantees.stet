@@ -151,7 +151,9 @@ pub proof fn leaves_other_seats(played: Replay, index: Int, outcome: Outcome) {
 // too.
 pub proof fn panels_agree(played: Replay, index: Size, seats: Seats, name: Text, status: Status) {
   require index < played.steps.size
-  require played.steps[index].outcomes.has(Outcome { seats, name, status })
+  require (any outcome in played.steps[index].outcomes {
+    outcome.seats == seats and outcome.name == name and outcome.status == status
+  })
     or any check in played.steps[index].checks {
       check.seats == seats and check.expectation.name == name and check.found == status
     }

@@ -4,7 +4,7 @@ import ./pin
 import ./replay { Replay }
 import ./rules { Kind, Row, Rules, Seats, Table, Treatment }
 import ./scenario
-import ./zone { Request, Status, Volume, Zone }
+import ./zone { Cutoff, Request, Status, Volume, Zone }
 
 type Name = a | b | c | d | e
 type Seconds = Int where 1 <= it <= 6
@@ -34,6 +34,7 @@ data Model {
   sources: List<Source> = [],
   volumes: Map<Kind, Volume> = Map(),
   over: Map<Text, Status> = Map(),
+  cutoffs: Map<Text, Cutoff> = Map(),
 }
 
 fn Model.cell(self, row: Source, column: Source) -> Treatment {
@@ -63,6 +64,11 @@ fn Model.leave(edit self, name: Name, status: Status) {
   }
 }
 
+fn Model.cut(edit self, name: Name, why: Cutoff) {
+  @leave(name, :cut)
+  @cutoffs[name.name] = why
+}
+
 fn Model.expire(edit self) {
   late = @sources.filter(source => source.deadline is some(due) and due <= @now)
   silent = late.filter(source => not @held_by(source).is_empty())
@@ -83,7 +89,9 @@ fn Model.begin(edit self, index: Size) {
   @sources[index].has_begun = true
   @expire()
   for other in copy @sources {
-    if other.paused_by.has(new.name) and @cell(new, other) == :cut { @leave(other.name, :cut) }
+    if other.paused_by.has(new.name) and @cell(new, other) == :cut {
+      @cut(other.name, :by(new.name.name, new.kind, other.kind))
+    }
   }
 }
 
@@ -181,9 +189,15 @@ fn expect_agreement(rows: [ModelRow; 4], moves: [Move]) {
   var real = Zone.new(table_of(rows)), model = Model { rows }
   for move in moves {
     model.over.clear()
+    model.cutoffs.clear()
     model.make(move)
     over = make_in_zone(edit real, move)
     expect Map.of(over, change => (change.name, change.status)) == model.over
+    expect over.size == model.over.size
+    for change in over {
+      expect change.cutoff.map(why => why.value) == model.cutoffs.get(change.name)
+    }
+
     expect real.sounds.keys() == model.sources.map(source => "{source.name}")
     expect real.statuses() == model.sources.map(source => model.status(source))
     for source in model.sources {

@@ -14,7 +14,7 @@ pub fn add_expectations(text: Str, played: Replay, index: Size) -> Text {
   checked_then = step.checks.filter(check => check.at == step.at)
   expected = Set.of(checked_then.map(check => (check.seats, check.expectation)))
   var added = List<Text>()
-  for Outcome { seats, name, status } in statuses_at(played, index) {
+  for Outcome { seats, name, status, .. } in statuses_at(played, index) {
     if expected.has((seats, Expectation { name, wanted: :exactly(status) })) { continue }
     added.push(
       "{format_time(step.at)}  {seats.name.pad_end(5)}  expect {name} {status.words()}{line_end}"

@@ -5,7 +5,7 @@ import ./priority { Sound, is_silenced, silences }
 import ./rules { Kind, Rules, Seats }
 import ./scenario { Command, Entry, Expectation }
 import ./timing
-import ./zone { Change, Event, Status, Volume, Zone, is_right_ending }
+import ./zone { Change, Cutoff, Event, Status, Volume, Zone, is_right_ending }
 
 // The car is kept after every so many steps, and the steps between are played again when wanted.
 const snapshot_interval = 128
@@ -32,8 +32,12 @@ pub fn Step.place(self) -> (Duration, Size) { (@at, @line) }
 fn Step.is_like(self, other: Step) -> Bool {
   if @at != other.at or @cause != other.cause { return false }
   if @cause is not :timer { return true }
-  endings = Set.of(@outcomes.filter(outcome => outcome.status.is_over()))
-  other.outcomes.any(outcome => endings.has(outcome))
+  Set.of(@endings()).has_any(Set.of(other.endings()))
+}
+
+fn Step.endings(self) -> List<(Seats, Text, Status)> {
+  over = @outcomes.filter(outcome => outcome.status.is_over())
+  over.map(outcome => (outcome.seats, outcome.name, outcome.status))
 }
 
 pub fn Step.has_failure(self) -> Bool { @checks.any(check => not check.passes()) }
@@ -208,7 +212,7 @@ pub fn Replay.car_after(self, index: Size) -> Car {
 }
 
 // How and when a source came to be over.
-pub data Departure { name: Text, status: Status, at: Duration }
+pub data Departure { name: Text, status: Status, at: Duration, cutoff: Frozen<Cutoff>? = none }
 
 pub spec fn Departure.is_on(self, board: Board, seats: Seats) -> Bool {
   board.is_over(seats, @name) and board.status(seats, @name) == @status
@@ -257,7 +261,12 @@ pub fn Replay.gone_after(self, index: Size, seats: Seats) -> List<Departure> {
       if outcome.seats != seats or seen.has(outcome.name) { continue }
       seen.add(outcome.name)
       if outcome.status.is_over() {
-        gone.push(Departure { name: outcome.name, status: outcome.status, at: step.at })
+        gone.push(Departure {
+          name: outcome.name,
+          status: outcome.status,
+          at: step.at,
+          cutoff: outcome.cutoff,
+        })
       }
     }
   }

@@ -6,6 +6,7 @@ pub const test_car: Str = embed "../examples/test-car.rules"
 pub const lost_radio: Str = embed "../examples/lost-radio.events"
 pub const busy_junction: Str = embed "../examples/busy-junction.events"
 pub const missed_turn: Str = embed "../examples/missed-turn.events"
+pub const short_call: Str = embed "../examples/short-call.events"
 pub const stopped_in_call: Str = embed "../examples/stopped-in-call.events"
 pub const volume_while_lowered: Str = embed "../examples/volume-while-lowered.events"
 

@@ -408,3 +408,42 @@ test "any keys on a screen of any size leave files that load" (
 
   expect desk.state.bench.reloaded().saved_priorities == desk.state.bench.saved_priorities
 }
+
+// The lines of the front's panel, with single spaces and no blank ones.
+fn front_panel(screen: Str) -> Text {
+  lines = screen.lines().filter(line => line.contains("││"))
+  cells = lines.map(line => line.trim_prefix("│").cut_text("││").0.words().list().join(" "))
+  cells.filter(each => not each.is_empty()).join("\n")
+}
+
+// Opens the table, and makes the front's calls cut its directions.
+const call_cuts = "3{right}  "
+
+test "a source that's cut says when and why, holds nobody back, and can be pinned" {
+  var desk = desk_with([("short.events", samples.short_call)], 80)
+  expect desk.press(call_cuts).contains("In the front, call cuts direction.")
+  expect front_panel(desk.press("1{right.repeat(3)}")) == """
+    ‖ radio music paused
+    mum: call pauses music
+    ► mum call playing 50
+    / turn-left cut at 0:31
+    mum: call cuts direction
+    """
+
+  expect front_panel(desk.press(right)) == """
+    ► radio music playing 50
+    · mum ended at 0:36
+    / turn-left cut at 0:31
+    mum: call cuts direction
+    """
+
+  _ = desk.press("p")
+  expect Fs.files["short.events"].contains("0:36  front  expect turn-left cut\n")
+  expect desk.press("r").contains("✓ 3 expectations met")
+}
+
+test "a source that's waiting behind a cut lists that cell" {
+  var desk = desk_with([("turn.events", samples.missed_turn)], 80)
+  expect front_panel(desk.press("{call_cuts}1{right.repeat(3)}"))
+    .contains("○ turn-right direction waiting\noffice: call cuts direction")
+}

@@ -45,8 +45,13 @@ pub fn Status.words(self) -> Text {
   }
 }
 
-// A source, and the status that it has come to have.
-pub data Change { name: Text, status: Status }
+// Why a source was cut.
+pub type Cutoff =
+  | by(name: Text, holder: Kind, kind: Kind)  // another source, by the cell for their two kinds
+
+// A source, and the status that it has come to have. Only one that's cut has a `cutoff`, which is
+// Frozen so as to take little room in all the rest.
+pub data Change { name: Text, status: Status, cutoff: Frozen<Cutoff>? = none }
 
 // Another source that's pausing, queuing or lowering this one.
 pub data Reason { name: Text, kind: Kind, treatment: Treatment }
@@ -477,7 +482,13 @@ fn cut_for(
 ) {
   kind = sounds[newcomer].kind
   for name, sound in sounds {
-    if is_cut_by(table, kind, sound, now) { over.push(Change { name, status: :cut }) }
+    if is_cut_by(table, kind, sound, now) {
+      over.push(Change {
+        name,
+        status: :cut,
+        cutoff: Frozen.of(Cutoff.by(newcomer, kind, sound.kind)),
+      })
+    }
   }
 
   sounds.retain((_, sound) => not is_cut_by(table, kind, sound, now))

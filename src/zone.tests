@@ -120,12 +120,16 @@ test "a table that goes round in a circle still lets something play" {
   expect zone.statuses() == [:paused, :playing(50), :waiting]
 }
 
+fn cut_by(name: Str, newcomer: Str, holder: Kind, kind: Kind) -> Change {
+  Change { name, status: :cut, cutoff: Frozen.of(Cutoff.by(newcomer, holder, kind)) }
+}
+
 test "a source that's already paused is cut too" {
   var zone = zone_with([(:direction, :pause, :music), (:call, :cut, :music)])
   zone.start("radio", :music)
   zone.start("left", :direction)
   expect zone.apply(:start("mum", Request { kind: :call }))
-    == [Change { name: "radio", status: :cut }]
+    == [cut_by("radio", "mum", :call, :music)]
 }
 
 test "a source doesn't cut a newcomer that pauses it, even when it resumes" {
@@ -135,4 +139,13 @@ test "a source doesn't cut a newcomer that pauses it, even when it resumes" {
   zone.start("office", :call)
   zone.end("mum")
   expect zone.statuses() == [:paused, :playing(50)]
+}
+
+test "a source that's cut names its cutter, even if that's cut in the same step" {
+  var zone = zone_with([(:music, :queue, :call), (:chime, :cut, :music), (:call, :cut, :chime)])
+  zone.start("radio", :music)
+  zone.start("mum", :call)
+  expect zone.apply(:start("belt", Request { kind: :chime }))
+    == [cut_by("radio", "belt", :chime, :music), cut_by("belt", "mum", :call, :chime)]
+  expect zone.statuses() == [:playing(50)]
 }

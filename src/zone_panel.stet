@@ -26,7 +26,7 @@ pub fn show(title: Str, speakers: Zone, gone: [Departure]) {
       if index < statuses.size {
         source_card(speakers, index, statuses[index])
       } else {
-        departure_line(gone[index - statuses.size])
+        departure_card(gone[index - statuses.size])
       }
     })
   })
@@ -42,9 +42,12 @@ fn source_card(speakers: Zone, position: Size, status: Status) {
   })
 }
 
-fn departure_line(departure: Departure) {
+fn departure_card(departure: Departure) {
   ending = "{departure.status.words()} at {format_time(departure.at)}"
   headline(departure.name, "", departure.status, ending)
+  if departure.cutoff is some(why) {
+    ui.column(padding: (2, 0), () => ui.text(explain.cutoff(why.value)))
+  }
 }
 
 fn headline(name: Str, kind: Str, status: Status, verdict: Str) {
