@@ -48,7 +48,7 @@ pub fn Cell.word(self, priorities: Rules) -> Text {
   table = priorities.for_seats(@seats)
   match @column {
     :treats(other) => rules_file.treatment_word(table.treatment(@kind, other))
-    :expires => rules_file.expiry_word(table.row(@kind).expires)
+    :expires => rules_file.limit_word(table.row(@kind).expires)
   }
 }
 

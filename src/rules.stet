@@ -21,6 +21,8 @@ pub data Row {
   treats: [Treatment; 4] = [:mix; 4],
   // How long after its request it's too late to play.
   expires: Span? = none,
+  // How long after it began it's cut, if it's still there.
+  timeout: Span? = none,
 }
 
 // The rules for the front or for the rear.
@@ -36,6 +38,10 @@ pub data Rules { tables: [Table; 2] = [Table {}; 2] }
 
 pub fn Rules.for_seats(self, seats: Seats) -> edit Table { @tables[Int(seats)] }
 
+pub fn Rules.has_timeout(self) -> Bool {
+  @tables.any(table => table.rows.any(row => row.timeout is not none))
+}
+
 // **Nothing is overwritten.** Someone else's change to a cell is kept, and otherwise mine is.
 spec fn is_merge<T: Exact>(was: T, mine: T, theirs: T, merged: T) -> Bool {
   merged == if theirs != was { theirs } else { mine }
@@ -49,6 +55,7 @@ pub fn Rules.repeat_edits(edit self, before: Rules, after: Rules) {
       (was, mine) = (before.for_seats(seats).row(kind), after.for_seats(seats).row(kind))
       (theirs, merged) = ((old self).for_seats(seats).row(kind), @for_seats(seats).row(kind))
       is_merge(was.expires, mine.expires, theirs.expires, merged.expires)
+        and is_merge(was.timeout, mine.timeout, theirs.timeout, merged.timeout)
         and every column, treatment in merged.treats {
           is_merge(was.treats[column], mine.treats[column], theirs.treats[column], treatment)
         }
@@ -65,6 +72,7 @@ pub fn Rules.repeat_edits(edit self, before: Rules, after: Rules) {
 
 fn Row.repeat_edits(edit self, before: Row, after: Row) {
   if @expires == before.expires { @expires = after.expires }
+  if @timeout == before.timeout { @timeout = after.timeout }
   for column, treatment in after.treats {
     if @treats[column] == before.treats[column] { @treats[column] = treatment }
   }

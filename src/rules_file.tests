@@ -1,8 +1,8 @@
-import ./samples { test_car }
+import ./samples { test_car, timed_car, timed_rules }
 
-// Returns what's said to be wrong with the test car's table after this edit.
-fn complaint(from: Str, to: Str) -> Text {
-  _ = parse(test_car.replace(from, to)) catch e { return e.message }
+// Returns what's said to be wrong with the table after this edit.
+fn complaint(from: Str, to: Str, text: Str = test_car) -> Text {
+  _ = parse(text.replace(from, to)) catch e { return e.message }
   "nothing"
 }
 
@@ -55,9 +55,51 @@ test "any rules read back as they were saved" (drawn: Rules, is_cramped: Bool) {
   for edit table in edited.tables {
     for edit row in table.rows {
       if row.expires is some(span) { row.expires = span.round_up(1ms) }
+      if row.timeout is some(span) { row.timeout = span.round_up(1ms) }
     }
   }
 
-  cramped = test_car.lines().map(line => line.words().list().join(" ")).join("\n")
-  expect parse(rewrite(if is_cramped { cramped } else { test_car }, edited)) == edited
+  text = each(test_car, timed_car)
+  cramped = text.lines().map(line => line.words().list().join(" ")).join("\n")
+  expect parse(rewrite(if is_cramped { cramped } else { text }, edited)) == edited
+}
+
+test "a file needn't have timeouts" {
+  expect not parse(test_car).has_timeout()
+  expect parse(timed_car) == timed_rules(10s)
+}
+
+test "the rows have a timeout just if the heading does, and it's a length or never" {
+  expect complaint("never    10s", "never", timed_car)
+    == "line 6: a row has 8 columns, but this has 7"
+  expect complaint("10s", "10s never") == "line 11: a row has 7 columns, but this has 8"
+  word = each("0s", "cut")
+  expect complaint("never    10s", "never {word}", timed_car)
+    == "line 6: expected a length such as 4s or 300ms, but found \"{word}\""
+}
+
+test "saving adds the timeouts' column once one is set, and doesn't take it away" {
+  end = each("\n", "\r\n")
+  (without, with_column) = (test_car.replace("\n", end), timed_car.replace("\n", end))
+  expect rewrite(without, timed_rules(10s)) == with_column
+  expect rewrite(with_column, timed_rules(10s)) == with_column
+  expect rewrite(with_column, parse(test_car))
+    == with_column.replace("never    10s", "never    never")
+}
+
+test "the timeouts go before the comments" {
+  comment = each("# tuned", "  # or never", "\t#")
+  saved = rewrite(
+    test_car.replace("expires", "expires{comment}").replace("3s", "3s{comment}"),
+    timed_rules(10s),
+  )
+  expect saved == timed_car
+    .replace("timeout", "timeout{comment}")
+    .replace("3s       never", "3s       never{comment}")
+}
+
+test "the timeouts can be added to a file that begins with a byte-order mark and its heading" {
+  start = each("\u{feff}", "\u{feff} ")
+  text = start + test_car.lines()[3..].join("\n")
+  expect rewrite(text, timed_rules(10s)) == start + timed_car.lines()[3..].join("\n")
 }

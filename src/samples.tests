@@ -1,6 +1,7 @@
 // The files in examples/, for other tests to use.
 import ./rules { Rules }
 import ./rules_file
+import ./timing { Span }
 
 pub const test_car: Str = embed "../examples/test-car.rules"
 pub const lost_radio: Str = embed "../examples/lost-radio.events"
@@ -11,6 +12,24 @@ pub const stopped_in_call: Str = embed "../examples/stopped-in-call.events"
 pub const volume_while_lowered: Str = embed "../examples/volume-while-lowered.events"
 
 pub const mended_car: Str = test_car.replace("queue  pause  never", "queue  pause  10s")
+
+// The test car's file, once a timeout for the front's directions has been saved in it.
+pub const timed_car: Str = """
+  # How the kind in each row treats the kind in each column.
+  # This is the test car's table, with its fault: try it on lost-radio.events.
+
+  seats  kind       call   direction  chime  music  expires  timeout
+  front  call       queue  pause      50%    pause  never    never
+  front  direction  mix    queue      queue  pause  never    10s
+  front  chime      mix    mix        queue  60%    3s       never
+  front  music      mix    mix        mix    pause  never    never
+
+  rear   call       queue  pause      50%    30%    never    never
+  rear   direction  mix    queue      queue  40%    10s      never
+  rear   chime      mix    mix        queue  mix    3s       never
+  rear   music      mix    mix        mix    pause  never    never
+
+  """
 
 pub fn faulty_rules() -> Rules { rules_file.parse(test_car) }
 
@@ -25,4 +44,11 @@ pub fn cutting_rules() -> Rules {
   var cutting = faulty_rules()
   cutting.for_seats(:front).treatment(:call, :direction) = :cut
   cutting
+}
+
+// The test car's rules, with this timeout for the front's directions.
+pub fn timed_rules(timeout: Span) -> Rules {
+  var timed = faulty_rules()
+  timed.for_seats(:front).row(:direction).timeout = timeout
+  timed
 }
