@@ -7,7 +7,7 @@ pub fn Car.zone(self, seats: Seats) -> edit Zone { @zones[Int(seats)] }
 
 pub type Cause =
   | beginning
-  | timer  // a source has reached its end or its deadline
+  | timer  // a source has reached its end, its deadline or its timeout
   | event(List<Seats>, Command)
 
 // A source has a new status in these seats.

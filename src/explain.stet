@@ -34,6 +34,7 @@ pub fn reasons(speakers: Zone, sound: Sound) -> List<Text> {
 pub fn cutoff(why: Cutoff) -> Text {
   match why {
     :by(name, holder, kind) => "{name}: {rule(holder, :cut, kind)}"
+    :timed_out(span) => "timed out after {format_span(span)}"
   }
 }
 
@@ -65,6 +66,9 @@ pub fn cause(step: Step) -> Text {
       for outcome in step.outcomes {
         if outcome.status is :ended { phrases.add("{outcome.name} finishes") }
         if outcome.status is :expired { phrases.add("{outcome.name} expires") }
+        if outcome.cutoff is some(why) and why.value is :timed_out(_) {
+          phrases.add("{outcome.name} times out")
+        }
       }
 
       phrases.keys().join(", ")

@@ -16,7 +16,7 @@ type Move =
   | volume(Kind, Volume)
   | wait(Seconds)
 
-data ModelRow { treats: [Treatment; 4], expires: Seconds? }
+data ModelRow { treats: [Treatment; 4], expires: Seconds?, timeout: Seconds? }
 
 data Source {
   name: Name,
@@ -24,6 +24,7 @@ data Source {
   seconds_left: Int?,
   deadline: Int?,
   has_begun: Bool = false,
+  seconds_since_begun: Int = 0,
   paused_by: List<Name> = [],
   lowered_by: List<(Name, Int)> = [],
 }
@@ -116,6 +117,7 @@ fn Model.settle(edit self) {
 fn Model.tick(edit self) {
   var finished = List<Name>()
   for at, source in copy @sources {
+    if source.has_begun { @sources[at].seconds_since_begun += 1 }
     if @held_by(source).is_empty() and source.seconds_left is some(left) {
       @sources[at].seconds_left = left - 1
       if left == 1 { finished.push(source.name) }
@@ -125,6 +127,12 @@ fn Model.tick(edit self) {
   @now += 1
   @expire()
   for name in finished { @leave(name, :ended) }
+  for source in copy @sources {
+    if @rows[Int(source.kind)].timeout is some(limit) and source.seconds_since_begun == limit {
+      @cut(source.name, :timed_out(1s * limit))
+    }
+  }
+
   @settle()
 }
 
@@ -179,7 +187,11 @@ fn make_in_zone(edit real: Zone, move: Move) -> List<zone.Change> {
 fn table_of(rows: [ModelRow; 4]) -> Table {
   var table = Table {}
   for index, row in rows {
-    table.rows[index] = Row { treats: row.treats, expires: row.expires.map(n => 1s * n) }
+    table.rows[index] = Row {
+      treats: row.treats,
+      expires: row.expires.map(n => 1s * n),
+      timeout: row.timeout.map(n => 1s * n),
+    }
   }
 
   table

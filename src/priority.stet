@@ -10,6 +10,8 @@ pub data Sound {
   deadline: Duration?,
   // Sources are numbered as they take the speakers. One that's still waiting has no number.
   turn: Int? = none,
+  // When it took the speakers, if it has.
+  began: Duration? = none,
 }
 
 // Sources by name, in the order of their requests.

@@ -28,7 +28,7 @@ pub data Step {
 // A time and a line. No two steps have the same, and they only go up.
 pub fn Step.place(self) -> (Duration, Size) { (@at, @line) }
 
-// The same thing happens at the same time: an event, or some source's finishing or expiring.
+// The same thing happens at the same time: an event, or the ending of some source.
 fn Step.is_like(self, other: Step) -> Bool {
   if @at != other.at or @cause != other.cause { return false }
   if @cause is not :timer { return true }
@@ -133,7 +133,7 @@ fn Replay.add_check(edit self, take check: Check) {
   prove @steps[last].jobs() == (old @steps)[last].jobs() + [(old check).job()]
 }
 
-// Plays the entries, and then carries on until no source is due to end or expire.
+// Plays the entries, and then carries on until no source is due to end, expire or time out.
 pub fn Replay.new(priorities: Rules, entries: [Entry]) -> Replay {
   proved require scenario.are_in_order(entries)
 

@@ -48,6 +48,7 @@ pub fn Status.words(self) -> Text {
 // Why a source was cut.
 pub type Cutoff =
   | by(name: Text, holder: Kind, kind: Kind)  // another source, by the cell for their two kinds
+  | timed_out(Span)
 
 // A source, and the status that it has come to have. Only one that's cut has a `cutoff`, which is
 // Frozen so as to take little room in all the rest.
@@ -387,7 +388,7 @@ pub fn Zone.after(self, event: Event) -> Zone? {
   next
 }
 
-// Plays from `now` until `time`, and returns the sources that have finished or expired by then.
+// Plays from `now` until `time`, and returns the sources that are over by then.
 fn pass_time(edit sounds: Sounds, table: Table, now: Duration, time: Duration) -> List<Change> {
   proved require have_time_left(sounds)
 
@@ -415,6 +416,7 @@ fn pass_time(edit sounds: Sounds, table: Table, now: Duration, time: Duration) -
   holders = priority.holders(sounds)
   drop_expired(edit sounds, table, time, edit over)
   play_for(edit sounds, table, holders, time - now, edit over)
+  drop_timed_out(edit sounds, table, time, edit over)
   over
 }
 
@@ -468,6 +470,7 @@ fn settle(
     prove not is_settled(table, old sounds, now)
     cut_for(edit sounds, table, name, now, edit over)
     sounds[name].turn = next_turn
+    sounds[name].began = now
     next_turn += 1
   }
 }
@@ -642,6 +645,32 @@ fn play_for(
   sounds.retain((_, sound) => not (sound.remaining is some(left) and left <= 0s))
 }
 
+fn drop_timed_out(edit sounds: Sounds, table: Table, now: Duration, edit over: List<Change>) {
+  for name, sound in sounds {
+    if passed_timeout(table, sound, now) is some(span) {
+      over.push(Change { name, status: :cut, cutoff: Frozen.of(Cutoff.timed_out(span)) })
+    }
+  }
+
+  sounds.retain((_, sound) => passed_timeout(table, sound, now) is none)
+}
+
+// This source's timeout, if it began at least that long ago.
+fn passed_timeout(table: Table, sound: Sound, now: Duration) -> Span? {
+  span = try table.row(sound.kind).timeout
+  if (try timeout_at(table, sound)) <= now { span } else { none }
+}
+
+// When this source will be cut, if it has a timeout running.
+pub fn timeout_at(table: Table, sound: Sound) -> Duration? {
+  time_after(try sound.began, try table.row(sound.kind).timeout)
+}
+
+// A queue of timeouts can run the clock out, and a sum that was clamped would come due too early.
+fn time_after(start: Duration, length: Duration) -> Duration? {
+  if length <= timing.end_of_clock - start { start + length } else { none }
+}
+
 // The earliest of the free sources that don't give way, or of them all if they all do.
 fn next_to_begin(sounds: Sounds, table: Table) -> Text? {
   claim if result is some(chosen) {
@@ -720,7 +749,7 @@ pub spec fn Zone.has_timer_by(self, time: Duration) -> Bool {
   }
 }
 
-// When a source will next end or expire, if no event comes first.
+// When a source will next end, expire or time out, if no event comes first.
 pub fn Zone.next_timer(self) -> Duration? {
   claim if result is some(due) {
     @now <= due and (@has_timer_by(due) or due == timing.end_of_clock)
@@ -733,10 +762,11 @@ pub fn Zone.next_timer(self) -> Duration? {
   holders = priority.holders(@sounds)
   timers = @sounds.filter_map((_, sound) => {
     if priority.is_held(@table, holders, sound) { return sound.deadline }
-    sound.remaining.map(left => @now + left)
+    time_after(@now, try sound.remaining)
   })
 
-  timers.min()
+  timeouts = @sounds.filter_map((_, sound) => timeout_at(@table, sound))
+  (timers + timeouts).min()
 }
 
 // A source is silent just when another silences it, and is paused if it has begun. Otherwise it
