@@ -13,6 +13,7 @@ type Deed =
   | go(u8)
   | treat(Seats, Kind, Treatment, Kind)
   | limit(Seats, Kind, Seconds?)
+  | timeout(Seats, Kind, Seconds?)
   | undo
   | save
   | pin
@@ -32,6 +33,10 @@ fn App.perform(edit self, deed: Deed) {
     }
     :limit(seats, kind, seconds) => {
       edited.for_seats(seats).row(kind).expires = seconds.map(n => 1s * n)
+      @try_rules(edited)
+    }
+    :timeout(seats, kind, seconds) => {
+      edited.for_seats(seats).row(kind).timeout = seconds.map(n => 1s * n)
       @try_rules(edited)
     }
     :undo => @try_rules(@bench.saved_priorities)

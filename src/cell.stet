@@ -6,21 +6,26 @@ import ./timing { Span }
 
 const percent_step = 5
 const first_share = 50
-const expiry_step = 1s
-const first_expiry = 10s
+const limit_step = 1s
+const first_limit = 10s
 
-pub type Column = treats(Kind) | expires
+pub type Column = treats(Kind) | expires | timeout
 
 pub fn Column.title(self) -> Str {
-  if self is :treats(kind) { kind.name } else { "expires" }
+  match self {
+    :treats(kind) => kind.name
+    :expires => "expires"
+    :timeout => "timeout"
+  }
 }
 
-pub const columns: [Column; 5] = [
+pub const columns: [Column; 6] = [
   :treats(:call),
   :treats(:direction),
   :treats(:chime),
   :treats(:music),
   :expires,
+  :timeout,
 ]
 
 pub const rows: List<(Seats, Kind)> =
@@ -49,6 +54,7 @@ pub fn Cell.word(self, priorities: Rules) -> Text {
   match @column {
     :treats(other) => rules_file.treatment_word(table.treatment(@kind, other))
     :expires => rules_file.limit_word(table.row(@kind).expires)
+    :timeout => rules_file.limit_word(table.row(@kind).timeout)
   }
 }
 
@@ -57,6 +63,7 @@ pub fn Cell.meaning(self, priorities: Rules) -> Text {
   rule = match @column {
     :treats(other) => explain.rule(@kind, table.treatment(@kind, other), other)
     :expires => explain.expiry(@kind, table.row(@kind).expires)
+    :timeout => explain.timeout(@kind, table.row(@kind).timeout)
   }
 
   "In the {@seats}, {rule}."
@@ -70,12 +77,17 @@ table next_treatment(treatment: Treatment) -> Treatment {
   :cut      => :mix
 }
 
+fn next_limit(limit: Span?) -> Span? {
+  if limit is none { first_limit } else { none }
+}
+
 // Gives the cell its next kind of value.
 pub fn Cell.cycled(self, take priorities: Rules) -> Rules {
   edit row = priorities.for_seats(@seats).row(@kind)
   match @column {
     :treats(other) => row.treats[Int(other)] = next_treatment(row.treats[Int(other)])
-    :expires => row.expires = if row.expires is none { first_expiry } else { none }
+    :expires => row.expires = next_limit(row.expires)
+    :timeout => row.timeout = next_limit(row.timeout)
   }
 
   priorities
@@ -88,10 +100,14 @@ pub fn Cell.nudged(self, take priorities: Rules, direction: Direction) -> Rules 
     :treats(other) => if row.treats[Int(other)] is :lower(share) {
       row.treats[Int(other)] = :lower(Percent.of(share + percent_step * direction) else share)
     }
-    :expires => if row.expires is some(span) {
-      row.expires = Span.of(span + expiry_step * direction) else span
-    }
+    :expires => row.expires = nudged_limit(row.expires, direction)
+    :timeout => row.timeout = nudged_limit(row.timeout, direction)
   }
 
   priorities
+}
+
+fn nudged_limit(limit: Span?, direction: Direction) -> Span? {
+  span = try limit
+  Span.of(span + limit_step * direction) else span
 }

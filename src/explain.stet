@@ -21,6 +21,11 @@ pub fn expiry(kind: Kind, expires: Span?) -> Text {
   "{kind} can't begin or resume once it's {format_span(span)} old"
 }
 
+pub fn timeout(kind: Kind, limit: Span?) -> Text {
+  span = limit else return "{kind} never times out"
+  "{kind} is cut if it's still there {format_span(span)} after it began"
+}
+
 // A line for each thing that's silencing or lowering this source.
 pub fn reasons(speakers: Zone, sound: Sound) -> List<Text> {
   var lines = speakers.reasons(sound).map(reason => {
@@ -45,15 +50,19 @@ pub fn outlook(speakers: Zone, sound: Sound, status: Status) -> Text {
   if sound.remaining is some(left) { facts.push("{format_span(left)} left") }
 
   // Calls and music usually have no length, but a short sound that has none is a likely culprit.
-  if sound.remaining is none and sound.kind is :direction | :chime {
-    facts.push("lasts until it's ended")
-  }
+  is_endless = sound.remaining is none and speakers.table.row(sound.kind).timeout is none
+  if is_endless and sound.kind is :direction | :chime { facts.push("lasts until it's ended") }
 
   if status is :paused | :waiting and sound.deadline is some(due) {
     facts.push("expires at {format_time(due)}")
   }
 
   facts.join(", ")
+}
+
+// This is kept out of the outlook, whose line would often wrap in the middle of it.
+pub fn running_timeout(speakers: Zone, sound: Sound) -> Text? {
+  "times out at {format_time(try zone.timeout_at(speakers.table, sound))}"
 }
 
 // What set this step off.

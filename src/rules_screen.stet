@@ -2,12 +2,17 @@
 import extra/term_ui as ui
 import extra/tui { Style }
 import ./app { App }
-import ./cell { Cell }
+import ./cell { Cell, Column }
 import ./look
 import ./scenarios_screen
 
-const row_title_width = 17
-const cell_width = 11
+// With the panel's border, the widths add up to 80.
+const row_title_width = 16
+
+table cell_width(column: Column) -> Size {
+  :treats(_)           => 10
+  :expires or :timeout => 11
+}
 
 pub fn show(edit state: App) {
   ui.panel("How each row treats each column", height: :fit, () => {
@@ -25,7 +30,9 @@ pub fn show(edit state: App) {
 fn grid(state: App, has_focus: Bool) {
   ui.row(style: look.muted, () => {
     ui.label("", width: :fixed(row_title_width))
-    for column in cell.columns { ui.label(" {column.title()}", width: :fixed(cell_width)) }
+    for column in cell.columns {
+      ui.label(" {column.title()}", width: :fixed(cell_width(column)))
+    }
   })
 
   for (seats, kind) in cell.rows {
@@ -42,7 +49,7 @@ fn cell_label(state: App, shown: Cell, has_focus: Bool) {
   is_edited = word != shown.word(state.bench.saved_priorities)
   (mark, base) = if is_edited { ("*", look.edited) } else { ("", look.plain) }
   style = Style { ..base, reverse: has_focus and shown == state.cursor }
-  ui.label(" {word}{mark}", style: style, width: :fixed(cell_width))
+  ui.label(" {word}{mark}", style: style, width: :fixed(cell_width(shown.column)))
 }
 
 fn editing_keys(edit state: App) {

@@ -447,3 +447,84 @@ test "a source that's waiting behind a cut lists that cell" {
   expect front_panel(desk.press("{call_cuts}1{right.repeat(3)}"))
     .contains("○ turn-right direction waiting\noffice: call cuts direction")
 }
+
+// Opens the table, and gives the front's directions a timeout of 15s.
+const time_out = "3{down}{right.repeat(5)} +++++"
+
+test "the whole table fits 80 columns" {
+  var desk = Desk()
+  lines = desk.press(time_out).lines().map(line => line.words().list().join(" "))
+  for line in [
+    "│ call direction chime music expires timeout │",
+    "│front direction mix queue queue pause never 15s* │",
+    "│In the front, direction is cut if it's still there 15s after it began. │",
+  ] {
+    expect lines.has(line)
+  }
+}
+
+test "a timeout is shown while it runs, and as the reason once it's up" {
+  var desk = desk_with([("short.events", samples.short_call)], 80)
+  expect front_panel(desk.press("{time_out}1{right.repeat(4)}")) == """
+    ‖ radio music paused
+    turn-left: direction pauses music
+    ► turn-left direction playing 50
+    times out at 0:45
+    · mum ended at 0:36
+    """
+
+  expect front_panel(desk.press(end)) == """
+    ► radio music playing 50
+    / turn-left cut at 0:45
+    timed out after 15s
+    · mum ended at 0:36
+    """
+
+  expect desk.step_words() == "0:45 turn-left times out"
+}
+
+test "a source that's waiting has no timeout running" {
+  var desk = desk_with([("turn.events", samples.missed_turn)], 80)
+  screen = desk.press("{time_out}1{right.repeat(3)}")
+  expect screen.contains("3s left, expires at 0:35") and not screen.contains("times out")
+}
+
+// The table's text, with the front's calls cutting its directions.
+fn with_cut(text: Str) -> Text {
+  text.replace("queue  pause      50%    pause", "queue  cut        50%    pause")
+}
+
+test "s only adds the timeouts once one is set, and r merges them with someone else's change" {
+  var desk = Desk()
+  _ = desk.press("{call_cuts}s")
+  expect Fs.files["car.rules"] == with_cut(samples.test_car)
+
+  _ = desk.press("{down}{right.repeat(4)} ")
+  share = each("30%", "35%")
+  if share == "35%" {
+    Fs.files["car.rules"] = with_cut(samples.test_car).replace("30%", share).into_bytes()
+    expect desk.press("s").contains("Not saved: car.rules has changed")
+    expect desk.press("r").contains("The files are reloaded.")
+  }
+
+  expect desk.press("s").contains("The rules are saved.")
+  expect Fs.files["car.rules"] == with_cut(samples.timed_car).replace("30%", share)
+}
+
+test "r keeps someone else's timeout, and names the edit that it replaced" {
+  var desk = Desk()
+  _ = desk.press(time_out)
+  Fs.files["car.rules"] = copy samples.timed_car.bytes
+  expect desk.press("r").contains("replaced your edit: front direction's timeout")
+  expect desk.state.bench.priorities == samples.timed_rules(10s)
+}
+
+test "r stays where a source times out, even if its timeout has changed" {
+  Fs.files["car.rules"] = copy samples.timed_car.bytes
+  var desk = Desk()
+  _ = desk.reload("0 front start a direction\n10 front start radio music")
+  _ = desk.press(right.repeat(2))
+  Fs.files["car.rules"] = samples.timed_car.replace("never    10s", "never    6s").into_bytes()
+  _ = desk.reload("4 front start a direction\n10 front start radio music")
+  expect desk.step_words() == "0:10 a times out"
+}

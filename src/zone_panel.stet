@@ -39,6 +39,7 @@ fn source_card(speakers: Zone, position: Size, status: Status) {
     for reason in explain.reasons(speakers, sound) { ui.text(reason) }
     outlook = explain.outlook(speakers, sound, status)
     if not outlook.is_empty() { ui.text(outlook, style: look.muted) }
+    if explain.running_timeout(speakers, sound) is some(line) { ui.text(line, style: look.muted) }
   })
 }
 
