@@ -2,6 +2,7 @@
 import ./priority { Sound }
 import ./replay { Check, Step }
 import ./rules { Kind, Seats, Treatment }
+import ./stuck { Stuck }
 import ./timing { Span, format_span, format_time }
 import ./zone { Cutoff, Event, Status, Zone }
 
@@ -105,4 +106,9 @@ pub fn outcomes(step: Step, seats: Seats) -> Text {
 pub fn failure(check: Check) -> Text {
   wanted = "{check.expectation.name} {check.expectation.wanted.words()}"
   "line {check.line}: expected {wanted} in the {check.seats}, but it's {check.found.words()}"
+}
+
+pub fn stuck(source: Stuck) -> Text {
+  since = format_time(source.since)
+  "{source.name} is stuck in the {source.seats} since {since}, and holds {source.held().join(", ")}"
 }

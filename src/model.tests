@@ -56,6 +56,10 @@ fn Model.held_by(self, source: Source) -> List<Name> {
   blockers.map(other => other.name)
 }
 
+fn Model.reasons(self, source: Source) -> List<Name> {
+  @held_by(source) + source.lowered_by.map(((name, _)) => name)
+}
+
 fn Model.leave(edit self, name: Name, status: Status) {
   if @sources.any(source => source.name == name) { @over[name.name] = status }
   @sources.retain(source => source.name != name)
@@ -213,7 +217,7 @@ fn expect_agreement(rows: [ModelRow; 4], moves: [Move]) {
     expect real.sounds.keys() == model.sources.map(source => "{source.name}")
     expect real.statuses() == model.sources.map(source => model.status(source))
     for source in model.sources {
-      names = model.held_by(source) + source.lowered_by.map(((name, _)) => name)
+      names = model.reasons(source)
       expect real.reasons(real.sounds[source.name.name]).map(reason => reason.name).sorted()
         == names.map(name => "{name}").sorted()
     }
@@ -331,6 +335,33 @@ test "a scenario that the model wrote passes, and still does once a step is pinn
   again = Replay(priorities, scenario.parse(pinned))
   expect again.failures == [] and again.steps.size == played.steps.size
   expect pin.add_expectations(pinned, again, chosen) == pinned
+}
+
+// Each stuck source, with when it began and those that it holds.
+fn Model.stuck(self) -> List<(Text, Duration, List<Text>)> {
+  @sources.filter_map(source => {
+    if source.kind is :call | :music or source.seconds_left is not none { return none }
+    held = @sources.filter(other => @reasons(other).has(source.name))
+    if held.is_empty() { return none }
+    ("{source.name}", 1s * (@now - source.seconds_since_begun), held.map(other => "{other.name}"))
+  })
+}
+
+test "a replay ends with the same sources stuck as the model, once that has run on" (
+  rows: [ModelRow; 4],
+  groups: List<[Move; 4]>,
+  endless: [Kind; 3],
+) {
+  var moves = groups.flat_map(group => copy group[..]), model = Model { rows }
+  for index, kind in endless { moves.push(:start(Name.all[index], kind, none, none)) }
+  text = scenario_of([rows, rows], moves.map(move => (Reach.rear, move)))
+  for move in moves { model.make(move) }
+
+  // That's long enough for all five sources to wait for the deadlines, and then to go one by one.
+  for _ in 0..40 { model.tick() }
+  stuck = Replay(rules_of([rows, rows]), scenario.parse(text)).stuck
+  expect stuck.map(each => (each.name, each.since, each.held())) == model.stuck()
+  expect stuck.all(each => each.seats is :rear)
 }
 
 // The status of every source so far, at this place in the scenario.

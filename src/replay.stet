@@ -4,6 +4,7 @@ part car, board, history, jobs, guarantees, replay_lemmas
 import ./priority { Sound, is_silenced, silences }
 import ./rules { Kind, Rules, Seats }
 import ./scenario { Command, Entry, Expectation }
+import ./stuck { Stuck }
 import ./timing
 import ./zone { Change, Cutoff, Event, Status, Volume, Zone, is_right_ending }
 
@@ -47,6 +48,8 @@ pub type Replay {
   pub readonly steps: List<Step> = [],
   pub readonly check_count: Size = 0,
   pub readonly failures: List<Check> = [],
+  // After the last step, and with the front's first.
+  pub readonly stuck: List<Stuck> = [],
   snapshots: List<Car> = [],
   // The car and the board after each step.
   pub readonly cars: ProofOnly<List<Car>> = proof_only([]),
@@ -173,8 +176,11 @@ pub fn Replay.new(priorities: Rules, entries: [Entry]) -> Replay {
   }
 
   recorder.run_timers(none, line)
+  recorder.replay.stuck = Seats.all.flat_map(seats => stuck.find(seats, recorder.car.zone(seats)))
   recorder.replay
 }
+
+pub fn Replay.passes(self) -> Bool { @failures.is_empty() and @stuck.is_empty() }
 
 // The index of the last step that's at or before this place.
 pub fn Replay.index_at(self, place: (Duration, Size)) -> Size {
