@@ -68,11 +68,13 @@ fn App.show_step(edit self, index: Size) {
   @scene = scene_at(@trial().replay.value, index)
 }
 
-// Goes to the next step at which an expectation fails, or else back to the first.
+// Goes to the next step that fails, or else back to the first.
 pub fn App.go_to_failure(edit self) {
-  next = @step_index + 1
-  later = @steps()[next..].find_where(step => step.has_failure()).map(offset => next + offset)
-  @go_to_step(later else @steps().find_where(step => step.has_failure()) else return)
+  count = @steps().size
+  for ahead in 1..count {
+    index = (@step_index + ahead) % count
+    if @trial().replay.fails_at(index) { return @show_step(index) }
+  }
 }
 
 // Other rules give other timers, so this stays at the same point in the scenario, and not at the
@@ -90,8 +92,12 @@ pub fn App.save_rules(edit self) -> Notice {
 
 // Saves what's heard at this step in the scenario's file.
 pub fn App.pin_step(edit self) -> Notice {
-  if @step().has_failure() {
+  if not @step().failures().is_empty() {
     return :failed("Not pinned: it would contradict an expectation here.")
+  }
+
+  if @trial().replay.stuck_at(@step_index).first() is some(first) {
+    return :failed("Not pinned: {first.name} is stuck here.")
   }
 
   text = pin.add_expectations(@trial().file.text, @trial().replay.value, @step_index)

@@ -112,3 +112,8 @@ pub fn stuck(source: Stuck) -> Text {
   since = format_time(source.since)
   "{source.name} is stuck in the {source.seats} since {since}, and holds {source.held().join(", ")}"
 }
+
+// One of a list of failures, in which the stuck sources come after the unmet expectations.
+pub fn failure_at(unmet: [Check], sources: [Stuck], index: Size) -> Text {
+  if index < unmet.size { failure(unmet[index]) } else { stuck(sources[index - unmet.size]) }
+}

@@ -41,7 +41,7 @@ fn Step.endings(self) -> List<(Seats, Text, Status)> {
   over.map(outcome => (outcome.seats, outcome.name, outcome.status))
 }
 
-pub fn Step.has_failure(self) -> Bool { @checks.any(check => not check.passes()) }
+pub fn Step.failures(self) -> List<Check> { @checks.filter(check => not check.passes()) }
 
 // The first step is always the beginning, when nothing is playing.
 pub type Replay {
@@ -181,6 +181,15 @@ pub fn Replay.new(priorities: Rules, entries: [Entry]) -> Replay {
 }
 
 pub fn Replay.passes(self) -> Bool { @failures.is_empty() and @stuck.is_empty() }
+
+// Only the last step has stuck sources.
+pub fn Replay.stuck_at(self, index: Size) -> [Stuck] {
+  if index == @steps.size - 1 { @stuck[..] } else { [] }
+}
+
+pub fn Replay.fails_at(self, index: Size) -> Bool {
+  @steps[index].checks.any(check => not check.passes()) or not @stuck_at(index).is_empty()
+}
 
 // The index of the last step that's at or before this place.
 pub fn Replay.index_at(self, place: (Duration, Size)) -> Size {

@@ -3,7 +3,7 @@ import extra/term_ui as ui
 import ./app { App }
 import ./explain
 import ./look
-import ./replay { Step }
+import ./replay { Replay }
 import ./timing { format_time }
 import ./zone_panel
 
@@ -15,6 +15,9 @@ const step_columns = [
   ui.TableColumn { title: "Rear", width: :weighted(2) },
 ]
 
+// A stuck source may hold thousands, whose names mustn't crowd out the panels.
+const max_failure_rows = 3
+
 pub fn show(edit state: App) {
   step_list(edit state)
   ui.row(height: :weighted(3), () => {
@@ -22,7 +25,7 @@ pub fn show(edit state: App) {
     zone_panel.show("Rear", state.scene.car.zone(:rear), state.scene.gone_in_rear)
   })
 
-  check_results(state.step())
+  check_results(state.trial().replay.value, state.step_index)
   if ui.is_pressed(:right, help: "step") or ui.is_pressed(:char(' ')) {
     state.go_to_step(state.step_index + 1)
   }
@@ -37,16 +40,17 @@ fn step_list(edit state: App) {
   place = ": step {state.step_index} of {count - 1}"
   look.named_panel("", state.trial_name(), place, :weighted(2), () => {
     selected = ui.table_list("steps", step_columns, count, state.step_index, (row, column) => {
-      step_cell(state.steps()[row], column)
+      step_cell(state.trial().replay.value, row, column)
     })
 
     state.go_to_step(selected)
   })
 }
 
-fn step_cell(step: Step, column: Size) {
+fn step_cell(played: Replay, index: Size, column: Size) {
+  step = played.steps[index]
   match column {
-    0 if step.has_failure() => ui.label("✗", style: look.bad)
+    0 if played.fails_at(index) => ui.label("✗", style: look.bad)
     0 => ui.label(if step.checks.is_empty() { "" } else { "✓" }, style: look.good)
     1 => ui.label(format_time(step.at))
     2 => ui.label(explain.cause(step))
@@ -55,11 +59,15 @@ fn step_cell(step: Step, column: Size) {
   }
 }
 
-fn check_results(step: Step) {
-  failures = step.checks.filter(check => not check.passes())
-  if failures.first() is some(first) {
-    more = if failures.size > 1 { " (and {failures.size - 1} more)" } else { "" }
-    ui.text("✗ {explain.failure(first)}{more}", style: look.bad)
+fn check_results(played: Replay, index: Size) {
+  step = played.steps[index]
+  (unmet, stuck) = (step.failures(), played.stuck_at(index))
+  count = unmet.size + stuck.size
+  if count > 0 {
+    more = if count > 1 { " (and {count - 1} more)" } else { "" }
+    ui.column(height: :at_most(max_failure_rows), () => {
+      ui.text("✗ {explain.failure_at(unmet, stuck, 0)}{more}", style: look.bad)
+    })
   } else if step.checks.is_empty() {
     ui.label("")  // This keeps the panels still from one step to the next.
   } else {

@@ -21,9 +21,11 @@ fn Label.show(self) { ui.label(@text, style: @style) }
 pub fn show(edit state: App) {
   verdicts(edit state)
   look.named_panel("Failures in ", state.trial_name(), "", :fill, () => {
-    failures = state.trial().replay.failures
-    if failures.is_empty() { ui.label("None.", style: look.muted) }
-    ui.scroll_list("failures", failures.size, index => ui.text(explain.failure(failures[index])))
+    played = state.trial().replay
+    if played.passes() { ui.label("None.", style: look.muted) }
+    ui.scroll_list("failures", played.failures.size + played.stuck.size, index => {
+      ui.text(explain.failure_at(played.failures, played.stuck, index))
+    })
   })
 }
 
@@ -76,12 +78,16 @@ fn column_width(title: Str, labels: [Label]) -> Size {
 
 fn verdict(trial: Trial) -> Label {
   count = trial.replay.check_count
-  if count == 0 {
+  (unmet, stuck) = (trial.replay.failures.size, trial.replay.stuck.size)
+  var faults = List<Text>()
+  if unmet > 0 { faults.push("{unmet} of {count} failed") }
+  if stuck > 0 { faults.push("{stuck} stuck") }
+  if not faults.is_empty() {
+    Label { text: "✗ {faults.join(", ")}", style: look.bad }
+  } else if count == 0 {
     Label { text: "none yet", style: look.muted }
-  } else if trial.replay.failures.is_empty() {
-    Label { text: "✓ {count} met", style: look.good }
   } else {
-    Label { text: "✗ {trial.replay.failures.size} of {count} failed", style: look.bad }
+    Label { text: "✓ {count} met", style: look.good }
   }
 }
 

@@ -64,7 +64,7 @@ fn title_bar(edit state: App) {
 
     ui.spacer()
     if state.bench.has_edits() { ui.label("rules not saved ", style: look.edited) }
-    failing = state.bench.trials.count(trial => not trial.replay.failures.is_empty())
+    failing = state.bench.trials.count(trial => not trial.replay.passes())
     style = if failing == 0 { look.good } else { look.bad }
     ui.label("{failing} of {state.bench.trials.size} failing ", style: style)
   })

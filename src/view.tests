@@ -87,7 +87,7 @@ test "f goes to the failure, where the radio's last reason is shown" {
 test "the scenarios are listed with their verdicts and failures" {
   var desk = Desk()
   screen = desk.press("2")
-  for text in ["1 of 2 failing", "✗ 1 of 3 failed", "✓ 5 met", "line 14: expected radio"] {
+  for text in ["1 of 2 failing", "✗ 1 of 3 failed, 1 stuck", "✓ 5 met", "line 14: expected radio"] {
     expect screen.contains(text)
   }
 
@@ -119,10 +119,13 @@ fn desk_with(scenarios: [(Text, Text)], width: Int) -> Desk {
   Desk { state: App(Bench.load("car.rules", paths)), session: ui.Session.new((width, 24)) }
 }
 
+// It has an unmet expectation and nothing stuck, so its verdict is short.
+const late_radio: Str = samples.lost_radio + "1:50  front  end turn-left\n"
+
 fn long_name(run: Int) -> Text { "2027-01-07-test-car-motorway-north-run-{run}.events" }
 
 fn desk_with_long_names(width: Int) -> Desk {
-  desk_with([(long_name(1), samples.lost_radio), (long_name(2), samples.busy_junction)], width)
+  desk_with([(long_name(1), late_radio), (long_name(2), samples.busy_junction)], width)
 }
 
 test "long names are whole if there's room" {
@@ -145,9 +148,9 @@ test "long names lose their middles if the other columns need the room" {
 }
 
 test "a name that's too long for a panel's title loses its middle there too" {
-  var desk = desk_with([("2027-{"north-".repeat(20)}run-1.events", samples.lost_radio)], 80)
+  var desk = desk_with([("2027-{"north-".repeat(20)}run-1.events", late_radio)], 80)
   (key, start, finish) = each(
-    ("1", "╭ 2027-north", "run-1.events: step 0 of 9 ╮"),
+    ("1", "╭ 2027-north", "run-1.events: step 0 of 10 ╮"),
     ("2", "╭ Failures in 2027-north", "run-1.events ╮"),
   )
 
@@ -165,7 +168,7 @@ test "a name has all the room that the other columns leave, and only loses its m
 ) {
   name = "0123456789{(if is_ascii { "abc" } else { "東e\u{301}" }).repeat(repeats)}.events"
   others = List.filled_by(if has_scrollbar { 20 } else { 0 }, index => ("{index}", Text()))
-  var desk = desk_with([(name, samples.lost_radio)] + others, width)
+  var desk = desk_with([(name, late_radio)] + others, width)
   for (keys, edits) in [("2", ""), (louder_in_rear, "change it from 0:31"), ("u", "")] {
     screen = desk.press(keys)
     row = screen.lines().first_where(line => line.starts_with("│0123"))
@@ -527,4 +530,59 @@ test "r stays where a source times out, even if its timeout has changed" {
   Fs.files["car.rules"] = samples.timed_car.replace("never    10s", "never    6s").into_bytes()
   _ = desk.reload("4 front start a direction\n10 front start radio music")
   expect desk.step_words() == "0:10 a times out"
+}
+
+const stuck_turn = "turn-left is stuck in the front since 0:30, and holds radio"
+
+test "a stuck source fails its scenario, with no expectation or with all of them met" {
+  met = each("", "0:36 front expect radio paused")
+  var desk = desk_with([("short.events", samples.short_call + met)], 80)
+  screen = desk.press("2")
+  for text in ["1 of 1 failing", "short.events ✗ 1 stuck ", stuck_turn] {
+    expect screen.contains(text)
+  }
+
+  expect not screen.contains("None.")
+}
+
+test "f and Enter go to the last step if a source is stuck, and p refuses just that step" {
+  var desk = desk_with([("short.events", samples.short_call)], 80)
+  screen = desk.press(each("f", "ff", "2\r"))
+  expect desk.step_words() == "0:36 mum ends"
+  expect screen.contains("✗ 0:36 mum ends") and screen.contains("✗ {stuck_turn}")
+  expect desk.press("p").contains("Not pinned: turn-left is stuck here.")
+  expect Fs.files["short.events"] == samples.short_call
+
+  expect not desk.press(left).contains("stuck")
+  expect desk.press("p").contains("This step is now expected")
+}
+
+test "stuck sources come after the unmet expectations" {
+  var desk = desk_with(
+    [
+      (
+        "lost.events",
+        samples.lost_radio.replace(
+          "0:13  front  expect radio playing",
+          "0:13  front  expect radio lowered",
+        ),
+      ),
+    ],
+    80,
+  )
+  expect desk.press("f").contains("step 4 of 9")
+  expect desk.press("f").contains("but it's paused (and 1 more)")
+  expect desk.press("f").contains("step 4 of 9")
+
+  lines = desk.press("2").lines()
+  first = lines.find_where(line => line.contains("line 8:")) else panic("it isn't listed")
+  expect lines[first + 1].contains("line 14:") and lines[first + 2].contains(stuck_turn)
+}
+
+test "a source that holds hundreds leaves the panels in view, and the failures name them all" {
+  text = List.filled_by(400, n => "0 front start turn-{n} direction\n").join("")
+  var desk = desk_with([("pile.events", text)], 80)
+  screen = desk.press("f")
+  expect screen.contains("and holds turn-1, turn-2,") and screen.contains("► turn-0 direction")
+  expect desk.press("2\t{end}").contains("turn-398, turn-399")
 }
