@@ -5,7 +5,7 @@ pub type Impact =
   | same               // every source has the same status and volume at every step
   | differs(Duration)  // from this time on, though it's neither mended nor broken
   | mends              // it failed, and now it passes
-  | breaks             // an expectation that was met now fails
+  | breaks             // an expectation that was met now fails, or a source is stuck that wasn't
 
 // Compares two replays of one scenario.
 pub fn between(before: Replay, after: Replay) -> Impact {
@@ -14,8 +14,14 @@ pub fn between(before: Replay, after: Replay) -> Impact {
     return :breaks
   }
 
-  if after.failures.is_empty() and not before.failures.is_empty() { return :mends }
-  :differs(first_difference(before.steps, after.steps) else return :same)
+  stuck_before = Set.of(before.stuck.map(source => (source.seats, source.name)))
+  if after.stuck.any(source => not stuck_before.has((source.seats, source.name))) { return :breaks }
+  if after.passes() and not before.passes() { return :mends }
+  if first_difference(before.steps, after.steps) is some(at) { return :differs(at) }
+
+  // A source may let go of another without changing its status, if something else holds that too.
+  if after.stuck.size == before.stuck.size { return :same }
+  :differs(after.steps[after.steps.size - 1].at)
 }
 
 fn first_difference(before: [Step], after: [Step]) -> Duration? {

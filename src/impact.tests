@@ -1,5 +1,5 @@
-import ./rules { Rules }
-import ./samples { busy_junction, faulty_rules, lost_radio, mended_rules }
+import ./rules { Rules, Treatment }
+import ./samples { busy_junction, faulty_rules, lost_radio, mended_rules, short_call }
 import ./scenario
 
 fn impact_on(text: Str, edited: Rules) -> Impact {
@@ -62,4 +62,40 @@ test "an edit that only changes the order of a step's expiries changes nothing" 
   (before, after) = (Replay(saved, entries), Replay(edited, entries))
   expect before.failures.is_empty() and after.failures.is_empty()
   expect between(before, after) == :same
+}
+
+test "a cut or a timeout mends both lost radios, but an expiry leaves the short call stuck" {
+  edited = each(samples.cutting_rules(), samples.timed_rules(15s))
+  expect impact_on(each(lost_radio, short_call), edited) == :mends
+  expect impact_on(short_call, mended_rules()) == :same
+}
+
+test "an edit doesn't mend a scenario while anything fails or is stuck" {
+  text = each(
+    lost_radio + "2:00 rear start left direction",
+    lost_radio + "2:00 front expect radio stopped",
+  )
+
+  expect impact_on(text, samples.cutting_rules()) == :differs(31s)
+}
+
+test "an edit breaks a scenario if a source is stuck that wasn't, in those seats" {
+  // The chime lowers the radio in the front, where the edit frees it, and not yet in the rear.
+  var edited = faulty_rules()
+  edited.for_seats(:front).treatment(:chime, :music) = each(Treatment.mix, Treatment.pause)
+  edited.for_seats(:rear).treatment(:chime, :music) = :lower(50)
+  expect impact_on("0 both start radio music\n1 both start belt chime", edited) == :breaks
+}
+
+test "freeing one of two stuck sources is a change, even if no status shows it" {
+  var edited = faulty_rules()
+  edited.for_seats(:front).treatment(:chime, :music) = :mix
+  text = """
+    0 both start radio music
+    1 front start mum call
+    2 front start belt chime
+    3 rear start left direction
+    """
+
+  expect impact_on(text, edited) == :differs(3s)
 }
