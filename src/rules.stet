@@ -34,13 +34,13 @@ pub fn Table.treatment(self, holder: Kind, other: Kind) -> edit Treatment {
   @rows[Int(holder)].treats[Int(other)]
 }
 
+pub fn Table.has_timeout(self) -> Bool { @rows.any(row => row.timeout is not none) }
+
 pub data Rules { tables: [Table; 2] = [Table {}; 2] }
 
 pub fn Rules.for_seats(self, seats: Seats) -> edit Table { @tables[Int(seats)] }
 
-pub fn Rules.has_timeout(self) -> Bool {
-  @tables.any(table => table.rows.any(row => row.timeout is not none))
-}
+pub fn Rules.has_timeout(self) -> Bool { @tables.any(table => table.has_timeout()) }
 
 // **Nothing is overwritten.** Someone else's change to a cell is kept, and otherwise mine is.
 spec fn is_merge<T: Exact>(was: T, mine: T, theirs: T, merged: T) -> Bool {

@@ -416,7 +416,7 @@ fn pass_time(edit sounds: Sounds, table: Table, now: Duration, time: Duration) -
   holders = priority.holders(sounds)
   drop_expired(edit sounds, table, time, edit over)
   play_for(edit sounds, table, holders, time - now, edit over)
-  drop_timed_out(edit sounds, table, time, edit over)
+  if table.has_timeout() { drop_timed_out(edit sounds, table, time, edit over) }
   over
 }
 
@@ -765,6 +765,7 @@ pub fn Zone.next_timer(self) -> Duration? {
     time_after(@now, try sound.remaining)
   })
 
+  if not @table.has_timeout() { return timers.min() }
   timeouts = @sounds.filter_map((_, sound) => timeout_at(@table, sound))
   (timers + timeouts).min()
 }
