@@ -15,11 +15,21 @@ const conversation: List<(Str, Str)> = [
   ("", "step 0 of 9"),
   ("f", "turn-left: direction pauses music"),
   ("2\x1b[B\x1b[B\r\x1b[F", "step 10002 of 10002"),
-  ("", "2 expectations met"),
+  ("", "✗ stuck is stuck in the front since 0:00, and holds radio, turn-1, turn-2,"),
+  ("2", "pile.events ✗ 1 stuck"),
   ("3\x1b[B\x1b[C\x1b[C\x1b[C\x1b[C ", "mend it"),
   ("s", "The rules are saved."),
   ("2\x1b[A\r\x1b[F", "step 140001 of 140001"),
   ("", "1 expectation met"),
+]
+
+// A timeout lets a pile-up go, and then each direction that was queued is played.
+const timeout_conversation: List<(Str, Str)> = [
+  ("", "1 of 1 failing"),
+  ("3\x1b[B\x1b[C\x1b[C\x1b[C\x1b[C\x1b[C ", "10s*"),
+  ("1\x1b[F", "step 4003 of 4003"),
+  ("", "radio playing 50"),
+  ("3s", "The rules are saved."),
 ]
 
 // 100,000 events, in which a call interrupts a direction every minute for two weeks.
@@ -41,15 +51,15 @@ fn long_drive() -> Text {
   text
 }
 
-// The slow case, since each step looks at every source: 10,000 directions queue behind one that
-// never ends.
-fn pile_up() -> Text {
+// The slow case, since each step looks at every source: directions queue behind one that never
+// ends.
+fn pile_up(count: Int) -> Text {
   var text = "0 front start radio music\n0 front start stuck direction\n"
-  for second in 1..=10_000 {
+  for second in 1..=count {
     text.add("{second} front start turn-{second} direction for 4s\n")
   }
 
-  text + "10000 front expect turn-1 waiting\n10000 front expect radio paused\n"
+  text + "{count} front expect turn-1 waiting\n{count} front expect radio paused\n"
 }
 
 // Plays the program's output on `screen`, which is a terminal emulator, until that shows `text`.
@@ -108,11 +118,15 @@ fn main() {
   io.save("car.rules", test_car)
   io.save("lost.events", lost_radio)
   io.save("long.events", long_drive())
-  io.save("pile.events", pile_up())
+  io.save("pile.events", pile_up(10_000))
+  io.save("small-pile.events", pile_up(2000))
   converse(start("{program} car.rules lost.events long.events pile.events"), conversation)
   if io.read_text("car.rules") != test_car.replace("queue  pause  never", "queue  pause  10s") {
     panic("it didn't save the mended rules")
   }
+
+  io.save("car.rules", test_car)
+  converse(start("{program} car.rules small-pile.events"), timeout_conversation)
 
   // A pipe can only be read once, so a reload has to keep what came through it.
   file_details.make_pipe("piped.rules", 0x180)
