@@ -127,6 +127,9 @@ fn play_in(edit speakers: Zone, seats: Seats, at: Duration, cause: Cause) -> Lis
     spec waited = speakers
     prove sound_alike(old speakers, waited)
     changes += speakers.apply(event)
+    prove every change in changes { is_right_ending(old speakers, event, speakers, change) } by {
+      zone.same_ending(old speakers, waited, event, speakers, change)
+    }
   }
 
   changes

@@ -31,11 +31,12 @@ pub proof fn stays_stopped(played: Replay, from: Int, to: Int, seats: Seats, nam
   stays_gone(played, from, to, seats, name)
 }
 
-// **Never late.** Once a step says that a source has expired, ended or been stopped, it's absent
-// and keeps that status.
+// **Never late.** Once a step says that a source has expired, ended, or been stopped or cut, it's
+// absent and keeps that status.
 pub proof fn stays_over(played: Replay, from: Int, to: Int, outcome: Outcome) {
   require played.has_no_start(from, to, outcome.seats, outcome.name)
-  require played.steps[from].outcomes.has(outcome), outcome.status is :ended | :stopped | :expired
+  require played.steps[from].outcomes.has(outcome),
+    outcome.status is :ended | :stopped | :expired | :cut
 
   claim not played.zone_at(to, outcome.seats).sounds.has(outcome.name)
   claim played.boards[to].status(outcome.seats, outcome.name) == outcome.status

@@ -77,6 +77,18 @@ pub spec fn is_overdue(sound: Sound, now: Duration) -> Bool {
   sound.deadline is some(due) and due <= now
 }
 
+// It began at least its kind's timeout ago.
+pub spec fn is_timed_out(table: Table, sound: Sound, now: Duration) -> Bool {
+  sound.began is some(began) and table.row(sound.kind).timeout is some(span) and span <= now - began
+}
+
+// It has begun, and `other` would pause it if their cell weren't `cut`.
+pub spec fn cuts(table: Table, other: Sound, sound: Sound) -> Bool {
+  sound.turn is not none
+    and table.treatment(other.kind, sound.kind) is :cut
+    and silences(table, other, sound)
+}
+
 // Each of `among` is one of the sources, and no source of its kind is newer.
 pub spec fn are_newest(among: [Holder], sounds: Sounds) -> Bool {
   every holder in among {

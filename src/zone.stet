@@ -2,9 +2,11 @@
 //
 // Neither "paused" nor a lowered volume is ever stored. Both are worked out from the sources that
 // are there and the user's setting, so there's nothing to forget to put back.
+part zone_lemmas
+
 import ./priority {
-  Holder, Sound, Sounds, are_newest, gives_way, is_deepest_share, is_free, is_lowered, is_overdue,
-  is_silenced, lowers, silences,
+  Holder, Sound, Sounds, are_newest, cuts, gives_way, interrupts, is_deepest_share, is_free,
+  is_lowered, is_overdue, is_silenced, is_timed_out, lowers, silences,
 }
 import ./rules { Kind, Percent, Table, Treatment }
 import ./timing { Span }
@@ -79,6 +81,14 @@ pub type Zone {
   // No source stays once it has nothing left to play.
   claim have_time_left(@sounds)
 
+  // No source is still there at its timeout, to be heard or to hold another.
+  claim are_in_time(@table, @sounds, @now)
+
+  // No source is still there once another has cut it.
+  claim every _, sound in @sounds {
+    every _, other in @sounds { not cuts(@table, other, sound) }
+  }
+
   claim take_turns(@table, @sounds, @next_turn)
   claim begin_in_order(@sounds)
 
@@ -100,7 +110,16 @@ spec fn have_time_left(sounds: Sounds) -> Bool {
   }
 }
 
-// **Never together.** If the table says that one source pauses another, they aren't both heard.
+// Just the sources that have begun have a time for that, and none has reached its timeout.
+spec fn are_in_time(table: Table, sounds: Sounds, now: Duration) -> Bool {
+  every _, sound in sounds {
+    (sound.turn is none) == (sound.began is none)
+      and 0s <= (sound.began else now) <= now
+      and not is_timed_out(table, sound, now)
+  }
+}
+
+// **Never together.** If the table says that one source interrupts another, they aren't both heard.
 spec fn take_turns(table: Table, sounds: Sounds, next_turn: Int) -> Bool {
   opaque
   every name, sound in sounds {
@@ -108,7 +127,7 @@ spec fn take_turns(table: Table, sounds: Sounds, next_turn: Int) -> Bool {
       turn < next_turn and every other_name, other in sounds {
         if other_name != name
             and other.turn is not none
-            and table.treatment(other.kind, sound.kind) is :pause {
+            and interrupts(table, other.kind, sound.kind) {
           silences(table, other, sound) or silences(table, sound, other)
         }
       }
@@ -194,17 +213,67 @@ pub spec fn lists(changes: [Change], name: Text) -> Bool {
 // The change says truly why its source has gone.
 pub spec fn is_right_ending(before: Zone, event: Event, after: Zone, change: Change) -> Bool {
   opaque
+  if (change.status is :cut) == (change.cutoff is none) { return false }
+  if event is :start(name, request) and name == change.name {
+    started = Sound { kind: request.kind, remaining: none, deadline: none }
+    return is_right_cut(before, event, after, change, started)
+  }
+
   sound = before.sounds.get(change.name) else return false
   if event is :stop(name) and name == change.name { return change.status is :stopped }
   if event is :end(name) and name == change.name { return change.status is :ended }
   remaining = left_after(before.table, before.sounds, sound, after.now - before.now)
   if remaining is some(left) and left <= 0s { return change.status is :ended }
+  if is_overdue(sound, after.now) and is_silenced(before.table, before.sounds, sound) {
+    return change.status is :expired
+  }
+
+  if is_timed_out(before.table, sound, after.now) {
+    return gives_timeout(before.table, change, sound)
+  }
+
+  if not is_overdue(sound, after.now) { return is_right_cut(before, event, after, change, sound) }
 
   // One that has the speakers may finish, unless something interrupts it.
-  change.status is :expired
-    and is_overdue(sound, after.now)
-    and (is_silenced(before.table, before.sounds, sound)
-      or is_silenced(after.table, after.sounds, sound))
+  change.status is :expired and any name: Text {
+    newcomer_kind(before, event, after, name) is some(kind)
+      and interrupts(before.table, kind, sound.kind)
+  }
+}
+
+spec fn gives_timeout(table: Table, change: Change, sound: Sound) -> Bool {
+  change.cutoff is some(why)
+    and why.value is :timed_out(span)
+    and table.row(sound.kind).timeout == span
+}
+
+// The change names another source that has just begun, and their cell, which is `cut`. **A source
+// that's waiting isn't cut** while any that held it back is still there.
+spec fn is_right_cut(
+  before: Zone,
+  event: Event,
+  after: Zone,
+  change: Change,
+  sound: Sound,
+) -> Bool {
+  change.cutoff is some(why)
+    and why.value is :by(cutter, holder, kind)
+    and cutter != change.name
+    and newcomer_kind(before, event, after, cutter) == holder
+    and kind == sound.kind
+    and before.table.treatment(holder, kind) is :cut
+    and (sound.turn is not none or every name, other in before.sounds {
+      if silences(before.table, other, sound) { starts(event, name) or not after.sounds.has(name) }
+    })
+}
+
+// The kind of this source, if it took the speakers during the event. It may have been cut since.
+spec fn newcomer_kind(before: Zone, event: Event, after: Zone, name: Text) -> Kind? {
+  if after.sounds.get(name) is some(sound) and sound.turn is none { return none }
+  if event is :start(started, request) and started == name { return request.kind }
+  if event is :stop(named) | :end(named) and named == name { return none }
+  was = try before.sounds.get(name)
+  if was.turn is none and not is_overdue(was, after.now) { was.kind } else { none }
 }
 
 pub fn Zone.new(table: Table) -> Zone { Zone { table } }
@@ -269,9 +338,9 @@ pub fn Zone.apply(edit self, event: Event) -> List<Change> {
       or (sound.kind == (old @sounds)[name].kind and sound.deadline == (old @sounds)[name].deadline)
   }
 
-  claim if event is :start(name, request) {
-    @sounds.get(name) is some(sound)
-      and sound.kind == request.kind
+  claim if event is :start(name, _) { @sounds.has(name) or lists(result, name) }
+  claim if event is :start(name, request) and @sounds.get(name) is some(sound) {
+    sound.kind == request.kind
       and every limit in [request.within, @table.row(request.kind).expires] {
         if limit is some(span) { is_overdue(sound, @now + span) }
       }
@@ -301,6 +370,13 @@ pub fn Zone.apply(edit self, event: Event) -> List<Change> {
       or (was.turn is none and every other_name, other in old @sounds {
         if silences(@table, other, was) { starts(event, other_name) or not @sounds.has(other_name) }
       })
+  }
+
+  // **A timeout runs from when its source began,** and nothing but a new start resets it.
+  claim every name, sound in @sounds {
+    if sound.turn is not none {
+      sound.began == if starts(event, name) { @now } else { (old @sounds)[name].began else @now }
+    }
   }
 
   // **The newcomer wins.** A source that begins now is later than every one that began earlier,
@@ -364,16 +440,36 @@ pub fn Zone.apply(edit self, event: Event) -> List<Change> {
     if is_silenced(@table, unsettled, sound) { is_silenced(@table, old @sounds, sound) }
   }
 
+  prove have_outlasted(old self, event, unsettled, @now)
+
   // A wait that reaches no timer leaves nothing to settle.
   spec first = over
   spec is_quiet = event is :wait_until(time) and not (old self).has_timer_by(time)
   prove if is_quiet { first.first() is none }
-  prove if is_quiet { is_settled(@table, unsettled, @now) }
+  prove if is_quiet { is_settled(@table, unsettled, @now) } by {
+    if is_quiet { stays_settled(old self, unsettled, @now) }
+  }
+
   settle(edit @sounds, edit @next_turn, @table, @now, edit over)
   proof still_keeps_order(old @sounds, unsettled, @sounds, newcomer_of(event))
+  prove every name, _ in @sounds { unsettled.has(name) }
+  prove have_time_left(@sounds)
+  prove are_in_time(@table, @sounds, @now)
+  prove every _, sound in @sounds {
+    every _, other in @sounds { not cuts(@table, other, sound) }
+  }
+
   prove every change in first { is_right_ending(old self, event, self, change) }
-  prove every name, _ in unsettled {
-    @sounds.has(name) or is_right_ending(old self, event, self, Change { name, status: :expired })
+  prove every change in over {
+    first.has(change) or is_displaced(@table, unsettled, @sounds, @now, change)
+  }
+
+  prove every change in over {
+    if is_displaced(@table, unsettled, @sounds, @now, change) {
+      not @sounds.has(change.name) and is_right_ending(old self, event, self, change)
+    }
+  } by {
+    displacement_is_right(old self, event, unsettled, self, change)
   }
 
   over
@@ -391,6 +487,7 @@ pub fn Zone.after(self, event: Event) -> Zone? {
 // Plays from `now` until `time`, and returns the sources that are over by then.
 fn pass_time(edit sounds: Sounds, table: Table, now: Duration, time: Duration) -> List<Change> {
   proved require have_time_left(sounds)
+  proved require now <= time and are_in_time(table, sounds, now)
 
   claim every name, sound in sounds {
     (old sounds).get(name) is some(was)
@@ -398,16 +495,20 @@ fn pass_time(edit sounds: Sounds, table: Table, now: Duration, time: Duration) -
       and not (is_overdue(was, time) and is_silenced(table, old sounds, was))
   }
 
-  claim have_time_left(sounds)
+  claim have_time_left(sounds) and are_in_time(table, sounds, time)
   claim keeps_order(old sounds, sounds, none)
   claim every name, _ in old sounds { sounds.has(name) or lists(result, name) }
   claim every change in result {
     not sounds.has(change.name)
       and (old sounds).get(change.name) is some(was)
-      and if is_silenced(table, old sounds, was) {
-        change.status is :expired and is_overdue(was, time)
+      and if is_silenced(table, old sounds, was) and is_overdue(was, time) {
+        change.status is :expired and change.cutoff is none
+      } else if left_after(table, old sounds, was, time - now) is some(left) and left <= 0s {
+        change.status is :ended and change.cutoff is none
       } else {
-        change.status is :ended and was.remaining is some(left) and left <= time - now
+        change.status is :cut
+          and is_timed_out(table, was, time)
+          and gives_timeout(table, change, was)
       }
   }
 
@@ -435,6 +536,9 @@ fn settle(
     if sound.turn is none { not is_overdue(sound, now) }
   }
 
+  proved require only_overdue_are_cut(table, sounds, now)
+
+  claim only_overdue_are_cut(table, sounds, now)
   claim every _, sound in sounds {
     if sound.turn is none { is_silenced(table, sounds, sound) }
   }
@@ -451,40 +555,82 @@ fn settle(
   claim keeps_order(old sounds, sounds, none) and begin_in_order(sounds)
   claim begin_from(old sounds, sounds, old next_turn)
   claim take_turns(table, sounds, next_turn)
-  claim reports(old sounds, sounds, old over, over, :expired)
+  claim reports_settling(table, old sounds, sounds, now, old over, over)
 
   loop {
     invariant if is_settled(table, old sounds, now) { identical(sounds, old sounds) }
-    invariant reports(old sounds, sounds, old over, over, :expired)
+    invariant reports_settling(table, old sounds, sounds, now, old over, over)
+    invariant only_overdue_are_cut(table, sounds, now)
     invariant is_fair_progress(table, old sounds, sounds, now)
     invariant next_turn >= old next_turn and begin_from(old sounds, sounds, old next_turn)
     invariant keeps_order(old sounds, sounds, none)
     invariant begin_in_order(sounds)
     invariant take_turns(table, sounds, next_turn)
 
+    spec unchecked = sounds
+    spec reported = over
     drop_expired(edit sounds, table, now, edit over)
+    proof expiry_is_fair(table, old sounds, unchecked, sounds, now)
+    proof expiry_is_reported(table, old sounds, unchecked, sounds, now, old over, reported, over)
+    proof still_take_turns(table, unchecked, sounds, next_turn)
+    proof still_begin_in_order(unchecked, sounds, none)
+    proof still_keeps_order(old sounds, unchecked, sounds, none)
+    prove only_overdue_are_cut(table, sounds, now)
 
-    // Without these two steps, the proof needs a long search.
-    prove is_fair_progress(table, old sounds, sounds, now)
     name = next_to_begin(sounds, table) else return
     prove not is_settled(table, old sounds, now)
-    cut_for(edit sounds, table, name, now, edit over)
-    sounds[name].turn = next_turn
-    sounds[name].began = now
+    spec checked = sounds
+    spec expired = over
+    begin(edit sounds, table, name, next_turn, now, edit over)
+    proof beginning_is_fair(table, old sounds, checked, sounds, name, next_turn, now)
+    proof cuts_are_reported(
+      table,
+      old sounds,
+      checked,
+      sounds,
+      name,
+      next_turn,
+      now,
+      old over,
+      expired,
+      over,
+    )
+    proof newcomer_takes_turns(table, checked, sounds, name, next_turn, now)
+    proof newcomer_is_in_order(table, checked, sounds, name, next_turn, now)
+    proof still_keeps_order(old sounds, checked, sounds, none)
     next_turn += 1
   }
 }
 
-// Drops the sources that this one cuts as it begins. One that's overdue is left to expire.
-fn cut_for(
+// Gives a source the speakers, and drops those that it cuts. One that's overdue is left to expire.
+fn begin(
   edit sounds: Sounds,
   table: Table,
   newcomer: Text,
+  turn: Int,
   now: Duration,
   edit over: List<Change>,
 ) {
+  proved require sounds.get(newcomer) is some(sound) and sound.turn is none
+
+  claim has_begun(table, old sounds, sounds, newcomer, turn, now)
+  claim reports_cuts(old sounds, sounds, newcomer, old over, over)
+  claim keeps_order(old sounds, sounds, none)
+
   kind = sounds[newcomer].kind
   for name, sound in sounds {
+    invariant every change in old over { over.has(change) }
+    invariant every seen, each in sounds {
+      if not _rest.has(seen) and is_cut_by(table, kind, each, now) { lists(over, seen) }
+    }
+
+    invariant every change in over {
+      (old over).has(change)
+        or (sounds.get(change.name) is some(each)
+          and is_cut_by(table, kind, each, now)
+          and names_cutter(change, newcomer, kind, each.kind))
+    }
+
     if is_cut_by(table, kind, sound, now) {
       over.push(Change {
         name,
@@ -495,12 +641,67 @@ fn cut_for(
   }
 
   sounds.retain((_, sound) => not is_cut_by(table, kind, sound, now))
+  sounds[newcomer].turn = turn
+  sounds[newcomer].began = now
+}
+
+// The newcomer has this turn. **Only sources that had begun are cut,** and the rest are unchanged.
+spec fn has_begun(
+  table: Table,
+  before: Sounds,
+  after: Sounds,
+  newcomer: Text,
+  turn: Int,
+  now: Duration,
+) -> Bool {
+  waiting = before.get(newcomer) else return false
+  after.get(newcomer) == Sound { ..waiting, turn, began: now }
+    and every name, sound in after { name == newcomer or before.get(name) == sound }
+    and every name, was in before {
+      after.has(name)
+        != (was.turn is not none
+          and table.treatment(waiting.kind, was.kind) is :cut
+          and not is_overdue(was, now))
+    }
+}
+
+// `over` is `earlier`, and a change that names the newcomer for each source that has gone.
+spec fn reports_cuts(
+  before: Sounds,
+  after: Sounds,
+  newcomer: Text,
+  earlier: [Change],
+  over: [Change],
+) -> Bool {
+  cutter = before.get(newcomer) else return false
+  every change in earlier { over.has(change) }
+    and every name, _ in before { after.has(name) or lists(over, name) }
+    and every change in over {
+      earlier.has(change)
+        or (before.get(change.name) is some(was)
+          and not after.has(change.name)
+          and names_cutter(change, newcomer, cutter.kind, was.kind))
+    }
+}
+
+spec fn names_cutter(change: Change, cutter: Text, holder: Kind, kind: Kind) -> Bool {
+  change.status is :cut and change.cutoff is some(why) and why.value == :by(cutter, holder, kind)
 }
 
 fn is_cut_by(table: Table, kind: Kind, sound: Sound, now: Duration) -> Bool {
   sound.turn is not none
     and table.treatment(kind, sound.kind) is :cut
     and not (sound.deadline is some(due) and due <= now)
+}
+
+// A source that another has cut is only still there if it's about to expire.
+spec fn only_overdue_are_cut(table: Table, sounds: Sounds, now: Duration) -> Bool {
+  opaque
+  every _, sound in sounds {
+    every _, other in sounds {
+      if cuts(table, other, sound) { is_overdue(sound, now) }
+    }
+  }
 }
 
 // Each source that has begun meanwhile has this turn, or a later one.
@@ -522,28 +723,85 @@ spec fn reports(
     and every name, _ in before { after.has(name) or lists(over, name) }
     and every change in over {
       earlier.has(change)
-        or (change.status == status and before.has(change.name) and not after.has(change.name))
+        or (change.status == status
+          and change.cutoff is none
+          and before.has(change.name)
+          and not after.has(change.name))
     }
 }
 
-// All that has happened is that overdue sources have gone if they were silenced, and others have
-// begun once all that silenced them had gone.
+// The sources that remain are as they were, or have begun now that all that silenced them has gone.
 spec fn is_fair_progress(table: Table, before: Sounds, after: Sounds, now: Duration) -> Bool {
-  every name, sound in before {
-    after.has(name)
-      or (is_overdue(sound, now)
-        and (is_silenced(table, before, sound) or is_silenced(table, after, sound)))
+  every name, sound in after {
+    before.get(name) is some(was)
+      and was.kind == sound.kind
+      and was.deadline == sound.deadline
+      and was.remaining == sound.remaining
+      and if was.turn == sound.turn {
+        was.began == sound.began
+      } else {
+        was.turn is none and sound.began == now and is_let_through(table, before, after, was)
+      }
   }
-    and every name, sound in after {
-      before.get(name) is some(was)
-        and was.kind == sound.kind
-        and was.deadline == sound.deadline
-        and was.remaining == sound.remaining
-        and (was.turn == sound.turn
-          or (was.turn is none and every other_name, other in before {
-            if silences(table, other, was) { not after.has(other_name) }
-          }))
+}
+
+spec fn is_let_through(table: Table, before: Sounds, after: Sounds, sound: Sound) -> Bool {
+  every name, other in before {
+    if silences(table, other, sound) { not after.has(name) }
+  }
+}
+
+// `over` is `earlier`, and the right change for each source that has gone while settling.
+spec fn reports_settling(
+  table: Table,
+  before: Sounds,
+  after: Sounds,
+  now: Duration,
+  earlier: [Change],
+  over: [Change],
+) -> Bool {
+  opaque
+  every change in earlier { over.has(change) }
+    and every name, _ in before { after.has(name) or lists(over, name) }
+    and every change in over {
+      earlier.has(change) or is_displaced(table, before, after, now, change)
     }
+}
+
+// The source has expired if it was overdue, and otherwise one that has just begun has cut it.
+spec fn is_displaced(
+  table: Table,
+  before: Sounds,
+  after: Sounds,
+  now: Duration,
+  change: Change,
+) -> Bool {
+  opaque
+  was = before.get(change.name) else return false
+  if after.has(change.name) { return false }
+  if is_overdue(was, now) {
+    return change.status is :expired
+      and change.cutoff is none
+      and (is_silenced(table, before, was) or any name, other in before {
+        has_just_begun(before, after, name) and interrupts(table, other.kind, was.kind)
+      })
+  }
+
+  change.status is :cut
+    and change.cutoff is some(why)
+    and why.value is :by(cutter, holder, kind)
+    and cutter != change.name
+    and has_just_begun(before, after, cutter)
+    and before.get(cutter)?.kind == holder
+    and kind == was.kind
+    and table.treatment(holder, kind) is :cut
+    and (was.turn is not none or is_let_through(table, before, after, was))
+}
+
+spec fn has_just_begun(before: Sounds, after: Sounds, name: Text) -> Bool {
+  before.get(name) is some(was)
+    and was.turn is none
+    and not (after.get(name) is some(sound) and sound.turn is none)
 }
 
 // The earlier of the request's own deadline and the table's.
@@ -580,6 +838,7 @@ fn drop_expired(edit sounds: Sounds, table: Table, now: Duration, edit over: Lis
     invariant every change in over {
       (old over).has(change)
         or (change.status is :expired
+          and change.cutoff is none
           and sounds.get(change.name) is some(each)
           and is_expired(table, holders, each, now))
     }
@@ -631,6 +890,7 @@ fn play_for(
     invariant every change in over {
       (old over).has(change)
         or (change.status is :ended
+          and change.cutoff is none
           and not _rest.has(change.name)
           and sounds.get(change.name)?.remaining is some(left)
           and left <= 0s)
@@ -646,7 +906,35 @@ fn play_for(
 }
 
 fn drop_timed_out(edit sounds: Sounds, table: Table, now: Duration, edit over: List<Change>) {
+  proved require every _, sound in sounds { 0s <= (sound.began else now) <= now }
+
+  claim every name, sound in sounds { (old sounds).get(name) == sound }
+  claim every name, sound in old sounds { sounds.has(name) != is_timed_out(table, sound, now) }
+  claim keeps_order(old sounds, sounds, none)
+  claim every change in old over { over.has(change) }
+  claim every name, _ in old sounds { sounds.has(name) or lists(over, name) }
+  claim every change in over {
+    (old over).has(change)
+      or (change.status is :cut
+        and not sounds.has(change.name)
+        and (old sounds).get(change.name) is some(was)
+        and gives_timeout(table, change, was))
+  }
+
   for name, sound in sounds {
+    invariant every change in old over { over.has(change) }
+    invariant every seen, each in sounds {
+      if not _rest.has(seen) and is_timed_out(table, each, now) { lists(over, seen) }
+    }
+
+    invariant every change in over {
+      (old over).has(change)
+        or (change.status is :cut
+          and sounds.get(change.name) is some(each)
+          and is_timed_out(table, each, now)
+          and gives_timeout(table, change, each))
+    }
+
     if passed_timeout(table, sound, now) is some(span) {
       over.push(Change { name, status: :cut, cutoff: Frozen.of(Cutoff.timed_out(span)) })
     }
@@ -738,22 +1026,22 @@ fn first_waiting(sounds: Sounds, kinds: [Kind]) -> Text? {
   none
 }
 
-// By this time a silent source reaches its deadline, or one that has the speakers finishes.
+// By this time a silent source reaches its deadline, one that has the speakers finishes, or any
+// times out.
 pub spec fn Zone.has_timer_by(self, time: Duration) -> Bool {
   any _, sound in @sounds {
-    if is_silenced(@table, @sounds, sound) {
-      is_overdue(sound, time)
-    } else {
-      sound.remaining is some(left) and left <= time - @now
-    }
+    is_timed_out(@table, sound, time)
+      or if is_silenced(@table, @sounds, sound) {
+        is_overdue(sound, time)
+      } else {
+        sound.remaining is some(left) and left <= time - @now
+      }
   }
 }
 
 // When a source will next end, expire or time out, if no event comes first.
 pub fn Zone.next_timer(self) -> Duration? {
-  claim if result is some(due) {
-    @now <= due and (@has_timer_by(due) or due == timing.end_of_clock)
-  }
+  claim if result is some(due) { @now <= due and @has_timer_by(due) }
 
   claim every time: Duration {
     if @has_timer_by(time) { result is some(due) and due <= time }

@@ -1,0 +1,232 @@
+// Steps of the proofs about settling a zone. You needn't read them to know what's proved.
+part of zone
+
+// These are the same sources, which differ only in how far they've played.
+spec fn are_alike(before: Sounds, after: Sounds) -> Bool {
+  every name, _ in before { after.has(name) } and every name, sound in after {
+    before.get(name) is some(was) and sound == Sound { ..was, remaining: sound.remaining }
+  }
+}
+
+proof fn same_silence(table: Table, before: Sounds, after: Sounds) {
+  require are_alike(before, after)
+
+  claim every name, sound in after {
+    is_silenced(table, after, sound) == is_silenced(table, before, before[name])
+  }
+
+  prove every name, was in before {
+    after.get(name) is some(sound) and sound.kind == was.kind and sound.turn == was.turn
+  }
+}
+
+proof fn stays_settled(before: Zone, after: Sounds, time: Duration) {
+  require are_alike(before.sounds, after), not before.has_timer_by(time)
+
+  claim is_settled(before.table, after, time)
+
+  same_silence(before.table, before.sounds, after)
+}
+
+// A wait that reaches no timer makes no difference to why the next event ends a source.
+pub proof fn same_ending(before: Zone, waited: Zone, event: Event, after: Zone, change: Change) {
+  require before.can_wait_until(after.now), not before.has_timer_by(after.now)
+  require before.after(:wait_until(after.now)) is some(next) and identical(waited, next)
+  require is_right_ending(waited, event, after, change)
+
+  claim is_right_ending(before, event, after, change)
+
+  prove are_alike(before.sounds, waited.sounds)
+
+  same_silence(before.table, before.sounds, waited.sounds)
+  prove every name: Text {
+    newcomer_kind(before, event, after, name) == newcomer_kind(waited, event, after, name)
+  }
+
+  prove every name, was in before.sounds {
+    waited.sounds.get(name) is some(sound) and sound.kind == was.kind and sound.turn == was.turn
+  }
+}
+
+// Each source has just been started, or the event itself has given it no cause to go.
+spec fn have_outlasted(before: Zone, event: Event, sounds: Sounds, now: Duration) -> Bool {
+  opaque
+  every name, sound in sounds {
+    if event is :start(started, request) and started == name {
+      sound.kind == request.kind and sound.turn is none and not is_overdue(sound, now)
+    } else {
+      before.sounds.get(name) is some(was)
+        and sound == Sound { ..was, remaining: sound.remaining }
+        and event != :stop(name)
+        and event != :end(name)
+        and not (left_after(before.table, before.sounds, was, now - before.now) is some(left)
+          and left <= 0s)
+        and not (is_overdue(was, now) and is_silenced(before.table, before.sounds, was))
+        and not is_timed_out(before.table, was, now)
+    }
+  }
+}
+
+proof fn displacement_is_right(
+  before: Zone,
+  event: Event,
+  unsettled: Sounds,
+  after: Zone,
+  change: Change,
+) {
+  require have_outlasted(before, event, unsettled, after.now)
+  require every name, _ in after.sounds { unsettled.has(name) }
+
+  claim if is_displaced(before.table, unsettled, after.sounds, after.now, change) {
+    not after.sounds.has(change.name) and is_right_ending(before, event, after, change)
+  }
+
+  prove every name, sound in unsettled {
+    if has_just_begun(unsettled, after.sounds, name) {
+      newcomer_kind(before, event, after, name) == sound.kind
+    }
+  }
+
+  prove every _, sound in unsettled {
+    if is_overdue(sound, after.now) { not is_silenced(before.table, unsettled, sound) }
+  }
+}
+
+// Just the overdue sources that were silenced have gone.
+spec fn have_expired(table: Table, before: Sounds, after: Sounds, now: Duration) -> Bool {
+  every name, sound in after { before.get(name) == sound } and every name, sound in before {
+    after.has(name) != (is_overdue(sound, now) and is_silenced(table, before, sound))
+  }
+}
+
+proof fn expiry_is_fair(table: Table, first: Sounds, before: Sounds, after: Sounds, now: Duration) {
+  require is_fair_progress(table, first, before, now), have_expired(table, before, after, now)
+
+  claim is_fair_progress(table, first, after, now)
+}
+
+proof fn beginning_is_fair(
+  table: Table,
+  first: Sounds,
+  before: Sounds,
+  after: Sounds,
+  newcomer: Text,
+  turn: Int,
+  now: Duration,
+) {
+  require is_fair_progress(table, first, before, now),
+    has_begun(table, before, after, newcomer, turn, now)
+  require before.get(newcomer) is some(sound) and is_free(table, before, sound)
+
+  claim is_fair_progress(table, first, after, now)
+}
+
+// No source has come, and none has gone back to waiting.
+spec fn moves_on(before: Sounds, after: Sounds) -> Bool {
+  every name, sound in after {
+    before.get(name) is some(was) and (was.turn is none or sound.turn is not none)
+  }
+}
+
+proof fn stays_displaced(
+  table: Table,
+  first: Sounds,
+  before: Sounds,
+  after: Sounds,
+  now: Duration,
+) {
+  require moves_on(before, after)
+
+  claim every change: Change {
+    if is_displaced(table, first, before, now, change) {
+      is_displaced(table, first, after, now, change)
+    }
+  }
+}
+
+proof fn expiry_is_reported(
+  table: Table,
+  first: Sounds,
+  before: Sounds,
+  after: Sounds,
+  now: Duration,
+  earlier: [Change],
+  reported: [Change],
+  over: [Change],
+) {
+  require every _, sound in first {
+    if sound.turn is none { not is_overdue(sound, now) }
+  }
+
+  require is_fair_progress(table, first, before, now), have_expired(table, before, after, now)
+  require reports_settling(table, first, before, now, earlier, reported)
+  require reports(before, after, reported, over, :expired)
+
+  claim reports_settling(table, first, after, now, earlier, over)
+
+  stays_displaced(table, first, before, after, now)
+  prove every change in over {
+    reported.has(change) or is_displaced(table, first, after, now, change)
+  }
+}
+
+proof fn cuts_are_reported(
+  table: Table,
+  first: Sounds,
+  before: Sounds,
+  after: Sounds,
+  newcomer: Text,
+  turn: Int,
+  now: Duration,
+  earlier: [Change],
+  reported: [Change],
+  over: [Change],
+) {
+  require is_fair_progress(table, first, before, now),
+    has_begun(table, before, after, newcomer, turn, now)
+  require before.get(newcomer) is some(sound) and sound.turn is none
+  require reports_settling(table, first, before, now, earlier, reported)
+  require reports_cuts(before, after, newcomer, reported, over)
+
+  claim reports_settling(table, first, after, now, earlier, over)
+
+  stays_displaced(table, first, before, after, now)
+  prove every change in over {
+    reported.has(change) or is_displaced(table, first, after, now, change)
+  }
+}
+
+proof fn newcomer_takes_turns(
+  table: Table,
+  before: Sounds,
+  after: Sounds,
+  newcomer: Text,
+  turn: Int,
+  now: Duration,
+) {
+  require take_turns(table, before, turn), only_overdue_are_cut(table, before, now)
+  require has_begun(table, before, after, newcomer, turn, now)
+  require before.get(newcomer) is some(sound) and is_free(table, before, sound)
+
+  claim take_turns(table, after, turn + 1)
+  claim only_overdue_are_cut(table, after, now)
+}
+
+proof fn newcomer_is_in_order(
+  table: Table,
+  before: Sounds,
+  after: Sounds,
+  newcomer: Text,
+  turn: Int,
+  now: Duration,
+) {
+  require take_turns(table, before, turn), begin_in_order(before), keeps_order(before, after, none)
+  require has_begun(table, before, after, newcomer, turn, now)
+  require before.get(newcomer) is some(sound)
+    and sound.turn is none
+    and every name, other in before {
+      if other.kind == sound.kind and is_ahead(before, name, newcomer) { other.turn is not none }
+    }
+
+  claim begin_in_order(after)
+}
