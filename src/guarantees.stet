@@ -64,6 +64,22 @@ pub proof fn stays_gone(played: Replay, from: Int, to: Int, seats: Seats, name: 
   }
 }
 
+// **Gone by its timeout.** A source that has begun by one step is absent from each that's at least
+// its timeout later, so it can't be heard or hold another. Being paused or lowered buys it no time.
+pub proof fn times_out(played: Replay, from: Int, to: Int, seats: Seats, name: Text) {
+  require played.has_no_start(from, to, seats, name), from > 0
+  require played.zone_at(from, seats).sounds.get(name) is some(sound)
+    and sound.turn is not none
+    and played.zone_at(from, seats).table.row(sound.kind).timeout is some(span)
+    and span <= played.steps[to].at - played.steps[from].at
+
+  claim not played.zone_at(to, seats).sounds.has(name)
+
+  one_step(played, from, seats)
+  one_step(played, to, seats)
+  keeps_beginning(played, from, to, seats, name)
+}
+
 // **Every reason has to end.** One source silences another for as long as both are there.
 pub proof fn stays_silenced(
   played: Replay,

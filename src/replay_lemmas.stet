@@ -33,6 +33,44 @@ proof fn still_holds_back(
   }
 }
 
+// If this source had begun and is still there, it's timed from the same moment by the same rules.
+spec fn is_timed_alike(before: Zone, after: Zone, name: Text) -> Bool {
+  before.table == after.table
+    and if after.sounds.get(name) is some(sound) {
+      before.sounds.get(name) is some(was)
+        and if was.turn is not none {
+          sound.turn is not none and sound.kind == was.kind and sound.began == was.began
+        }
+    }
+}
+
+proof fn still_timed_alike(before: Zone, at: Duration, command: Command?, after: Zone, name: Text) {
+  require follows(before, at, command, after), not starts(command, name)
+
+  claim is_timed_alike(before, after, name)
+
+  if before.after(:wait_until(at)) is some(waited) { prove is_timed_alike(before, waited, name) }
+}
+
+proof fn keeps_beginning(played: Replay, from: Int, to: Int, seats: Seats, name: Text) {
+  require played.has_no_start(from, to, seats, name)
+
+  claim is_timed_alike(played.zone_at(from, seats), played.zone_at(to, seats), name)
+
+  if to > from {
+    step = played.steps[to]
+    one_step(played, to, seats)
+    still_timed_alike(
+      played.zone_at(to - 1, seats),
+      step.at,
+      step.cause.event_in(seats),
+      played.zone_at(to, seats),
+      name,
+    )
+    keeps_beginning(played, from, to - 1, seats, name)
+  }
+}
+
 // They differ only in how far their sources have played.
 spec fn sound_alike(one: Zone, other: Zone) -> Bool {
   opaque
