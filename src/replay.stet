@@ -150,6 +150,19 @@ pub fn Replay.new(priorities: Rules, entries: [Entry]) -> Replay {
       and not result.zone_at(result.steps.size - 1, seats).has_timer_by(timing.end_of_clock)
   }
 
+  // It lists just the sources that are stuck after its last step.
+  claim every each in result.stuck {
+    each.is_true_of(result.zone_at(result.steps.size - 1, each.seats))
+  }
+
+  claim every seats: Seats {
+    every name: Text {
+      if stuck.is_stuck(result.zone_at(result.steps.size - 1, seats), name) {
+        any each in result.stuck { each.seats == seats and each.name == name }
+      }
+    }
+  }
+
   car = Car { zones: [Zone(priorities.for_seats(:front)), Zone(priorities.for_seats(:rear))] }
   var recorder = Recorder { car }, line: Size = 0
   spec silent = recorder.car
