@@ -125,7 +125,6 @@ fn play_in(edit speakers: Zone, seats: Seats, at: Duration, cause: Cause) -> Lis
   if cause is :event(reached, event) and reached.has(seats) {
     // No timer was due, so the wait has changed nothing that the event could depend on.
     spec waited = speakers
-    prove sound_alike(old speakers, waited)
     changes += speakers.apply(event)
     prove every change in changes { is_right_ending(old speakers, event, speakers, change) } by {
       zone.same_ending(old speakers, waited, event, speakers, change)

@@ -59,7 +59,6 @@ proof fn keeps_beginning(played: Replay, from: Int, to: Int, seats: Seats, name:
 
   if to > from {
     step = played.steps[to]
-    one_step(played, to, seats)
     still_timed_alike(
       played.zone_at(to - 1, seats),
       step.at,

@@ -922,7 +922,6 @@ fn drop_timed_out(edit sounds: Sounds, table: Table, now: Duration, edit over: L
   }
 
   for name, sound in sounds {
-    invariant every change in old over { over.has(change) }
     invariant every seen, each in sounds {
       if not _rest.has(seen) and is_timed_out(table, each, now) { lists(over, seen) }
     }

@@ -14,10 +14,6 @@ proof fn same_silence(table: Table, before: Sounds, after: Sounds) {
   claim every name, sound in after {
     is_silenced(table, after, sound) == is_silenced(table, before, before[name])
   }
-
-  prove every name, was in before {
-    after.get(name) is some(sound) and sound.kind == was.kind and sound.turn == was.turn
-  }
 }
 
 proof fn stays_settled(before: Zone, after: Sounds, time: Duration) {
@@ -191,9 +187,6 @@ proof fn cuts_are_reported(
   claim reports_settling(table, first, after, now, earlier, over)
 
   stays_displaced(table, first, before, after, now)
-  prove every change in over {
-    reported.has(change) or is_displaced(table, first, after, now, change)
-  }
 }
 
 proof fn newcomer_takes_turns(
