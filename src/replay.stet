@@ -233,7 +233,9 @@ pub fn Replay.car_after(self, index: Size) -> Car {
   for next in index - index % snapshot_interval + 1..index + 1 {
     invariant identical(car, @cars[next - 1])
 
+    spec before = car
     _ = car.play(@steps[next].at, @steps[next].cause)
+    proof leads_one_way(before, @steps[next].at, @steps[next].cause, car, @cars[next])
   }
 
   car

@@ -12,6 +12,15 @@ proof fn one_step(played: Replay, index: Int, seats: Seats) {
   )
 }
 
+proof fn leads_one_way(before: Car, at: Duration, cause: Cause, one: Car, other: Car) {
+  require leads_to(before, at, cause, one), leads_to(before, at, cause, other)
+
+  claim identical(one, other)
+
+  prove identical(one.zone(:front), other.zone(:front))
+  prove identical(one.zone(:rear), other.zone(:rear))
+}
+
 proof fn still_holds_back(
   before: Zone,
   at: Duration,

@@ -453,6 +453,8 @@ pub fn Zone.apply(edit self, event: Event) -> List<Change> {
   settle(edit @sounds, edit @next_turn, @table, @now, edit over)
   proof still_keeps_order(old @sounds, unsettled, @sounds, newcomer_of(event))
   prove every name, _ in @sounds { unsettled.has(name) }
+
+  // The last lemma can only be given `self` once it's known to meet its type's claims.
   prove have_time_left(@sounds)
   prove are_in_time(@table, @sounds, @now)
   prove every _, sound in @sounds {
