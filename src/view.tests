@@ -586,3 +586,31 @@ test "a source that holds hundreds leaves the panels in view, and the failures n
   expect screen.contains("and holds turn-1, turn-2,") and screen.contains("► turn-0 direction")
   expect desk.press("2\t{end}").contains("turn-398, turn-399")
 }
+
+test "README's walk mends both lost radios, by a timeout or by a cut" {
+  var desk = desk_with(
+    [
+      ("busy-junction.events", samples.busy_junction),
+      ("lost-radio.events", samples.lost_radio),
+      ("missed-turn.events", samples.missed_turn),
+      ("short-call.events", samples.short_call),
+      ("stopped-in-call.events", samples.stopped_in_call),
+      ("volume-while-lowered.events", samples.volume_while_lowered),
+    ],
+    80,
+  )
+
+  for (keys, text) in [
+    ("", "2 of 6 failing"),
+    ("2{down}\r", "lasts until it's ended"),
+    ("2{down}{down}", "turn-left is stuck in the front since 0:30, and holds radio"),
+    (mend, "1 of 6 failing"),
+    ("-----", "break it"),
+    ("u{right} ", "0 of 6 failing"),
+    ("1{end}", "timed out after 10s"),
+    ("3u{up}{left.repeat(4)}  ", "0 of 6 failing"),
+    ("1{end}", "mum: call cuts direction"),
+  ] {
+    expect desk.press(keys).contains(text)
+  }
+}
