@@ -343,3 +343,22 @@ test "a queue of the longest timeouts stops where the clock ends" {
   expect steps.filter(step => step.cause is :timer).map(step => step.at)
     == List.filled_by(365, n => timing.max_time * (n + 1))
 }
+
+test "if two kinds that cut each other are freed at once, the earlier is cut in that step" {
+  var edited = faulty_rules()
+  edit front = edited.for_seats(:front)
+  front.treatment(:direction, :music) = :cut
+  front.treatment(:music, :direction) = :cut
+  entries = scenario.parse("""
+    0:00 front start mum call
+    0:01 front start turn-left direction for 3s
+    0:02 front start radio music
+    0:10 front end mum
+    0:10 front expect turn-left cut
+    0:10 front expect radio playing 50
+    0:20 front end radio
+    0:20 front expect turn-left cut
+    """)
+
+  expect Replay(edited, entries).failures == []
+}
