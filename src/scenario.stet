@@ -2,7 +2,7 @@
 import ./rules { Seats }
 import ./syntax { Mistake, expected }
 import ./timing { Span, Time }
-import ./zone { Event, Request, Status, Volume }
+import ./zone { Event, Request, Rhythm, Status, Times, Volume }
 
 // An expectation of a source that's heard may leave out its volume.
 pub type Wanted = exactly(Status) | playing | lowered
@@ -48,9 +48,14 @@ pub fn parse(text: Str) -> List<Entry> {
       for seats in entry.seats { started.add((name, seats)) }
 
       // A queue plays its sources end to end, so their lengths add up to a time.
-      total_length += (request.length else 0s)
+      total_length += (request.length else 0s) * (request.rhythm?.times else 1)
       if total_length > timing.max_time {
         fail Mistake { message: "the lengths add up to more than a hundred years" }
+      }
+
+      if request.rhythm is some(rhythm)
+          and entry.at + rhythm.interval * (rhythm.times - 1) > timing.max_time {
+        fail Mistake { message: "the time of its last repeat is more than a hundred years" }
       }
     }
 
@@ -104,16 +109,38 @@ fn read_action(verb: Str, subject: Str, rest: [Str]) -> Action {
 
 fn read_request(words: [Str]) -> Request {
   kind = syntax.read_kind(words.first() else "")
-  var request = Request { kind }
+  var request = Request { kind }, interval: Span? = none, times: Times? = none
   for option in words[1..].chunks(2) {
     match option {
       ["for", span] if request.length is none => request.length = syntax.read_span(span)
       ["within", span] if request.within is none => request.within = syntax.read_span(span)
-      else => fail expected("for LENGTH or within LENGTH, once each", option.join(" "))
+      ["every", span] if interval is none => interval = syntax.read_span(span)
+      ["times", count] if times is none => times = read_times(count)
+      else => {
+        fail expected(
+          "for LENGTH, within LENGTH, every LENGTH or times COUNT, once each",
+          option.join(" "),
+        )
+      }
     }
   }
 
+  if interval is none and times is none { return request }
+  request.rhythm = Rhythm {
+    interval: interval else fail Mistake { message: "times needs every LENGTH with it" },
+    times: times else fail Mistake { message: "every needs times COUNT with it" },
+  }
+
+  if kind is not :chime or request.length is none {
+    fail Mistake { message: "only a chime with for LENGTH can repeat" }
+  }
+
   request
+}
+
+fn read_times(word: Str) -> Times {
+  if word.parse_digits(10) is some(number) and Times.of(number) is some(times) { return times }
+  fail expected("a whole number from 2 to 1000", word)
 }
 
 fn read_wanted(words: [Str]) -> Wanted {

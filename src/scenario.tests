@@ -50,7 +50,7 @@ test "a mistake is reported with its line" {
     ("9 front start mum", `expected call, direction, chime or music, but found ""`),
     (
       "9 front start a call for",
-      `expected for LENGTH or within LENGTH, once each, but found "for"`,
+      `expected for LENGTH, within LENGTH, every LENGTH or times COUNT, once each, but found "for"`,
     ),
     ("9 front start a call for 0s", `expected a length such as 4s or 300ms, but found "0s"`),
   )
@@ -89,4 +89,56 @@ test "however its lines end, a scenario is read whole or refused" {
   }
 
   expect entries.map(entry => entry.at) == [0s, 1s]
+}
+
+test "every and times are read in any order among the other options" {
+  options = each(
+    "for 1s within 2s every 5s times 3",
+    "times 3 every 5s for 1s within 2s",
+    "every 5s within 2s for 1s times 3",
+  )
+
+  rhythm = Rhythm { interval: 5s, times: 3 }
+  expect parse("0:10 front start belt chime {options}").map(entry => entry.action)
+    == [:event(:start("belt", Request { kind: :chime, length: 1s, within: 2s, rhythm }))]
+}
+
+test "every and times come together, once each, and only on a chime with a length" {
+  options = "for LENGTH, within LENGTH, every LENGTH or times COUNT, once each"
+  (request, message) = each(
+    ("chime for 1s every 5s", "every needs times COUNT with it"),
+    ("chime for 1s times 3", "times needs every LENGTH with it"),
+    ("chime every 5s times 3", "only a chime with for LENGTH can repeat"),
+    ("direction for 1s every 5s times 3", "only a chime with for LENGTH can repeat"),
+    ("chime for 1s every 0s times 3", `expected a length such as 4s or 300ms, but found "0s"`),
+    ("chime for 1s every 5s every 6s times 3", "expected {options}, but found \"every 6s\""),
+    ("chime for 1s every 5s times 3 times 4", "expected {options}, but found \"times 4\""),
+    ("chime for 1s every 5s times", "expected {options}, but found \"times\""),
+  )
+
+  expect complaint("9 front start x {request}") == "line 2: {message}"
+}
+
+test "times is a whole number from 2 to 1000" {
+  line = "9 front start x chime for 1s every 5s times"
+  count = each("0", "1", "1001", "2.5", "-3", "+3", "3s", "9".repeat(30))
+  expect complaint("{line} {count}")
+    == "line 2: expected a whole number from 2 to 1000, but found \"{count}\""
+  expect complaint("{line} 2") == "nothing" and complaint("{line} 1000") == "nothing"
+}
+
+test "the limit on the lengths counts every repeat" {
+  too_long = "the lengths add up to more than a hundred years"
+  line = "9 front start a chime for 12175d every 1s times 3"
+  expect complaint(line) == "nothing"
+  expect complaint("{line}\n9 front end a\n9 front start b call for 1ms") == "line 4: {too_long}"
+  expect complaint("9 front start a chime for 36525d every 1s times 1000") == "line 2: {too_long}"
+}
+
+test "the limit on a time counts every repeat" {
+  too_late = "line 2: the time of its last repeat is more than a hundred years"
+  start = "front start a chime for 1s"
+  expect complaint("876599:59:50 {start} every 5s times 3") == "nothing"
+  expect complaint("876599:59:50.001 {start} every 5s times 3") == too_late
+  expect complaint("9 {start} every 36525d times 1000") == too_late
 }

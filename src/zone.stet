@@ -15,9 +15,15 @@ pub type Volume = Int where 0 <= it <= 100
 
 const first_volume = 50
 
+pub type Times = Int where 2 <= it <= 1000
+
+// How often a request is made. `times` counts the first.
+pub data Rhythm { interval: Span, times: Times }
+
 // A source's request to be heard. With no `length`, it lasts until it's ended or stopped. `within`
-// is its own limit on how late it may be played.
-pub data Request { kind: Kind, length: Span? = none, within: Span? = none }
+// is its own limit on how late it may be played. A zone ignores `rhythm`, since each repeat reaches
+// it as a new start.
+pub data Request { kind: Kind, length: Span? = none, within: Span? = none, rhythm: Rhythm? = none }
 
 pub type Event =
   | start(Text, Request)  // starts over, if that source is already there
