@@ -9,13 +9,18 @@ pub type Cause =
   | beginning
   | timer  // a source has reached its end, its deadline or its timeout
   | event(List<Seats>, Command)
+  | repeat(Frozen<Repeat>)
 
 // A source has a new status in these seats.
 pub data Outcome { seats: Seats, name: Text, status: Status, cutoff: Frozen<Cutoff>? = none }
 
-// The event that reaches these seats, if there is one.
+// The event that reaches these seats, if there is one. A repeat is a new start.
 pub spec fn Cause.event_in(self, seats: Seats) -> Command? {
-  if self is :event(reached, event) and reached.has(seats) { event } else { none }
+  match self {
+    :event(reached, event) if reached.has(seats) => event
+    :repeat(repeat) if repeat.seats.has(seats) => :start(repeat.name, repeat.request)
+    else => none
+  }
 }
 
 // The last thing that a step at this time does in these seats.
@@ -31,7 +36,9 @@ spec fn Car.can_play(self, at: Duration, cause: Cause) -> Bool {
 // No timer is skipped, and one that's due at the same time as an event has come first.
 spec fn can_play_in(speakers: Zone, at: Duration, cause: Cause) -> Bool {
   speakers.can_wait_until(at)
-    and if cause is :event(_, _) { at <= timing.max_time and not speakers.has_timer_by(at) }
+    and if cause is :event(_, _) | :repeat(_) {
+      at <= timing.max_time and not speakers.has_timer_by(at)
+    }
 }
 
 // **Just those seats.** Time passes in the whole car, and an event happens in the seats it names.
@@ -122,13 +129,17 @@ fn play_in(edit speakers: Zone, seats: Seats, at: Duration, cause: Cause) -> Lis
   }
 
   var changes = speakers.apply(:wait_until(at))
-  if cause is :event(reached, event) and reached.has(seats) {
-    // No timer was due, so the wait has changed nothing that the event could depend on.
-    spec waited = speakers
-    changes += speakers.apply(event)
-    prove every change in changes { is_right_ending(old speakers, event, speakers, change) } by {
-      zone.same_ending(old speakers, waited, event, speakers, change)
-    }
+  event: Event = match cause {
+    :event(reached, command) if reached.has(seats) => command
+    :repeat(repeat) if repeat.seats.has(seats) => :start(repeat.name, repeat.request)
+    else => return changes
+  }
+
+  // No timer was due, so the wait has changed nothing that the event could depend on.
+  spec waited = speakers
+  changes += speakers.apply(event)
+  prove every change in changes { is_right_ending(old speakers, event, speakers, change) } by {
+    zone.same_ending(old speakers, waited, event, speakers, change)
   }
 
   changes

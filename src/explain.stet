@@ -71,6 +71,7 @@ pub fn cause(step: Step) -> Text {
   match step.cause {
     :beginning => "silence"
     :event(_, event) => event_words(event)
+    :repeat(repeat) => "{repeat.name} repeats"
     :timer => {
       var phrases = Set<Text>()
       for outcome in step.outcomes {

@@ -1,7 +1,7 @@
 // Compares a Zone, and a whole Replay, with a slow model that works the other way round: each
 // source stores who has paused it, and time goes by a second at a time.
 import ./pin
-import ./replay { Replay }
+import ./replay { Place, Replay }
 import ./rules { Kind, Row, Rules, Seats, Table, Treatment }
 import ./scenario
 import ./zone { Cutoff, Request, Status, Volume, Zone }
@@ -365,7 +365,7 @@ test "a replay ends with the same sources stuck as the model, once that has run 
 }
 
 // The status of every source so far, at this place in the scenario.
-fn statuses_at(played: Replay, place: (Duration, Size)) -> Map<(Seats, Text), Status> {
+fn statuses_at(played: Replay, place: Place) -> Map<(Seats, Text), Status> {
   outcomes = played.steps.filter(step => step.place() <= place).flat_map(step => step.outcomes)
   Map.of(outcomes, outcome => ((outcome.seats, outcome.name), outcome.status))
 }

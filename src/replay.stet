@@ -2,6 +2,7 @@
 part car, board, history, jobs, guarantees, replay_lemmas
 
 import ./priority { Sound, is_silenced, silences }
+import ./repeats { Repeat }
 import ./rules { Kind, Rules, Seats }
 import ./scenario { Command, Entry, Expectation }
 import ./stuck { Stuck }
@@ -26,8 +27,13 @@ pub data Step {
   checks: List<Check> = [],
 }
 
-// A time and a line. No two steps have the same, and they only go up.
-pub fn Step.place(self) -> (Duration, Size) { (@at, @line) }
+// A time, a line, and an order among the repeats there. No two steps have the same, and they only
+// go up.
+pub type Place = (Duration, Size, Int)
+
+pub fn Step.place(self) -> Place {
+  (@at, @line, if @cause is :repeat(repeat) { repeat.origin + 1 } else { 0 })
+}
 
 // The same thing happens at the same time: an event, or the ending of some source.
 fn Step.is_like(self, other: Step) -> Bool {
@@ -62,7 +68,12 @@ pub type Replay {
   claim @check_count == checks_of(@steps).size
   claim @failures == checks_of(@steps).filter(check => not check.passes())
 
-type Recorder { car: Car, replay: Replay = Replay {}, board: Board = Board {} }
+type Recorder {
+  car: Car,
+  replay: Replay = Replay {},
+  board: Board = Board {},
+  repeats_done: Size = 0,
+}
   claim @board.matches(@car)
   claim identical(@board, board_before(@replay.boards, @replay.steps.size))
   claim if @replay.cars.last() is some(latest) { identical(@car, latest) }
@@ -104,6 +115,18 @@ fn Recorder.run_timers(edit self, until: Duration?, line: Size) {
   }
 }
 
+// Records each repeat and timer that's due, up to and including `until`. At one time, the timer
+// comes first.
+fn Recorder.run_until(edit self, planned: [Repeat], until: Duration?, line: Size) {
+  while planned.get(@repeats_done) is some(repeat) and repeat.at <= (until else repeat.at) {
+    @run_timers(repeat.at, line)
+    @record(repeat.at, :repeat(Frozen.of(repeat)), line)
+    @repeats_done += 1
+  }
+
+  @run_timers(until, line)
+}
+
 fn Recorder.check(edit self, entry: Entry, expectation: Expectation) {
   // The car is as it will be at the expectation's time.
   proved require @replay.steps.size > 0
@@ -136,7 +159,7 @@ fn Replay.add_check(edit self, take check: Check) {
   prove @steps[last].jobs() == (old @steps)[last].jobs() + [(old check).job()]
 }
 
-// Plays the entries, and then carries on until no source is due to end, expire or time out.
+// Plays the entries, and then carries on until no source is due to end, expire, time out or repeat.
 pub fn Replay.new(priorities: Rules, entries: [Entry]) -> Replay {
   proved require scenario.are_in_order(entries)
 
@@ -164,6 +187,7 @@ pub fn Replay.new(priorities: Rules, entries: [Entry]) -> Replay {
   }
 
   car = Car { zones: [Zone(priorities.for_seats(:front)), Zone(priorities.for_seats(:rear))] }
+  planned = repeats.find(entries)
   var recorder = Recorder { car }, line: Size = 0
   spec silent = recorder.car
   recorder.record(0s, :beginning, line)
@@ -180,7 +204,7 @@ pub fn Replay.new(priorities: Rules, entries: [Entry]) -> Replay {
     invariant recorder.replay.extends(begun, entries[..done].flat_map(jobs_of))
     invariant recorder.car.is_at_or_before(entries.get(done)?.at)
 
-    recorder.run_timers(entry.at, line)
+    recorder.run_until(planned, entry.at, line)
     line = entry.line
     match entry.action {
       :event(event) => recorder.record(entry.at, :event(entry.seats, event), line)
@@ -188,7 +212,7 @@ pub fn Replay.new(priorities: Rules, entries: [Entry]) -> Replay {
     }
   }
 
-  recorder.run_timers(none, line)
+  recorder.run_until(planned, none, line)
   recorder.replay.stuck = Seats.all.flat_map(seats => stuck.find(seats, recorder.car.zone(seats)))
   recorder.replay
 }
@@ -205,7 +229,7 @@ pub fn Replay.fails_at(self, index: Size) -> Bool {
 }
 
 // The index of the last step that's at or before this place.
-pub fn Replay.index_at(self, place: (Duration, Size)) -> Size {
+pub fn Replay.index_at(self, place: Place) -> Size {
   @steps.partition_point(step => step.place() <= place) - 1
 }
 

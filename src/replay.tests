@@ -1,4 +1,5 @@
-import ./samples { cutting_rules, faulty_rules, lost_radio, mended_rules, timed_rules }
+import ./explain
+import ./samples { belt, cutting_rules, faulty_rules, lost_radio, mended_rules, timed_rules }
 
 fn replay_of(text: Str) -> Replay { Replay(faulty_rules(), scenario.parse(text)) }
 
@@ -101,10 +102,10 @@ test "a source that has started again is no longer listed as over" {
     4 front start radio music
     """)
 
-  belt = Departure { name: "belt", status: :ended, at: 2s }
+  chime = Departure { name: "belt", status: :ended, at: 2s }
   expect replay.gone_after(4, :front)
-    == [Departure { name: "radio", status: :stopped, at: 3s }, belt]
-  expect replay.gone_after(5, :front) == [belt]
+    == [Departure { name: "radio", status: :stopped, at: 3s }, chime]
+  expect replay.gone_after(5, :front) == [chime]
   expect replay.gone_after(5, :rear).is_empty()
 }
 
@@ -361,4 +362,129 @@ test "if two kinds that cut each other are freed at once, the earlier is cut in 
     """)
 
   expect Replay(edited, entries).failures == []
+}
+
+// Each step after the beginning, with what it changed in the front.
+fn Replay.story(self) -> List<Text> {
+  @steps[1..].map(step => {
+    "{timing.format_time(step.at)} {explain.cause(step)}: {explain.outcomes(step, :front)}"
+  })
+}
+
+test "a chime that repeats has a step for each time" {
+  replay = replay_of(belt)
+  expect replay.passes()
+    and replay.story() == [
+      "0:00 radio starts: radio playing 50",
+      "0:10 belt starts: radio lowered 30, belt playing 50",
+      "0:11 belt finishes: radio playing 50, belt ended",
+      "0:15 belt repeats: radio lowered 30, belt playing 50",
+      "0:16 belt finishes: radio playing 50, belt ended",
+      "0:20 belt repeats: radio lowered 30, belt playing 50",
+      "0:21 belt finishes: radio playing 50, belt ended",
+    ]
+}
+
+test "a repeat has a fresh deadline, and one that expires doesn't prevent the next" {
+  replay = replay_of(belt + "0:12 front start turn-left direction for 7s")
+  expect replay.reasons_at(5, "belt") == ["turn-left"]
+  expect replay.story()[4..8] == [
+    "0:15 belt repeats: belt waiting",
+    "0:18 belt expires: belt expired",
+    "0:19 turn-left finishes: radio playing 50, turn-left ended",
+    "0:20 belt repeats: radio lowered 30, belt playing 50",
+  ]
+}
+
+test "a repeat that's held up doesn't move the next" {
+  expect replay_of(belt + "0:14 front start turn-left direction for 3s").story()[4..8] == [
+    "0:15 belt repeats: belt waiting",
+    "0:17 turn-left finishes: radio lowered 30, belt playing 50, turn-left ended",
+    "0:18 belt finishes: radio playing 50, belt ended",
+    "0:20 belt repeats: radio lowered 30, belt playing 50",
+  ]
+}
+
+test "a chime that's cut still repeats" {
+  var edited = faulty_rules()
+  edited.for_seats(:front).treatment(:call, :chime) = :cut
+  entries = scenario.parse(belt + "0:10.5 front start mum call\n0:12 front end mum")
+  expect Replay(edited, entries).story()[2..5] == [
+    "0:10.5 mum starts: radio paused, mum playing 50, belt cut",
+    "0:12 mum ends: radio playing 50, mum ended",
+    "0:15 belt repeats: radio lowered 30, belt playing 50",
+  ]
+}
+
+test "a repeat has a fresh timeout, whether or not the last has timed out" {
+  var edited = faulty_rules()
+  edited.for_seats(:front).row(:chime).timeout = 3s
+  (interval, times) = each(("2s", "0s 2s 5s"), ("4s", "0s 3s 4s 7s"))
+  entries = scenario.parse("0 front start belt chime for 9s every {interval} times 2")
+  expect Replay(edited, entries).steps[1..].map(step => "{step.at}").join(" ") == times
+}
+
+test "a chime that's still there starts over, with its whole length" {
+  expect replay_of("0 front start belt chime for 3s every 2s times 2").story() == [
+    "0:00 belt starts: belt playing 50",
+    "0:02 belt repeats: ",
+    "0:05 belt finishes: belt ended",
+  ]
+}
+
+test "a repeat in both seats is one step, and an end in the rear leaves the front's" {
+  replay = replay_of("""
+    0:10 both start belt chime times 3 every 5s for 1s
+    0:12 rear end belt
+    0:15 front expect belt playing 50
+    0:20 front expect belt playing 50
+    """)
+
+  expect replay.passes() and replay.story().size == 7
+  for index in 2..=7 {
+    expect replay.gone_after(index, :rear) == [Departure { name: "belt", status: :ended, at: 11s }]
+  }
+
+  both = replay_of("0 both start belt chime for 1s every 5s times 2\n5 both expect belt playing")
+  expect both.passes() and both.story().size == 4
+}
+
+test "a repeat comes before a line with the same time, which may drop the rest" {
+  (verb, last) = each(
+    ("end", "0:15 belt ends: radio playing 50, belt ended"),
+    ("stop", "0:15 user stops belt: radio playing 50, belt stopped"),
+  )
+
+  expect replay_of(belt + "0:15 front {verb} belt").story()[3..]
+    == ["0:15 belt repeats: radio lowered 30, belt playing 50", last]
+}
+
+test "a chime that's stopped between two dings never comes back" {
+  expect replay_of(belt + "0:12 front stop belt").story()[3..] == ["0:12 user stops belt: "]
+}
+
+test "a new start replaces the repeats" {
+  expect replay_of(belt + "0:12 front start belt chime for 2s").story()[3..] == [
+    "0:12 belt starts: radio lowered 30, belt playing 50",
+    "0:14 belt finishes: radio playing 50, belt ended",
+  ]
+}
+
+test "at one time, a source finishes and then each repeat goes to the back of the queue" {
+  replay = replay_of(samples.two_chimes)
+  expect replay.story()[2..] == [
+    "0:02 a finishes: b playing 50, a ended",
+    "0:02 a repeats: a waiting",
+    "0:02 b repeats: a playing 50, b waiting",
+    "0:04 a finishes: b playing 50, a ended",
+    "0:05 b finishes: b ended",
+  ]
+
+  expect replay.reasons_at(4, "a") == ["b"] and replay.reasons_at(5, "b") == ["a"]
+  for index, step in replay.steps { expect replay.index_at(step.place()) == index }
+}
+
+test "the last repeat may be at the very limit of a hundred years" {
+  steps = replay_of("876599:59:50 front start belt chime for 1s every 5s times 3").steps
+  expect steps[5].at == timing.max_time and steps[6].at == timing.max_time + 1s
 }

@@ -11,6 +11,19 @@ pub const short_call: Str = embed "../examples/short-call.events"
 pub const stopped_in_call: Str = embed "../examples/stopped-in-call.events"
 pub const volume_while_lowered: Str = embed "../examples/volume-while-lowered.events"
 
+pub const belt: Str = """
+  0:00 front start radio music
+  0:10 front start belt chime for 1s every 5s times 3
+
+  """
+
+// A chime finishes at 0:02, and then both repeat.
+pub const two_chimes: Str = """
+  0:00 front start a chime for 2s every 2s times 2
+  0:00 front start b chime for 1s every 2s times 2
+
+  """
+
 pub const mended_car: Str = test_car.replace("queue  pause  never", "queue  pause  10s")
 
 // The test car's file, once a timeout for the front's directions has been saved in it.
