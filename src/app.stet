@@ -100,6 +100,11 @@ pub fn App.pin_step(edit self) -> Notice {
     return :failed("Not pinned: {first.name} is stuck here.")
   }
 
+  // An expectation with this time would be judged after that repeat.
+  if @trial().replay.repeat_after(@step_index) is some(repeat) {
+    return :failed("Not pinned: {repeat.name} repeats next, at this same time.")
+  }
+
   text = pin.add_expectations(@trial().file.text, @trial().replay.value, @step_index)
   if text == @trial().file.text { return :done("There's nothing more to pin at this step.") }
   @bench.save_scenario(@trial_index, text) catch e { return :failed("Not pinned: {e.message}") }

@@ -228,6 +228,12 @@ pub fn Replay.fails_at(self, index: Size) -> Bool {
   @steps[index].checks.any(check => not check.passes()) or not @stuck_at(index).is_empty()
 }
 
+// The next step's repeat, if that has the same time as the step at this index.
+pub fn Replay.repeat_after(self, index: Size) -> Frozen<Repeat>? {
+  next = try @steps.get(index + 1)
+  if next.cause is :repeat(repeat) and next.at == @steps[index].at { repeat } else { none }
+}
+
 // The index of the last step that's at or before this place.
 pub fn Replay.index_at(self, place: Place) -> Size {
   @steps.partition_point(step => step.place() <= place) - 1

@@ -614,3 +614,40 @@ test "README's walk mends both lost radios, by a timeout or by a cut" {
     expect desk.press(keys).contains(text)
   }
 }
+
+test "p pins a repeat, and r stays there" {
+  var desk = desk_with([("belt.events", samples.belt)], 80)
+  expect desk.press(right.repeat(4)).contains("step 4 of 7")
+  expect desk.step_words() == "0:15 belt repeats"
+  expect desk.press("p").contains("This step is now expected")
+  expect Fs.files["belt.events"]
+    == samples.belt + "0:15  front  expect radio lowered 30\n0:15  front  expect belt playing 50\n"
+
+  screen = desk.press("r")
+  expect screen.contains("✓ 2 expectations met") and screen.contains("step 4 of 7")
+}
+
+test "p refuses a step that a repeat follows at the same time" {
+  var desk = desk_with([("two.events", samples.two_chimes)], 80)
+  expect desk.press("{right.repeat(3)}p").contains("Not pinned: a repeats next, at this same time.")
+  expect desk.press("{right}p").contains("Not pinned: b repeats next, at this same time.")
+  expect Fs.files["two.events"] == samples.two_chimes
+
+  screen = desk.press("{right}p")
+  expect screen.contains("✓ 2 expectations met") and screen.contains("step 5 of 7")
+  expect Fs.files["two.events"]
+    == samples.two_chimes + "0:02  front  expect a playing 50\n0:02  front  expect b waiting\n"
+}
+
+test "p pins a step that a later repeat follows, and a repeat that a line follows at once" {
+  var desk = desk_with([("belt.events", samples.belt + "0:15 front end belt\n")], 80)
+  index = each(3, 4)
+  screen = desk.press("{right.repeat(index)}p")
+  expect screen.contains("✓ 2 expectations met") and screen.contains("step {index} of 5")
+}
+
+test "an edit to the rules stays on the same one of the steps at one time" {
+  var desk = desk_with([("two.events", samples.two_chimes)], 80)
+  index = each(3, 4, 5)
+  expect desk.press("{right.repeat(index)}{mend}1").contains("step {index} of 7")
+}
