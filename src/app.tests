@@ -1,5 +1,6 @@
 import system { FakeDisk }
 import ./impact
+import ./repeats { Repeat }
 import ./rules { Kind, Seats, Treatment }
 import ./samples
 import ./scenario
@@ -83,6 +84,8 @@ test "a step that's pinned under unsaved edits is still replayed under them" {
 table Happening | words: Str {
   call          | "front start mum call for 2s"
   chime         | "both start belt chime for 1s"
+  repeating     | "both start belt chime for 1s every 1s times 3"
+  door          | "rear start door chime for 1s every 2s times 2"
   stop          | "front stop radio"
 }
 
@@ -119,7 +122,13 @@ test "comments, blank lines and expectations never move my place at a reload" (l
     var state = copy loaded
     state.go_to_step(index)
     expect state.reload() is :done(_)
-    expect state.step_index == index and state.step().cause == step.cause
+    expect state.step_index == index
+    if step.cause is :repeat(was) and state.step().cause is :repeat(now) {
+      // Its entry's index counts the expectations above it.
+      expect now.value == Repeat { ..was.value, origin: now.origin }
+    } else {
+      expect state.step().cause == step.cause
+    }
   }
 }
 

@@ -35,9 +35,14 @@ pub fn Step.place(self) -> Place {
   (@at, @line, if @cause is :repeat(repeat) { repeat.origin + 1 } else { 0 })
 }
 
-// The same thing happens at the same time: an event, or the ending of some source.
+// The same thing happens at the same time: an event, or the ending or repeat of some source.
 fn Step.is_like(self, other: Step) -> Bool {
-  if @at != other.at or @cause != other.cause { return false }
+  if @at != other.at { return false }
+  if @cause is :repeat(mine) and other.cause is :repeat(theirs) {
+    return mine.name == theirs.name and mine.seats.any(seats => theirs.seats.has(seats))
+  }
+
+  if @cause != other.cause { return false }
   if @cause is not :timer { return true }
   Set.of(@endings()).has_any(Set.of(other.endings()))
 }

@@ -651,3 +651,36 @@ test "an edit to the rules stays on the same one of the steps at one time" {
   index = each(3, 4, 5)
   expect desk.press("{right.repeat(index)}{mend}1").contains("step {index} of 7")
 }
+
+test "r stays on a repeat for as long as that chime repeats then, in any of those seats" {
+  text = """
+    0:00 both start belt chime for 1s every 5s times 3
+    0:00 front start door chime for 1s every 5s times 2
+    0:05 front start radio music
+    """
+
+  var desk = Desk()
+  _ = desk.reload(text)
+  _ = desk.press(right.repeat(5))
+  expect desk.step_words() == "0:05 belt repeats"
+
+  (before, after, words) = each(
+    ("0:00 front", "0:00 front expect belt playing\n# A note.\n0:00 front", "belt repeats"),
+    ("0:00 both", "0:00 front volume music 9\n0:00 both", "belt repeats"),
+    ("for 1s every 5s times 3", "for 2s every 2.5s times 9", "belt repeats"),
+    ("0:05", "0:03 front end belt\n0:05", "belt repeats"),
+    ("0:05", "0:03 both end belt\n0:05", "radio starts"),
+  )
+
+  _ = desk.reload(text.replace(before, after))
+  expect desk.step_words() == "0:05 {words}"
+}
+
+test "r tells the front's repeat from the rear's" {
+  start = "start belt chime for 1s every 5s times 2\n"
+  var desk = Desk()
+  _ = desk.reload("0 front {start}0 rear {start}")
+  index = each(4, 5)
+  _ = desk.press(right.repeat(index))
+  expect desk.reload("0 rear {start}0 front {start}").contains("step {9 - index} of 6")
+}
