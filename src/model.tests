@@ -8,9 +8,16 @@ import ./zone { Cutoff, Request, Status, Volume, Zone }
 
 type Name = a | b | c | d | e
 type Seconds = Int where 1 <= it <= 6
+type FewTimes = Int where 2 <= it <= 4
+
+// A chime that repeats.
+data Ring { name: Name, length: Seconds, within: Seconds?, interval: Seconds, times: FewTimes }
+
+fn Ring.request(self) -> Move { :start(@name, :chime, @length, @within) }
 
 type Move =
   | start(Name, Kind, length: Seconds?, within: Seconds?)
+  | ring(Ring)
   | end(Name)
   | stop(Name)
   | volume(Kind, Volume)
@@ -29,6 +36,8 @@ data Source {
   lowered_by: List<(Name, Int)> = [],
 }
 
+data Ringing { ring: Ring, requests: Int = 1, seconds_since_request: Int = 0 }
+
 data Model {
   rows: [ModelRow; 4],
   now: Int = 0,
@@ -36,6 +45,9 @@ data Model {
   volumes: Map<Kind, Volume> = Map(),
   over: Map<Text, Status> = Map(),
   cutoffs: Map<Text, Cutoff> = Map(),
+  // In the order of their lines.
+  ringing: List<Ringing> = [],
+  repeated: List<(Duration, Text)> = [],
 }
 
 fn Model.cell(self, row: Source, column: Source) -> Treatment {
@@ -138,10 +150,31 @@ fn Model.tick(edit self) {
   }
 
   @settle()
+  for at, was in copy @ringing {
+    @ringing[at].seconds_since_request += 1
+    if @ringing[at].seconds_since_request < was.ring.interval { continue }
+    @ringing[at] = Ringing { ring: was.ring, requests: was.requests + 1 }
+    @repeated.push((1s * @now, was.ring.name.name))
+    @play(was.ring.request())
+  }
+
+  @ringing.retain(each => each.requests < each.ring.times)
 }
 
 fn Model.make(edit self, move: Move) {
+  if move is :start(name, _, _, _) | :ring(Ring { name, .. }) | :end(name) | :stop(name) {
+    @ringing.retain(each => each.ring.name != name)
+  }
+
+  @play(move)
+}
+
+fn Model.play(edit self, move: Move) {
   match move {
+    :ring(ring) => {
+      @play(ring.request())
+      @ringing.push(Ringing { ring })
+    }
     :start(name, kind, length, within) => {
       @leave(name, :ended)
       @over.swap_remove(name.name)
@@ -173,6 +206,7 @@ fn make_in_zone(edit real: Zone, move: Move) -> List<zone.Change> {
       request = Request { kind, length: length.map(n => 1s * n), within: within.map(n => 1s * n) }
       real.apply(:start(name.name, request))
     }
+    :ring(_) => panic("a zone only gets one request at a time")
     :end(name) => real.apply(:end(name.name))
     :stop(name) => real.apply(:stop(name.name))
     :volume(kind, level) => real.apply(:volume(kind, level))
@@ -203,7 +237,8 @@ fn table_of(rows: [ModelRow; 4]) -> Table {
 
 fn expect_agreement(rows: [ModelRow; 4], moves: [Move]) {
   var real = Zone.new(table_of(rows)), model = Model { rows }
-  for move in moves {
+  for drawn in moves {
+    move = if drawn is :ring(ring) { ring.request() } else { drawn }
     model.over.clear()
     model.cutoffs.clear()
     model.make(move)
@@ -273,12 +308,17 @@ fn rules_of(tables: [[ModelRow; 4]; 2]) -> Rules {
 
 type Reach = front | rear | both
 
+fn reaches(reach: Reach, move: Move, seats: Seats) -> Bool {
+  move is :wait(_) or reach is :both or reach.name == seats.name
+}
+
 fn event_words(move: Move) -> Text? {
   match move {
     :start(name, kind, length, within) => {
       options = [length.map(n => " for {n}s"), within.map(n => " within {n}s")]
       "start {name} {kind}{options.filter_map(option => option).join("")}"
     }
+    :ring(ring) => "{try event_words(ring.request())} every {ring.interval}s times {ring.times}"
     :end(name) => "end {name}"
     :stop(name) => "stop {name}"
     :volume(kind, level) => "volume {kind} {level}"
@@ -297,8 +337,7 @@ fn Model.statuses(self) -> Map<Text, Status> {
 fn scenario_of(tables: [[ModelRow; 4]; 2], moves: [(Reach, Move)]) -> Text {
   var models = tables.map(rows => Model { rows }), text = ""
   for (reach, move) in moves {
-    reached =
-      Seats.all.filter(seats => move is :wait(_) or reach is :both or reach.name == seats.name)
+    reached = Seats.all.filter(seats => reaches(reach, move, seats))
 
     // It's a mistake in a file to end or stop a source that it hasn't started.
     if move is :end(name) | :stop(name)
@@ -319,6 +358,13 @@ fn scenario_of(tables: [[ModelRow; 4]; 2], moves: [(Reach, Move)]) -> Text {
   text
 }
 
+// One of the steps that `p` doesn't refuse for the sake of a repeat.
+fn step_to_pin(played: Replay, choice: u8) -> Size {
+  var index = choice % played.steps.size
+  while played.repeat_after(index) is not none { index += 1 }
+  index
+}
+
 test "a scenario that the model wrote passes, and still does once a step is pinned" (
   tables: [[ModelRow; 4]; 2],
   moves: List<[(Reach, Move); 4]>,
@@ -330,7 +376,7 @@ test "a scenario that the model wrote passes, and still does once a step is pinn
   expect played.failures == [] and played.check_count == text.count(" expect ")
   for index, step in played.steps { expect played.index_at(step.place()) == index }
 
-  chosen = choice % played.steps.size
+  chosen = step_to_pin(played, choice)
   pinned = pin.add_expectations(text, played, chosen)
   again = Replay(priorities, scenario.parse(pinned))
   expect again.failures == [] and again.steps.size == played.steps.size
@@ -357,11 +403,38 @@ test "a replay ends with the same sources stuck as the model, once that has run 
   text = scenario_of([rows, rows], moves.map(move => (Reach.rear, move)))
   for move in moves { model.make(move) }
 
-  // That's long enough for all five sources to wait for the deadlines, and then to go one by one.
-  for _ in 0..40 { model.tick() }
+  // That's long enough for the last repeat, for all five sources to wait for the deadlines, and
+  // then for them to go one by one.
+  for _ in 0..60 { model.tick() }
   stuck = Replay(rules_of([rows, rows]), scenario.parse(text)).stuck
   expect stuck.map(each => (each.name, each.since, each.held())) == model.stuck()
   expect stuck.all(each => each.seats is :rear)
+}
+
+test "chimes repeat just when the model's do, and are heard as they are there" (
+  tables: [[ModelRow; 4]; 2],
+  groups: List<(Reach, Ring, [(Reach, Move); 2], Seconds)>,
+) {
+  var moves = List<(Reach, Move)>()
+  for (reach, ring, others, seconds) in groups {
+    moves += [(reach, :ring(ring)), others[0], (:both, :wait(seconds)), others[1]]
+  }
+
+  moves += List.filled(18, (Reach.both, Move.wait(1)))
+  played = Replay(rules_of(tables), scenario.parse(scenario_of(tables, moves)))
+  expect played.failures == []
+  for index, step in played.steps { expect played.index_at(step.place()) == index }
+  for seats in Seats.all {
+    var model = Model { rows: tables[Int(seats)] }
+    for (reach, move) in moves {
+      if reaches(reach, move, seats) { model.make(move) }
+    }
+
+    expect model.repeated == played.steps.filter_map(step => {
+      :repeat(repeat) = step.cause else return none
+      if repeat.seats.has(seats) { (step.at, repeat.name) } else { none }
+    })
+  }
 }
 
 // The status of every source so far, at this place in the scenario.
@@ -384,7 +457,7 @@ test "a pinned step fails for each source that other rules give another status t
   }
 
   played = Replay(rules_of(tables), scenario.parse(text))
-  chosen = choice % played.steps.size
+  chosen = step_to_pin(played, choice)
   step = played.steps[chosen]
   pinned = scenario.parse(pin.add_expectations(text, played, chosen))
   failed_then = Replay(rules_of(other_tables), pinned).failures
