@@ -32,6 +32,25 @@ const timeout_conversation: List<(Str, Str)> = [
   ("3s", "The rules are saved."),
 ]
 
+const chime_conversation: List<(Str, Str)> = [
+  ("", "step 0 of 200001"),
+  ("\x1b[F\x1b[D", "belt-99 repeats"),
+  ("p", "This step is now expected"),
+  ("r", "The files are reloaded."),
+  ("", "step 200000 of 200001"),
+  ("", "101 expectations met"),
+]
+
+// A hundred chimes take turns, and each sounds a thousand times.
+fn chimes() -> Text {
+  var text = "0 front start radio music\n"
+  for n in 0..100 {
+    text.add("{n * 2} front start belt-{n} chime for 1s every 200s times 1000\n")
+  }
+
+  text
+}
+
 // 100,000 events, in which a call interrupts a direction every minute for two weeks.
 fn long_drive() -> Text {
   var text = "0 both start radio music\n"
@@ -127,6 +146,9 @@ fn main() {
 
   io.save("car.rules", test_car)
   converse(start("{program} car.rules small-pile.events"), timeout_conversation)
+
+  io.save("chimes.events", chimes())
+  converse(start("{program} car.rules chimes.events"), chime_conversation)
 
   // A pipe can only be read once, so a reload has to keep what came through it.
   file_details.make_pipe("piped.rules", 0x180)
