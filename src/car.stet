@@ -36,6 +36,7 @@ spec fn Car.can_play(self, at: Duration, cause: Cause) -> Bool {
 // No timer is skipped, and one that's due at the same time as an event has come first.
 spec fn can_play_in(speakers: Zone, at: Duration, cause: Cause) -> Bool {
   speakers.can_wait_until(at)
+    and if cause is :repeat(repeat) { at == repeat.at }
     and if cause is :event(_, _) | :repeat(_) {
       at <= timing.max_time and not speakers.has_timer_by(at)
     }

@@ -13,21 +13,30 @@ pub spec fn starts(command: Command?, name: Text) -> Bool {
   command is some(:start(started, _)) and started == name
 }
 
-// No step after `from`, up to and including `to`, starts this source in these seats.
+// No step after `from`, up to and including `to`, starts or repeats this source in these seats.
 pub spec fn Replay.has_no_start(self, from: Int, to: Int, seats: Seats, name: Text) -> Bool {
   0 <= from <= to < @steps.size
     and every index in from + 1..=to { not starts(@steps[index].cause.event_in(seats), name) }
 }
 
-// **Stopped means stopped.** The same goes for a source that has been ended.
+// No line starts it in those steps. This says nothing of repeats.
+pub spec fn Replay.has_no_start_line(self, from: Int, to: Int, seats: Seats, name: Text) -> Bool {
+  0 <= from <= to < @steps.size and every index in from + 1..=to {
+    @steps[index].cause is :repeat(_) or not starts(@steps[index].cause.event_in(seats), name)
+  }
+}
+
+// **Stopped means stopped.** Only a new line brings it back, and never a repeat. The same goes for
+// a source that has been ended.
 pub proof fn stays_stopped(played: Replay, from: Int, to: Int, seats: Seats, name: Text) {
-  require played.has_no_start(from, to, seats, name), from > 0
+  require played.has_no_start_line(from, to, seats, name), from > 0
   require played.steps[from].cause.event_in(seats) is some(:stop(named) | :end(named))
     and named == name
 
   claim not played.zone_at(to, seats).sounds.has(name)
 
   one_step(played, from, seats)
+  stays_dropped(played, from, to, seats, name)
   stays_gone(played, from, to, seats, name)
 }
 

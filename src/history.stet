@@ -43,3 +43,9 @@ spec fn are_snapshots(snapshots: [Car], cars: [Car]) -> Bool {
   snapshots.size == cars.size.ceil_div(snapshot_interval)
     and every index, car in snapshots { identical(car, cars[index * snapshot_interval]) }
 }
+
+spec fn are_due_repeats(steps: [Step]) -> Bool {
+  every index, step in steps {
+    if step.cause is :repeat(repeat) { may_follow(repeat.value, jobs_in(steps[..index])) }
+  }
+}

@@ -12,7 +12,37 @@ pub spec fn jobs_of(entry: Entry) -> [Job] {
   }
 }
 
-pub spec fn Replay.jobs(self) -> [Job] { @steps.flat_map(step => step.jobs()) }
+pub spec fn Replay.jobs(self) -> [Job] { jobs_in(@steps) }
+
+spec fn jobs_in(steps: [Step]) -> [Job] { steps.flat_map(step => step.jobs()) }
+
+pub spec fn Replay.repeats(self) -> [Repeat] { @steps.flat_map(step => repeats_in(step.cause)) }
+
+spec fn repeats_in(cause: Cause) -> [Repeat] {
+  if cause is :repeat(repeat) { [repeat.value] } else { [] }
+}
+
+spec fn Job.time(self) -> Duration {
+  match self {
+    :play(_, at, _, _) | :check(_, at, _, _) => at
+  }
+}
+
+spec fn Job.names(self, seats: Seats, name: Text) -> Bool {
+  self is :play(_, _, reached, event) and reached.has(seats) and repeats.names(event, name)
+}
+
+// The latest line to start, end or stop this source in these seats has started it.
+spec fn is_asked_for(jobs: [Job], seats: Seats, name: Text) -> Bool {
+  jobs.filter(job => job.names(seats, name)).last() is some(:play(_, _, _, :start(_, _)))
+}
+
+// A repeat comes before any line with its time, and never once its source is ended or stopped.
+spec fn may_follow(repeat: Repeat, jobs: [Job]) -> Bool {
+  opaque
+  every job in jobs { job.time() < repeat.at }
+    and every seats in repeat.seats { is_asked_for(jobs, seats, repeat.name) }
+}
 
 spec fn Step.jobs(self) -> [Job] {
   event_jobs(@line, @at, @cause) + @checks.map(check => check.job())
@@ -28,8 +58,9 @@ spec fn check_jobs(line: Size, at: Duration, reached: [Seats], expectation: Expe
   reached.map(seats => Job.check(line, at, seats, expectation))
 }
 
-// This replay has the same beginning as `before`, and has gone on to do these jobs.
-spec fn Replay.extends(self, before: Replay, jobs: [Job]) -> Bool {
+// This replay has the same beginning as `before`, and has gone on to do these jobs and repeats.
+spec fn Replay.extends(self, before: Replay, jobs: [Job], repeated: [Repeat]) -> Bool {
   @jobs() == before.jobs() + jobs
+    and @repeats() == before.repeats() + repeated
     and if before.cars.first() is some(first) { identical(@cars.first(), some(first)) }
 }

@@ -70,24 +70,21 @@ pub type Replay {
   claim are_snapshots(@snapshots, @cars)
   claim is_true_record(@steps, @cars, @boards)
   claim are_true_checks(@steps, @boards)
+  claim are_due_repeats(@steps)
   claim @check_count == checks_of(@steps).size
   claim @failures == checks_of(@steps).filter(check => not check.passes())
 
-type Recorder {
-  car: Car,
-  replay: Replay = Replay {},
-  board: Board = Board {},
-  repeats_done: Size = 0,
-}
+type Recorder { car: Car, replay: Replay = Replay {}, board: Board = Board {} }
   claim @board.matches(@car)
   claim identical(@board, board_before(@replay.boards, @replay.steps.size))
   claim if @replay.cars.last() is some(latest) { identical(@car, latest) }
 
 fn Recorder.record(edit self, at: Duration, take cause: Cause, line: Size) {
   proved require @car.can_play(at, cause)
+  proved require if cause is :repeat(repeat) { may_follow(repeat.value, @replay.jobs()) }
 
   claim every each in @car.zones { each.now == at }
-  claim @replay.extends(old @replay, event_jobs(line, at, old cause))
+  claim @replay.extends(old @replay, event_jobs(line, at, old cause), repeats_in(old cause))
   claim identical(@replay.cars, old @replay.cars + [@car])
   claim leads_to(old @car, at, old cause, @car)
 
@@ -108,10 +105,10 @@ fn Recorder.run_timers(edit self, until: Duration?, line: Size) {
 
   claim @car.is_at_or_before(until)
   claim every each in @car.zones { not each.has_timer_by(until else timing.end_of_clock) }
-  claim @replay.extends(old @replay, [])
+  claim @replay.extends(old @replay, [], [])
 
   loop {
-    invariant @replay.extends(old @replay, [])
+    invariant @replay.extends(old @replay, [], [])
     invariant @car.is_at_or_before(until)
 
     at = @car.zones.filter_map(each => each.next_timer()).min() else return
@@ -120,16 +117,32 @@ fn Recorder.run_timers(edit self, until: Duration?, line: Size) {
   }
 }
 
-// Records each repeat and timer that's due, up to and including `until`. At one time, the timer
-// comes first.
-fn Recorder.run_until(edit self, planned: [Repeat], until: Duration?, line: Size) {
-  while planned.get(@repeats_done) is some(repeat) and repeat.at <= (until else repeat.at) {
+// Records each repeat and timer that's due, up to and including `until`, and returns how many
+// repeats that was. At one time, the timer comes first.
+fn Recorder.run_until(edit self, coming: [Repeat], until: Duration?, line: Size) -> Size {
+  proved require @car.is_at_or_before(until) and @car.is_at_or_before(coming.first()?.at)
+  proved require every index in 1..coming.size { coming[index - 1].at <= coming[index].at }
+  proved require every repeat in coming {
+    if repeat.at <= (until else repeat.at) { may_follow(repeat, @replay.jobs()) }
+  }
+
+  claim @car.is_at_or_before(until)
+  claim every each in @car.zones { not each.has_timer_by(until else timing.end_of_clock) }
+  claim result <= coming.size and @replay.extends(old @replay, [], coming[..result])
+  claim if coming.get(result) is some(next) { until is some(limit) and limit < next.at }
+
+  var count = 0
+  while coming.get(count) is some(repeat) and repeat.at <= (until else repeat.at) {
+    invariant 0 <= count <= coming.size and @replay.extends(old @replay, [], coming[..count])
+    invariant @car.is_at_or_before(until) and @car.is_at_or_before(coming.get(count)?.at)
+
     @run_timers(repeat.at, line)
     @record(repeat.at, :repeat(Frozen.of(repeat)), line)
-    @repeats_done += 1
+    count += 1
   }
 
   @run_timers(until, line)
+  count
 }
 
 fn Recorder.check(edit self, entry: Entry, expectation: Expectation) {
@@ -137,7 +150,7 @@ fn Recorder.check(edit self, entry: Entry, expectation: Expectation) {
   proved require @replay.steps.size > 0
     and every each in @car.zones { each.now <= entry.at and not each.has_timer_by(entry.at) }
 
-  claim @replay.extends(old @replay, check_jobs(entry.line, entry.at, entry.seats, expectation))
+  claim @replay.extends(old @replay, check_jobs(entry.line, entry.at, entry.seats, expectation), [])
   claim identical(@car, old @car)
 
   for seats in entry.seats {
@@ -151,7 +164,7 @@ fn Replay.add_check(edit self, take check: Check) {
   proved require @boards.last() is some(board)
     and board.status(check.seats, check.expectation.name) == check.found
 
-  claim @extends(old self, [(old check).job()])
+  claim @extends(old self, [(old check).job()], [])
   claim identical(@cars, old @cars) and identical(@boards, old @boards)
 
   @check_count += 1
@@ -170,6 +183,10 @@ pub fn Replay.new(priorities: Rules, entries: [Entry]) -> Replay {
 
   // It does just what the entries ask for, in their order.
   claim result.jobs() == entries.flat_map(jobs_of)
+
+  // It makes just the repeats that they ask for, at their own times, whatever the rules are.
+  claim repeats.are_repeats_of(result.repeats(), entries)
+  claim repeats.are_few_enough(result.repeats(), entries)
 
   // It begins in silence, with each table in its own seats, and ends with nothing due.
   claim result.steps.size > 0 and every seats: Seats {
@@ -193,7 +210,7 @@ pub fn Replay.new(priorities: Rules, entries: [Entry]) -> Replay {
 
   car = Car { zones: [Zone(priorities.for_seats(:front)), Zone(priorities.for_seats(:rear))] }
   planned = repeats.find(entries)
-  var recorder = Recorder { car }, line: Size = 0
+  var recorder = Recorder { car }, line: Size = 0, repeated: Size = 0
   spec silent = recorder.car
   recorder.record(0s, :beginning, line)
   spec begun = recorder.replay
@@ -206,10 +223,14 @@ pub fn Replay.new(priorities: Rules, entries: [Entry]) -> Replay {
   }
 
   for done, entry in entries {
-    invariant recorder.replay.extends(begun, entries[..done].flat_map(jobs_of))
+    invariant repeated <= planned.size
+    invariant recorder.replay.extends(begun, entries[..done].flat_map(jobs_of), planned[..repeated])
+    invariant recorder.car.is_at_or_before(planned.get(repeated)?.at)
+    invariant are_after(planned[repeated..], entries[..done])
     invariant recorder.car.is_at_or_before(entries.get(done)?.at)
 
-    recorder.run_until(planned, entry.at, line)
+    proof are_ready(planned, entries, repeated, done)
+    repeated += recorder.run_until(planned[repeated..], entry.at, line)
     line = entry.line
     match entry.action {
       :event(event) => recorder.record(entry.at, :event(entry.seats, event), line)
@@ -217,7 +238,8 @@ pub fn Replay.new(priorities: Rules, entries: [Entry]) -> Replay {
     }
   }
 
-  recorder.run_until(planned, none, line)
+  proof are_ready(planned, entries, repeated, entries.size)
+  _ = recorder.run_until(planned[repeated..], none, line)
   recorder.replay.stuck = Seats.all.flat_map(seats => stuck.find(seats, recorder.car.zone(seats)))
   recorder.replay
 }

@@ -163,3 +163,70 @@ proof fn same_status(before: Zone, after: Zone, name: Text, status: Status) {
     }
   }
 }
+
+spec fn are_after(coming: [Repeat], entries: [Entry]) -> Bool {
+  every repeat in coming {
+    every entry in entries { entry.at < repeat.at }
+  }
+}
+
+// The repeats that are due by the next entry's time may follow the entries before it.
+proof fn are_ready(planned: [Repeat], entries: [Entry], repeated: Size, done: Size) {
+  require scenario.are_in_order(entries), repeats.are_repeats_of(planned, entries)
+  require repeated <= planned.size, done <= entries.size
+  require are_after(planned[repeated..], entries[..done])
+
+  claim every one in 0..planned.size {
+    every other in one..planned.size { planned[one].at <= planned[other].at }
+  }
+
+  claim every repeat in planned[repeated..] {
+    if repeat.at <= (entries.get(done)?.at else repeat.at) {
+      may_follow(repeat, entries[..done].flat_map(jobs_of))
+    }
+  } by {
+    if repeat.at <= (entries.get(done)?.at else repeat.at) { is_ready(repeat, entries, done) }
+  }
+}
+
+proof fn is_ready(repeat: Repeat, entries: [Entry], done: Size) {
+  require scenario.are_in_order(entries), repeat.is_true_of(entries), done <= entries.size
+  require every entry in entries[..done] { entry.at < repeat.at }
+  require repeat.at <= (entries.get(done)?.at else repeat.at)
+
+  claim may_follow(repeat, entries[..done].flat_map(jobs_of))
+
+  prove repeat.origin < done
+  prove every seats in repeat.seats {
+    is_asked_for(entries[..done].flat_map(jobs_of), seats, repeat.name)
+  } by {
+    still_asked_for(entries[..done], repeat.origin, seats, repeat.name)
+  }
+}
+
+proof fn still_asked_for(entries: [Entry], origin: Size, seats: Seats, name: Text) {
+  require entries.get(origin) is some(entry)
+    and entry.action is :event(:start(_, _))
+    and repeats.drops(entry, seats, name)
+  require every later in origin + 1..entries.size { not repeats.drops(entries[later], seats, name) }
+
+  claim is_asked_for(entries.flat_map(jobs_of), seats, name)
+
+  last = entries.size - 1
+  prove entries == entries[..last] + [entries[last]]
+  if origin < last { still_asked_for(entries[..last], origin, seats, name) }
+}
+
+proof fn stays_dropped(played: Replay, from: Int, to: Int, seats: Seats, name: Text) {
+  require played.has_no_start_line(from, to, seats, name)
+  require played.steps[from].cause.event_in(seats) is some(:stop(named) | :end(named))
+    and named == name
+
+  claim played.has_no_start(from, to, seats, name)
+  claim not is_asked_for(jobs_in(played.steps[..to + 1]), seats, name)
+
+  prove played.steps[..to + 1] == played.steps[..to] + [played.steps[to]]
+  prove jobs_in(played.steps[..to + 1]) == jobs_in(played.steps[..to]) + played.steps[to].jobs()
+
+  if to > from { stays_dropped(played, from, to - 1, seats, name) }
+}
