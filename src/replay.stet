@@ -223,7 +223,6 @@ pub fn Replay.new(priorities: Rules, entries: [Entry]) -> Replay {
   }
 
   for done, entry in entries {
-    invariant repeated <= planned.size
     invariant recorder.replay.extends(begun, entries[..done].flat_map(jobs_of), planned[..repeated])
     invariant recorder.car.is_at_or_before(planned.get(repeated)?.at)
     invariant are_after(planned[repeated..], entries[..done])

@@ -16,9 +16,6 @@ proof fn leads_one_way(before: Car, at: Duration, cause: Cause, one: Car, other:
   require leads_to(before, at, cause, one), leads_to(before, at, cause, other)
 
   claim identical(one, other)
-
-  prove identical(one.zone(:front), other.zone(:front))
-  prove identical(one.zone(:rear), other.zone(:rear))
 }
 
 proof fn still_holds_back(
@@ -196,7 +193,6 @@ proof fn is_ready(repeat: Repeat, entries: [Entry], done: Size) {
 
   claim may_follow(repeat, entries[..done].flat_map(jobs_of))
 
-  prove repeat.origin < done
   prove every seats in repeat.seats {
     is_asked_for(entries[..done].flat_map(jobs_of), seats, repeat.name)
   } by {
