@@ -8,6 +8,7 @@ import ./zone { Request, Rhythm }
 // One more start of a chime. `origin` is the index of the entry that asks for it.
 pub data Repeat { origin: Size, at: Time, seats: List<Seats>, name: Text, request: Request }
 
+// For each source, the time after which it can't repeat.
 type Drops = Map<(Seats, Text), Duration>
 
 // The event starts, ends or stops the source with this name.
@@ -29,7 +30,7 @@ pub spec fn stands(entries: [Entry], origin: Int, seats: Seats, at: Duration) ->
     }
 }
 
-// How many requests this entry may make.
+// How many requests this entry may make. Without `every`, it's just the one.
 spec fn times_of(entry: Entry) -> Int { rhythm_of(entry)?.times else 1 }
 
 spec fn rhythm_of(entry: Entry) -> Rhythm? {
@@ -78,8 +79,7 @@ pub spec fn are_repeats_of(repeats: [Repeat], entries: [Entry]) -> Bool {
     }
 }
 
-// **Never more than `times`,** counting the line's own request. Without `every`, that's the only
-// one.
+// **Never more than `times`,** counting the line's own request.
 pub spec fn are_few_enough(repeats: [Repeat], entries: [Entry]) -> Bool {
   opaque
   every origin, entry in entries {
