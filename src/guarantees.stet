@@ -56,7 +56,15 @@ pub proof fn stays_over(played: Replay, from: Int, to: Int, outcome: Outcome) {
   stays_gone(played, from, to, outcome.seats, outcome.name)
   if to > from {
     stays_over(played, from, to - 1, outcome)
-    prove not mentions(played.steps[to].outcomes, outcome.seats, outcome.name)
+    step = played.steps[to]
+    prove not starts(step.cause.event_in(outcome.seats), outcome.name)
+    prove every each in step.outcomes {
+      if each.seats == outcome.seats and each.name == outcome.name {
+        not is_true_ending(played.cars[to - 1], step.at, step.cause, played.cars[to], each)
+      }
+    }
+
+    prove not mentions(step.outcomes, outcome.seats, outcome.name)
   }
 }
 
