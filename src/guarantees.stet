@@ -57,7 +57,6 @@ pub proof fn stays_over(played: Replay, from: Int, to: Int, outcome: Outcome) {
   if to > from {
     stays_over(played, from, to - 1, outcome)
     step = played.steps[to]
-    prove not starts(step.cause.event_in(outcome.seats), outcome.name)
     prove every each in step.outcomes {
       if each.seats == outcome.seats and each.name == outcome.name {
         not is_true_ending(played.cars[to - 1], step.at, step.cause, played.cars[to], each)
