@@ -13,6 +13,6 @@ Each of these follows the written rules, but could mislead someone or lose their
 
 1. **A direction that never lets go passes, if all that it held has gone by the end.** With `0:00 start turn-left direction` and `0:10 start belt chime for 1s every 5s times 3`, every ding expires unheard and turn-left plays for good, yet nothing fails. short-call.events passes too, once the driver gives up with `30:00 stop radio`. Should a source that's left there be stuck if it ever held another?
 2. **A timeout doesn't limit a chime that repeats before it runs out.** Give chime a timeout of 10s. With `0:00 start radio music` and `0:10 start belt chime for 20s every 5s times 1000`, the radio stays lowered until 1:23:35. Should the timeout keep running if the last ding is still there?
-3. **A `stop` between two dings doesn't show in the panel.** With the first belt above and `0:12 stop belt`, it never sounds again, but the panel says `ended at 0:11`, just as if the belt had been fastened, and `expect belt stopped` fails. Should it be `stopped`? This goes with the open question in NOTES.md.
+3. **A `stop` between two dings doesn't show in the panel.** With just `0:10 start belt chime for 1s every 5s times 3` and `0:12 stop belt`, it never sounds again, but the panel says `ended at 0:11`, just as if the belt had been fastened, and `expect belt stopped` fails. Should it be `stopped`? This goes with the open question in NOTES.md.
 4. **A muted direction can first be heard after its deadline.** With `0:00 volume direction 0`, `0:01 start turn-left direction within 5s` and `1:00 volume direction 50`, it's playing 50 at 1:00. Should one that's muted at its deadline expire?
 5. **Ctrl-C discards unsaved edits to the rules, and says nothing.** Should it ask, as `q` does?
