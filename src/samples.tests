@@ -11,11 +11,8 @@ pub const short_call: Str = embed "../examples/short-call.events"
 pub const stopped_in_call: Str = embed "../examples/stopped-in-call.events"
 pub const volume_while_lowered: Str = embed "../examples/volume-while-lowered.events"
 
-pub const belt: Str = """
-  0:00 front start radio music
-  0:10 front start belt chime for 1s every 5s times 3
-
-  """
+pub const belt_alone: Str = "0:10 front start belt chime for 1s every 5s times 3\n"
+pub const belt: Str = "0:00 front start radio music\n" + belt_alone
 
 // A chime finishes at 0:02, and then both repeat.
 pub const two_chimes: Str = """

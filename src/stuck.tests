@@ -19,6 +19,17 @@ test "a direction that's paused itself is stuck too, unless it has a length" {
   expect stuck_in(unended.replace("turn-left direction", "turn-left direction for 3s")) == []
 }
 
+test "the short call's direction is still stuck once the driver gives up on the radio" {
+  expect stuck_in(short_call + "30:00 front stop radio")
+    == ["turn-left is stuck in the front since 0:30"]
+}
+
+test "a direction that never held anybody is stuck if it's paused, but not if it's waiting" {
+  expect stuck_in("0:00 front start turn-left direction\n0:01 front start mum call")
+    == ["turn-left is stuck in the front since 0:00"]
+  expect stuck_in("0:00 front start mum call\n0:01 front start turn-left direction") == []
+}
+
 test "a source isn't stuck if it's ended, or holds nobody, or is a call or music" {
   text = each(
     short_call + "0:40 front end turn-left",

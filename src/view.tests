@@ -557,6 +557,32 @@ test "f and Enter go to the last step if a source is stuck, and p refuses just t
   expect desk.press("p").contains("This step is now expected")
 }
 
+const unheard_belt: Str = "0:00 front start turn-left direction\n" + samples.belt_alone
+
+test "a direction that outlasts every ding is stuck, until a line ends it" {
+  var desk = desk_with([("lost.events", unheard_belt)], 80)
+  screen = desk.press("2")
+  for text in ["1 of 1 failing", "✗ 1 stuck", "turn-left is stuck in the front since 0:00 "] {
+    expect screen.contains(text)
+  }
+
+  expect desk.press("1fp").contains("Not pinned: turn-left is stuck here.")
+  expect desk.step_words() == "0:23 belt expires" and Fs.files["lost.events"] == unheard_belt
+  expect desk.reload(unheard_belt + "0:30 front end turn-left").contains("0 of 1 failing")
+}
+
+test "a direction that cuts the radio or mixes with it is still stuck, and a timeout mends it" {
+  var desk = desk_with([("short.events", samples.short_call)], 80)
+  (keys, rule, verdict) = each(
+    ("{right.repeat(3)}  ", "direction cuts music", "✗ 1 stuck change it from 0:30"),
+    ("{right.repeat(3)}   ", "direction mixes with music", "✗ 1 stuck change it from 0:30"),
+    ("{right.repeat(5)} ", "10s after it began", "none yet mend it"),
+  )
+
+  screen = desk.press("3{down}{keys}").words().list().join(" ")
+  expect screen.contains(rule) and screen.contains("short.events {verdict}")
+}
+
 test "stuck sources come after the unmet expectations" {
   var desk = desk_with(
     [
