@@ -9,6 +9,8 @@ pub type Impact =
 
 // Compares two replays of one scenario.
 pub fn between(before: Replay, after: Replay) -> Impact {
+  claim (result is :mends) == (after.passes() and not before.passes())
+
   failed_before = Set.of(before.failures.map(check => (check.line, check.seats)))
   if after.failures.any(check => not failed_before.has((check.line, check.seats))) {
     return :breaks

@@ -387,8 +387,8 @@ test "a scenario that the model wrote passes, and still does once a step is pinn
 fn Model.stuck(self) -> List<(Text, Duration, List<Text>)> {
   @sources.filter_map(source => {
     if source.kind is :call | :music or source.seconds_left is not none { return none }
+    if not source.has_begun { return none }
     held = @sources.filter(other => @reasons(other).has(source.name))
-    if held.is_empty() { return none }
     ("{source.name}", 1s * (@now - source.seconds_since_begun), held.map(other => "{other.name}"))
   })
 }

@@ -208,6 +208,15 @@ pub fn Replay.new(priorities: Rules, entries: [Entry]) -> Replay {
     }
   }
 
+  // **Nothing endless passes.** Any direction or chime that's left has a length or hasn't begun.
+  claim if result.passes() {
+    every seats: Seats {
+      every _, sound in result.zone_at(result.steps.size - 1, seats).sounds {
+        sound.kind is :call | :music or sound.remaining is not none or sound.turn is none
+      }
+    }
+  }
+
   car = Car { zones: [Zone(priorities.for_seats(:front)), Zone(priorities.for_seats(:rear))] }
   planned = repeats.find(entries)
   var recorder = Recorder { car }, line: Size = 0, repeated: Size = 0
