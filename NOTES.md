@@ -18,6 +18,7 @@
 12. A source that's cut never comes back unless it's started again, by a line or a repeat, and one that hasn't begun is never cut.
 13. One line never makes more than `times` requests, and however long one is held up, the later ones keep their times.
 14. Without `every`, a scenario has just the steps that it would have if chimes couldn't repeat.
+15. No scenario passes, or is said to be mended, if it ends with a direction or chime that has begun, has no length and is still there.
 
 ## Other rules
 - Lines with the same time happen in the file's order, after any source that finishes, expires or times out at that time, and then any repeats. So a call that ends exactly at a direction's deadline doesn't let it through.
@@ -42,9 +43,9 @@
 - An `end`, a `stop` or a new `start` of any kind drops that name's later repeats, in just the seats that it names. One that's due at that very time has already happened.
 - Ending, stopping or expecting a name that no earlier line starts in those seats is a mistake in the file. `both` is accepted for ending or stopping a source that's only in one.
 - A replay runs on after its last line, until nothing is due to finish, expire, time out or repeat. The clock ends after some 36,000 years, which only hundreds of huge timeouts in a row can reach, and nothing is due after that.
-- After the last step, a direction or chime is *stuck* if it's still there, has no length, and is among another source's reasons. That's a failure of the last step, once for each of the seats.
+- After the last step, a direction or chime is *stuck* if it has begun, is still there and has no length, whether or not it holds anybody. That's a failure of the last step, once for each of the seats.
 - Failures list the unmet expectations, and then the stuck sources, front first. Those, and all that each holds, go in the order of their requests. The Replay screen gives only a step's first failure, in at most three lines.
-- Edits *break* a scenario if an expectation fails or a source is stuck that didn't or wasn't before, in those seats. They only *mend* it if nothing fails or is stuck. If all that they do is free some of the stuck sources, they change it from its last step.
+- Edits *break* a scenario if an expectation fails or a source is stuck that didn't or wasn't before, in those seats. They only *mend* it if nothing fails or is stuck. Otherwise they change it from the first step whose statuses differ, if there is one.
 - An expectation isn't a step. It's shown with the last step before it.
 - Times and lengths are in whole milliseconds. Each is at most a hundred years, and so is the total of a scenario's lengths. Those limits count the time and the length of every repeat, even one that a later line drops. A share is from 1% to 99%.
 - Lines end with LF or CR LF. A CR in the middle of a line is a mistake in the file.

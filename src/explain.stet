@@ -110,8 +110,9 @@ pub fn failure(check: Check) -> Text {
 }
 
 pub fn stuck(source: Stuck) -> Text {
-  since = format_time(source.since)
-  "{source.name} is stuck in the {source.seats} since {since}, and holds {source.held().join(", ")}"
+  held = source.held()
+  holding = if held.is_empty() { "" } else { ", and holds {held.join(", ")}" }
+  "{source.name} is stuck in the {source.seats} since {format_time(source.since)}{holding}"
 }
 
 // One of a list of failures, in which the stuck sources come after the unmet expectations.

@@ -19,11 +19,7 @@ pub fn between(before: Replay, after: Replay) -> Impact {
   stuck_before = Set.of(before.stuck.map(source => (source.seats, source.name)))
   if after.stuck.any(source => not stuck_before.has((source.seats, source.name))) { return :breaks }
   if after.passes() and not before.passes() { return :mends }
-  if first_difference(before.steps, after.steps) is some(at) { return :differs(at) }
-
-  // A source may let go of another without changing its status, if something else holds that too.
-  if after.stuck.size == before.stuck.size { return :same }
-  :differs(after.steps[after.steps.size - 1].at)
+  if first_difference(before.steps, after.steps) is some(at) { :differs(at) } else { :same }
 }
 
 fn first_difference(before: [Step], after: [Step]) -> Duration? {

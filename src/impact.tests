@@ -1,4 +1,4 @@
-import ./rules { Rules, Treatment }
+import ./rules { Rules }
 import ./samples { busy_junction, faulty_rules, lost_radio, mended_rules, short_call }
 import ./scenario
 
@@ -80,14 +80,14 @@ test "an edit doesn't mend a scenario while anything fails or is stuck" {
 }
 
 test "an edit breaks a scenario if a source is stuck that wasn't, in those seats" {
-  // The chime lowers the radio in the front, where the edit frees it, and not yet in the rear.
+  // The chime is stuck in the front, where the edit may free it. In the rear it used to expire.
   var edited = faulty_rules()
-  edited.for_seats(:front).treatment(:chime, :music) = each(Treatment.mix, Treatment.pause)
-  edited.for_seats(:rear).treatment(:chime, :music) = :lower(50)
-  expect impact_on("0 both start radio music\n1 both start belt chime", edited) == :breaks
+  if each(false, true) { edited.for_seats(:front).row(:chime).timeout = 10s }
+  edited.for_seats(:rear).treatment(:direction, :chime) = :mix
+  expect impact_on("0 rear start left direction for 9s\n1 both start belt chime", edited) == :breaks
 }
 
-test "freeing one of two stuck sources is a change, even if no status shows it" {
+test "a source that lets go of all it held is as stuck as before, and freeing one of two is a change" {
   var edited = faulty_rules()
   edited.for_seats(:front).treatment(:chime, :music) = :mix
   text = """
@@ -97,5 +97,8 @@ test "freeing one of two stuck sources is a change, even if no status shows it" 
     3 rear start left direction
     """
 
-  expect impact_on(text, edited) == :differs(3s)
+  expect impact_on(text, edited) == :same
+
+  edited.for_seats(:front).row(:chime).timeout = 10s
+  expect impact_on(text, edited) == :differs(12s)
 }

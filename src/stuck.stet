@@ -1,4 +1,4 @@
-// Sources that never let go: those that are left holding others when a replay is over.
+// Sources that never let go: the endless ones that are left when a replay is over.
 import ./priority { Holder, Sound, lowers, silences }
 import ./rules { Seats }
 import ./zone { Zone }
@@ -7,12 +7,12 @@ import ./zone { Zone }
 // keep a list of those that it holds, since thousands may each hold thousands.
 pub data Stuck { seats: Seats, name: Text, since: Duration, speakers: Frozen<Zone> }
 
-// It's a direction or chime that's there, has no length, and is among another source's reasons.
+// It's a direction or chime that has begun, is still there and has no length.
 pub spec fn is_stuck(speakers: Zone, name: Text) -> Bool {
   speakers.sounds.get(name) is some(sound)
     and sound.kind is :direction | :chime
     and sound.remaining is none
-    and any _, other in speakers.sounds { is_reason(speakers, sound, other) }
+    and sound.turn is not none
 }
 
 spec fn is_reason(speakers: Zone, sound: Sound, other: Sound) -> Bool {
@@ -39,7 +39,6 @@ pub fn find(seats: Seats, speakers: Zone) -> List<Stuck> {
   speakers.sounds.filter_map((name, sound) => {
     since = try sound.began
     if sound.kind is not :direction | :chime or sound.remaining is not none { return none }
-    if not speakers.sounds.any((_, other) => holds(speakers, sound, other)) { return none }
     Stuck { seats, name, since, speakers: last }
   })
 }

@@ -30,10 +30,10 @@ test "a direction that never held anybody is stuck if it's paused, but not if it
   expect stuck_in("0:00 front start mum call\n0:01 front start turn-left direction") == []
 }
 
-test "a source isn't stuck if it's ended, or holds nobody, or is a call or music" {
+test "a source isn't stuck if it's ended or stopped, or is a call or music" {
   text = each(
     short_call + "0:40 front end turn-left",
-    short_call + "0:40 front stop radio",
+    short_call + "0:40 front stop turn-left",
     "0 front start radio music\n1 front start podcast music\n2 front start mum call",
   )
 
@@ -68,6 +68,7 @@ test "the front comes first, and then the order of requests, whenever the source
   expect stuck_in(text, edited) == [
     "left is stuck in the front since 0:05, and holds radio, exit",
     "belt is stuck in the front since 0:03, and holds radio",
+    "door is stuck in the rear since 0:00",
     "left is stuck in the rear since 0:02, and holds radio",
   ]
 }
