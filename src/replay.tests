@@ -459,8 +459,50 @@ test "a repeat comes before a line with the same time, which may drop the rest" 
     == ["0:15 belt repeats: radio lowered 30, belt playing 50", last]
 }
 
-test "a chime that's stopped between two dings never comes back" {
-  expect replay_of(belt + "0:12 front stop belt").story()[3..] == ["0:12 user stops belt: "]
+test "a chime that's stopped between two dings says so, and never comes back" {
+  replay = replay_of(belt + "0:12 front stop belt\n0:12 front expect belt stopped")
+  expect replay.story()[3..] == ["0:12 user stops belt: belt stopped"] and replay.passes()
+}
+
+test "only a stop that drops a repeat changes how a chime came to be over" {
+  (first, second, status, at) = each(
+    ("0:12 front stop belt", "0:13 front stop belt", Status.stopped, 12s),
+    ("0:12 front stop belt", "0:13 front end belt", Status.stopped, 12s),
+    ("0:19.999 both stop belt", "", Status.stopped, 19.999s),
+    ("0:22 front stop belt", "", Status.ended, 21s),
+    ("0:12 front end belt", "0:13 front stop belt", Status.ended, 11s),
+    ("0:12 front start belt chime for 1s", "0:14 front stop belt", Status.ended, 13s),
+  )
+
+  replay = replay_of("{samples.belt_alone}{first}\n{second}")
+  last = replay.steps.size - 1
+  expect replay.gone_after(last, :front) == [Departure { name: "belt", status, at }]
+  expect replay.gone_after(last, :rear) == []
+}
+
+test "a stop in both seats shows just where it drops a repeat, even if the last ding expired" {
+  replay = replay_of("""
+    0:09 front start turn-left direction for 10s
+    0:10 both start belt chime for 1s every 5s times 3
+    0:12 rear end belt
+    0:13 front expect belt expired
+    0:14 both stop belt
+    """)
+
+  expect replay.steps[6..].map(step => step.at) == [14s, 19s]
+  for index in 6..=7 {
+    front = replay.gone_after(index, :front)
+    expect front.has(Departure { name: "belt", status: :stopped, at: 14s })
+    expect replay.gone_after(index, :rear) == [Departure { name: "belt", status: :ended, at: 11s }]
+  }
+}
+
+test "a chime that's cut and then stopped no longer says what cut it" {
+  var edited = faulty_rules()
+  edited.for_seats(:front).row(:chime).timeout = 500ms
+  replay = Replay(edited, scenario.parse(belt + "0:11 front expect belt cut\n0:12 front stop belt"))
+  expect replay.passes()
+  expect replay.gone_after(4, :front) == [Departure { name: "belt", status: :stopped, at: 12s }]
 }
 
 test "a new start replaces the repeats" {

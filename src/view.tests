@@ -653,6 +653,16 @@ test "p pins a repeat, and r stays there" {
   expect screen.contains("✓ 2 expectations met") and screen.contains("step 4 of 7")
 }
 
+test "a chime that's stopped between two dings is listed, shown and pinned as stopped" {
+  text = samples.belt_alone + "0:12 front stop belt\n"
+  var desk = desk_with([("belt.events", text)], 80)
+  screen = desk.press(end)
+  expect screen.contains("step 3 of 3") and screen.contains("belt stopped")
+  expect front_panel(screen) == "■ belt stopped at 0:12"
+  expect desk.press("p").contains("✓ 1 expectation met")
+  expect Fs.files["belt.events"] == text + "0:12  front  expect belt stopped\n"
+}
+
 test "p refuses a step that a repeat follows at the same time" {
   var desk = desk_with([("two.events", samples.two_chimes)], 80)
   expect desk.press("{right.repeat(3)}p").contains("Not pinned: a repeats next, at this same time.")
