@@ -49,3 +49,23 @@ spec fn are_due_repeats(steps: [Step]) -> Bool {
     if step.cause is :repeat(repeat) { may_follow(repeat.value, jobs_in(steps[..index])) }
   }
 }
+
+spec fn are_true_stops(steps: [Step], boards: [Board]) -> Bool {
+  steps.size == boards.size and every index, step in steps {
+    before = board_before(boards, index)
+    is_true_stop(jobs_in(steps[..index]), before, step.at, step.cause, boards[index])
+  }
+}
+
+// **A stop shows** in just those seats where its source is still there, or has a repeat to come.
+spec fn is_true_stop(jobs: [Job], before: Board, at: Duration, cause: Cause, after: Board) -> Bool {
+  opaque
+  every seats: Seats {
+    if cause.event_in(seats) is some(:stop(name)) {
+      was = before.status(seats, name)
+      is_there = was is not none and not before.is_over(seats, name)
+      after.status(seats, name)
+        == if is_there or has_repeat_after(jobs, seats, name, at) { :stopped } else { was }
+    }
+  }
+}

@@ -37,6 +37,19 @@ spec fn is_asked_for(jobs: [Job], seats: Seats, name: Text) -> Bool {
   jobs.filter(job => job.names(seats, name)).last() is some(:play(_, _, _, :start(_, _)))
 }
 
+// The time of the last repeat that's asked for by the latest line to start, end or stop this source
+// in these seats.
+pub spec fn last_repeat(jobs: [Job], seats: Seats, name: Text) -> Duration? {
+  latest = try jobs.filter(job => job.names(seats, name)).last()
+  :play(_, at, _, :start(_, request)) = latest else return none
+  rhythm = try request.rhythm
+  at + rhythm.interval * (rhythm.times - 1)
+}
+
+pub spec fn has_repeat_after(jobs: [Job], seats: Seats, name: Text, time: Duration) -> Bool {
+  last_repeat(jobs, seats, name) is some(last) and time < last
+}
+
 // A repeat comes before any line with its time, and never once its source is ended or stopped.
 spec fn may_follow(repeat: Repeat, jobs: [Job]) -> Bool {
   opaque

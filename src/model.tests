@@ -162,6 +162,10 @@ fn Model.tick(edit self) {
 }
 
 fn Model.make(edit self, move: Move) {
+  if move is :stop(name) and @ringing.any(each => each.ring.name == name) {
+    @over[name.name] = :stopped
+  }
+
   if move is :start(name, _, _, _) | :ring(Ring { name, .. }) | :end(name) | :stop(name) {
     @ringing.retain(each => each.ring.name != name)
   }
@@ -435,6 +439,20 @@ test "chimes repeat just when the model's do, and are heard as they are there" (
       if repeat.seats.has(seats) { (step.at, repeat.name) } else { none }
     })
   }
+}
+
+test "a chime that's stopped or ended at any point has the model's status in each of the seats" (
+  tables: [[ModelRow; 4]; 2],
+  ring: Ring,
+  rounds: [(Move, Seconds, Reach, Bool); 3],
+) {
+  var moves: List<(Reach, Move)> = [(:both, :ring(ring))]
+  for (other, seconds, reach, is_stop) in rounds {
+    drop: Move = if is_stop { :stop(ring.name) } else { :end(ring.name) }
+    moves += [(:both, other), (:both, :wait(seconds)), (reach, drop)]
+  }
+
+  expect Replay(rules_of(tables), scenario.parse(scenario_of(tables, moves))).failures == []
 }
 
 // The status of every source so far, at this place in the scenario.

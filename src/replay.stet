@@ -71,6 +71,7 @@ pub type Replay {
   claim is_true_record(@steps, @cars, @boards)
   claim are_true_checks(@steps, @boards)
   claim are_due_repeats(@steps)
+  claim are_true_stops(@steps, @boards)
   claim @check_count == checks_of(@steps).size
   claim @failures == checks_of(@steps).filter(check => not check.passes())
 
