@@ -1,7 +1,7 @@
 # Notes
 
 ## Open questions
-- Should `stop` silence a repeating chime for good, though the belt isn't fastened? The ticket only says that `end` drops the repeats. I have `stop` drop them too, even between two dings, since rule 2 says that a stopped source never comes back by itself.
+None.
 
 ## Rules that must always hold
 1. A source resumes only when every reason for pausing it has ended.
@@ -19,6 +19,7 @@
 13. One line never makes more than `times` requests, and however long one is held up, the later ones keep their times.
 14. Without `every`, a scenario has just the steps that it would have if chimes couldn't repeat.
 15. No scenario passes, or is said to be mended, if it ends with a direction or chime that has begun, has no length and is still there.
+16. A chime whose repeats I've stopped shows as stopped in those seats, and is silent there, until a line starts it again.
 
 ## Other rules
 - Lines with the same time happen in the file's order, after any source that finishes, expires or times out at that time, and then any repeats. So a call that ends exactly at a direction's deadline doesn't let it through.
@@ -38,7 +39,7 @@
 - A new `start` plays a source that was stopped or cut. It's a new request, with a new timeout, and doesn't count as resuming.
 - `both` is two streams. The front and the rear each pause, finish, expire and cut theirs by themselves.
 - About a thousand sources at once is plenty. There's no limit, though more are slow (see README.md).
-- Starting a source that's already there starts it over, at the back of the queue. Ending or stopping one that's over only drops its repeats, and leaves its status as it was.
+- Starting a source that's already there starts it over, at the back of the queue. Ending or stopping one that's over leaves its status as it was, unless that's a `stop` that drops a repeat in those seats.
 - A repeat is a new `start` of its chime, and one step, even for `both`. Several at one time go in the order of their lines.
 - An `end`, a `stop` or a new `start` of any kind drops that name's later repeats, in just the seats that it names. One that's due at that very time has already happened.
 - Ending, stopping or expecting a name that no earlier line starts in those seats is a mistake in the file. `both` is accepted for ending or stopping a source that's only in one.

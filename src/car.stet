@@ -23,6 +23,13 @@ pub spec fn Cause.event_in(self, seats: Seats) -> Command? {
   }
 }
 
+// It stops that source in those seats, and the outcome says so.
+pub spec fn Cause.stops(self, outcome: Outcome) -> Bool {
+  @event_in(outcome.seats) == :stop(outcome.name)
+    and outcome.status is :stopped
+    and outcome.cutoff is none
+}
+
 // The last thing that a step at this time does in these seats.
 pub spec fn Cause.last_event(self, seats: Seats, at: Duration) -> Event {
   if @event_in(seats) is some(event) { return event }

@@ -40,30 +40,44 @@ pub proof fn stays_stopped(played: Replay, from: Int, to: Int, seats: Seats, nam
   stays_gone(played, from, to, seats, name)
 }
 
-// **Never late.** Once a step says that a source has expired, ended, or been stopped or cut, it's
-// absent and keeps that status.
-pub proof fn stays_over(played: Replay, from: Int, to: Int, outcome: Outcome) {
-  require played.has_no_start(from, to, outcome.seats, outcome.name)
-  require played.steps[from].outcomes.has(outcome),
-    outcome.status is :ended | :stopped | :expired | :cut
+// This step is a stop that drops at least one of this source's repeats in these seats.
+pub spec fn Replay.stops_repeats(self, index: Int, seats: Seats, name: Text) -> Bool {
+  step = @steps.get(index) else return false
+  step.cause.event_in(seats) == :stop(name)
+    and has_repeat_after(jobs_in(@steps[..index]), seats, name, step.at)
+}
 
-  claim not played.zone_at(to, outcome.seats).sounds.has(outcome.name)
-  claim played.boards[to].status(outcome.seats, outcome.name) == outcome.status
+// **A stopped chime says so,** and is silent, until a line starts it again.
+pub proof fn shows_stopped(played: Replay, from: Int, to: Int, seats: Seats, name: Text) {
+  require played.has_no_start_line(from, to, seats, name)
+  require played.stops_repeats(from, seats, name)
 
-  prove played.boards[from].status(outcome.seats, outcome.name) == outcome.status
-  prove played.boards[from].matches(played.cars[from])
+  claim not played.zone_at(to, seats).sounds.has(name)
+  claim played.boards[to].status(seats, name) == :stopped
 
-  stays_gone(played, from, to, outcome.seats, outcome.name)
-  if to > from {
-    stays_over(played, from, to - 1, outcome)
-    step = played.steps[to]
-    prove every each in step.outcomes {
-      if each.seats == outcome.seats and each.name == outcome.name {
-        not is_true_ending(played.cars[to - 1], step.at, step.cause, played.cars[to], each)
-      }
+  stays_dropped(played, from, to, seats, name)
+  stays_over(played, from, to, seats, name)
+}
+
+// **Never late.** Once a source has expired, ended, or been stopped or cut, it's absent. It keeps
+// that status, unless the user stops its repeats.
+pub proof fn stays_over(played: Replay, from: Int, to: Int, seats: Seats, name: Text) {
+  require played.has_no_start(from, to, seats, name), played.boards[from].is_over(seats, name)
+
+  claim not played.zone_at(to, seats).sounds.has(name)
+  claim played.boards[to].status(seats, name)
+    == if any index in from + 1..=to { played.stops_repeats(index, seats, name) } {
+      :stopped
+    } else {
+      played.boards[from].status(seats, name)
     }
 
-    prove not mentions(step.outcomes, outcome.seats, outcome.name)
+  prove played.boards[from].matches(played.cars[from])
+
+  stays_gone(played, from, to, seats, name)
+  if to > from {
+    stays_over(played, from, to - 1, seats, name)
+    still_over(played, to, seats, name)
   }
 }
 

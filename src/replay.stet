@@ -1,5 +1,5 @@
 // Plays a scenario through the rules, and records each step so that it can be visited in any order.
-part car, board, history, jobs, guarantees, replay_lemmas
+part car, board, ringing, history, jobs, guarantees, replay_lemmas
 
 import ./priority { Sound, is_silenced, silences }
 import ./repeats { Repeat }
@@ -75,8 +75,14 @@ pub type Replay {
   claim @check_count == checks_of(@steps).size
   claim @failures == checks_of(@steps).filter(check => not check.passes())
 
-type Recorder { car: Car, replay: Replay = Replay {}, board: Board = Board {} }
+type Recorder {
+  car: Car,
+  replay: Replay = Replay {},
+  board: Board = Board {},
+  ringing: Ringing = Ringing {},
+}
   claim @board.matches(@car)
+  claim @ringing.matches(@replay.jobs())
   claim identical(@board, board_before(@replay.boards, @replay.steps.size))
   claim if @replay.cars.last() is some(latest) { identical(@car, latest) }
 
@@ -89,7 +95,12 @@ fn Recorder.record(edit self, at: Duration, take cause: Cause, line: Size) {
   claim identical(@replay.cars, old @replay.cars + [@car])
   claim leads_to(old @car, at, old cause, @car)
 
-  outcomes = @board.follow(edit @car, at, cause)
+  outcomes = @board.follow(edit @car, at, cause, @ringing.stopped_by(at, cause))
+  proof is_there_on_board(old @board, old @car)
+  prove is_true_stop(@replay.jobs(), old @board, at, cause, @board)
+  @ringing.follow(at, cause)
+  proof still_ringing(old @ringing, @replay.jobs(), event_jobs(line, at, cause), @ringing)
+
   if @replay.steps.size % snapshot_interval == 0 { @replay.snapshots.push(@car) }
   @replay.steps.push(Step { at, cause, line, outcomes })
   @replay.cars = proof_only(@replay.cars + [@car])

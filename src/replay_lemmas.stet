@@ -18,6 +18,68 @@ proof fn leads_one_way(before: Car, at: Duration, cause: Cause, one: Car, other:
   claim identical(one, other)
 }
 
+proof fn stop_removes(
+  before: Car,
+  at: Duration,
+  cause: Cause,
+  after: Car,
+  seats: Seats,
+  name: Text,
+) {
+  require leads_to(before, at, cause, after), cause.event_in(seats) == :stop(name)
+
+  claim not after.zone(seats).sounds.has(name)
+  claim every outcome: Outcome {
+    if outcome.seats == seats
+        and outcome.name == name
+        and is_true_ending(before, at, cause, after, outcome) {
+      before.zone(seats).sounds.has(name) and outcome.status is :stopped
+    }
+  }
+}
+
+proof fn is_there_on_board(board: Board, car: Car) {
+  require board.matches(car)
+
+  claim every seats: Seats {
+    every name: Text {
+      car.zone(seats).sounds.has(name)
+        == (board.status(seats, name) is not none and not board.is_over(seats, name))
+    }
+  }
+}
+
+proof fn still_ringing(before: Ringing, done: [Job], added: [Job], after: Ringing) {
+  require before.matches(done), after.extends(before, added)
+
+  claim after.matches(done + added)
+}
+
+proof fn still_over(played: Replay, index: Int, seats: Seats, name: Text) {
+  require played.has_no_start(index - 1, index, seats, name)
+  require not played.zone_at(index - 1, seats).sounds.has(name)
+  require not played.zone_at(index, seats).sounds.has(name)
+  require played.boards[index - 1].is_over(seats, name)
+
+  claim played.boards[index].status(seats, name)
+    == if played.stops_repeats(index, seats, name) {
+      :stopped
+    } else {
+      played.boards[index - 1].status(seats, name)
+    }
+
+  step = played.steps[index]
+  if step.cause.event_in(seats) != :stop(name) {
+    prove every each in step.outcomes {
+      if each.seats == seats and each.name == name {
+        not is_true_ending(played.cars[index - 1], step.at, step.cause, played.cars[index], each)
+      }
+    }
+
+    prove not mentions(step.outcomes, seats, name)
+  }
+}
+
 proof fn still_holds_back(
   before: Zone,
   at: Duration,
