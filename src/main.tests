@@ -36,6 +36,17 @@ test "q is a success, and Ctrl-C isn't" with scenarios {
   })
 }
 
+test "keys come from the terminal, and never from what's piped in" with scenarios {
+  piped = each("", "q", "  p\x03")
+  with_files(() => {
+    process = start_command("car.rules lost.events", piped_input: piped.bytes, has_terminal: true)
+    press(process, "", "step 0 of 9")
+    press(process, " ", "step 1 of 9")
+    process.type_text("q")
+    expect process.wait_for_exit(5s) == 0
+  })
+}
+
 test "it says why it can't start" with scenarios {
   with_files(() => {
     expect run_command("car.rules gone.events")

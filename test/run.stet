@@ -9,6 +9,7 @@ import extra/tui
 
 const test_car: Str = embed "../examples/test-car.rules"
 const lost_radio: Str = embed "../examples/lost-radio.events"
+const examples = embed "../examples/"
 
 // The keys to type, and what the screen then has to show.
 const conversation: List<(Str, Str)> = [
@@ -132,6 +133,43 @@ fn feed(pipe: Path, text: Str) {
   panic("it didn't open {pipe.display()}")
 }
 
+fn start_in_shell(line: Str) -> exec.Child {
+  io.save("line.sh", line)
+  start("sh line.sh")
+}
+
+// It starts and takes keys, whatever its standard input is.
+fn try_standard_inputs() {
+  io.make_folders("examples")
+  for (name, bytes) in examples { io.save("examples/{name}", bytes) }
+  file_details.make_pipe("silent", 0x180)
+  for line in [
+    `cat lost.events | "$PROGRAM" car.rules /dev/stdin`,
+    `cat car.rules | "$PROGRAM" /dev/stdin lost.events`,
+    `"$PROGRAM" car.rules /dev/stdin < lost.events`,
+    `"$PROGRAM" car.rules lost.events <> silent`,  // Reading this would wait for ever.
+    `"$PROGRAM" car.rules lost.events <&-`,
+  ] {
+    converse(start_in_shell(line), [
+      ("", "step 0 of 9"),
+      ("\x1b[C", "step 1 of 9"),
+      ("r", "The files are reloaded."),
+      ("", "step 1 of 9"),
+    ])
+  }
+
+  listed = start_in_shell(`ls examples/*.events | xargs "$PROGRAM" car.rules`)
+  converse(listed, [("", "2 of 6 failing")])
+
+  // By now /dev/stdin is the terminal, which a pin mustn't read or write.
+  redirected = start_in_shell(`"$PROGRAM" car.rules /dev/stdin < lost.events`)
+  converse(redirected, [
+    ("", "step 0 of 9"),
+    (" p", "Not pinned: /dev/stdin"),
+    (" ", "step 2 of 9"),
+  ])
+}
+
 fn main() {
   program = settings.program("PROGRAM") else panic("PROGRAM isn't set")
   io.save("car.rules", test_car)
@@ -157,4 +195,6 @@ fn main() {
   feed("piped.rules", test_car)
   feed("piped.events", lost_radio)
   converse(child, [("", "step 0 of 9"), ("r", "The files are reloaded."), ("f", "step 9 of 9")])
+
+  try_standard_inputs()
 }
