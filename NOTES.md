@@ -53,7 +53,7 @@ None.
 - A scenario is shown by its file's name, or by its whole path if another has that name too. In the list, names have all the room that the other two columns don't need. One that's too long, there or in a panel's title, loses its middle to a `…`, and keeps about as much of each end.
 - A mistake in any file stops the program from starting, with the file, the line and exit code 1. At a reload, what was loaded before is kept.
 - A reload keeps me on the same step if it still happens at that time, and otherwise goes to the last step at or before that time. A line is the same if its time, seats and whole event are, and identical lines go by count. A step at which sources finish, expire or time out is the same if any of them still does so then. A repeat is the same if that name still repeats then in any of those seats, even if its line has been edited.
-- A file may be a pipe. It's read once, kept at a reload, and can't be saved or pinned.
+- A file may be a pipe, or standard input, even if that's redirected by `<`. It's read once, kept at a reload, and can't be saved or pinned.
 - Saving the rules changes only the edited cells, and keeps comments. It adds the `timeout` column only if some timeout is set, and never removes it. A reload keeps unsaved edits, cell by cell. If someone else has changed the same cell, their value is kept, and the notice names the cell.
 - `p` saves at once, and pins every source that the panels list, even one that's over, under the rules as edited. It refuses a step at which an expectation fails or a source is stuck. It also refuses one that a repeat follows at the same time, since an expectation would be judged after that repeat.
 - `q` asks before it discards edits. Ctrl-C and signals don't.

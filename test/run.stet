@@ -140,6 +140,7 @@ fn start_in_shell(line: Str) -> exec.Child {
 
 // It starts and takes keys, whatever its standard input is.
 fn try_standard_inputs() {
+  io.save("car.rules", test_car)
   io.make_folders("examples")
   for (name, bytes) in examples { io.save("examples/{name}", bytes) }
   file_details.make_pipe("silent", 0x180)
