@@ -445,6 +445,20 @@ test "a source that's cut says when and why, holds nobody back, and can be pinne
   expect desk.press("r").contains("✓ 3 expectations met")
 }
 
+test "p says if it has pinned under unsaved rules" {
+  text = samples.short_call + "0:40 front end turn-left\n"
+  var desk = desk_with([("a.events", text)], 80)
+  (save, notice) = each(
+    ("", "Pinned under unsaved rules, in a.events."),
+    ("s", "This step is now expected by a.events."),
+  )
+
+  expect desk.press("{call_cuts}{save}1{end}p").contains(notice)
+  pinned = Fs.files["a.events"].utf8_lossy().trim_prefix(text)
+  expect pinned.count(" expect ") == 3 and pinned.contains("expect turn-left cut\n")
+  expect desk.press("p").contains("There's nothing more to pin at this step.")
+}
+
 test "a source that's waiting behind a cut lists that cell" {
   var desk = desk_with([("turn.events", samples.missed_turn)], 80)
   expect front_panel(desk.press("{call_cuts}1{right.repeat(3)}"))
