@@ -63,7 +63,7 @@ fn expect_nothing_stale(state: App) {
   expect state.scene.gone_in_rear == played.gone_after(state.step_index, :rear)
 }
 
-fn try_deeds(deeds: [Deed]) {
+fn try_deeds(deeds: [Deed]) -> App {
   Fs.files["car.rules"] = copy samples.test_car.bytes
   Fs.files["lost.events"] = copy samples.lost_radio.bytes
   Fs.files["junction.events"] = copy samples.busy_junction.bytes
@@ -72,12 +72,38 @@ fn try_deeds(deeds: [Deed]) {
     state.perform(deed)
     expect_nothing_stale(state)
   }
+
+  state
 }
 
-test "the panels and the verdicts are never out of date" (deeds: Deeds) { try_deeds(deeds) }
+test "the panels and the verdicts are never out of date" (deeds: Deeds) { _ = try_deeds(deeds) }
 
 test "a step that's pinned under unsaved edits is still replayed under them" {
-  try_deeds([:limit(:front, :direction, 10), :go(7), :pin, each(Deed.undo, Deed.save, Deed.reload)])
+  _ = try_deeds([
+    :limit(:front, :direction, 10),
+    :go(7),
+    :pin,
+    each(Deed.undo, Deed.save, Deed.reload),
+  ])
+}
+
+test "a pin warns just if there are edits to undo, and otherwise holds after an undo" (
+  deeds: Deeds,
+  step: u8,
+) {
+  var state = try_deeds(deeds + [:go(step)])
+  before = state.trial().file.text
+  notice = state.pin_step()
+  if state.trial().file.text == before { return }
+
+  pinned_under = state.bench.priorities
+  state.perform(:undo)
+  if state.bench.priorities != pinned_under {
+    expect notice == :done("Pinned under unsaved rules, in {state.trial_name()}.")
+  } else {
+    expect notice == :done("This step is now expected by {state.trial_name()}.")
+    expect state.step().failures() == []
+  }
 }
 
 // There are so few of these that lines are often identical, or coincide with a timer.
