@@ -108,6 +108,10 @@ pub fn App.pin_step(edit self) -> Notice {
   text = pin.add_expectations(@trial().file.text, @trial().replay.value, @step_index)
   if text == @trial().file.text { return :done("There's nothing more to pin at this step.") }
   @bench.save_scenario(@trial_index, text) catch e { return :failed("Not pinned: {e.message}") }
+  if @bench.has_edits() {
+    return :done("Pinned under unsaved rules, in {@trial_name()}.")
+  }
+
   :done("This step is now expected by {@trial_name()}.")
 }
 
