@@ -1,4 +1,5 @@
 # Reviews
+The bug below is fixed, and the owner has settled all eight questions. README.md has the answers.
 
 ## 2027-01-08, at 7cdcea4
 **No bug found.** All of this was tried on the built program, in a terminal:
