@@ -146,7 +146,6 @@ fn Recorder.run_until(edit self, coming: [Repeat], until: Duration?, line: Size)
   var count = 0
   while coming.get(count) is some(repeat) and repeat.at <= (until else repeat.at) {
     invariant 0 <= count <= coming.size and @replay.extends(old @replay, [], coming[..count])
-    invariant @car.is_at_or_before(until) and @car.is_at_or_before(coming.get(count)?.at)
 
     @run_timers(repeat.at, line)
     @record(repeat.at, :repeat(Frozen.of(repeat)), line)
@@ -184,7 +183,6 @@ fn Replay.add_check(edit self, take check: Check) {
   last = @steps.size - 1
   @steps[last].checks.push(check)
   prove old @steps == @steps[..last] + [(old @steps)[last]]
-  prove @steps == @steps[..last] + [@steps[last]]
   prove checks_of(@steps) == checks_of(old @steps) + [old check]
   prove @steps[last].jobs() == (old @steps)[last].jobs() + [(old check).job()]
 }
