@@ -83,3 +83,30 @@ test "of two engineers who save at once, one is saved and the other is told" wit
       == samples.test_car.replace("front  call       queue", "front  call       {word}  ")
   })
 }
+
+test "r names each edit that it drops, and Ctrl-C then leaves the file as it was" with scenarios {
+  (down, right) = ("\x1b[B", "\x1b[C")
+  theirs = samples.test_car
+    .replace("front  call       queue", "front  call       mix  ")
+    .replace("queue  pause  never", "queue  pause  20s")
+
+  with_files(() => {
+    scenarios.write_file("belt.events", samples.belt_alone)
+    process = start_command("car.rules belt.events", has_terminal: true)
+    press(process, "", "step 0 of 6")
+    press(process, "3 {down}{right.repeat(4)} {right} ", "10s*       10s*")
+    scenarios.write_file("car.rules", theirs)
+    press(process, "r", "Reloaded;")
+
+    lines = screen(process).lines().map(line => line.words().list().join(" "))
+    expect lines.last_items(2) == [
+      "Reloaded; someone else's change replaced your edit: front call's call, front",
+      "direction's expires",
+    ]
+
+    expect lines.has("│front call mix pause 50% pause never never │")
+    expect lines.has("│front direction mix queue queue pause 20s 10s* │")
+    process.type_text("\x03")
+    expect process.wait_for_exit(5s) == 130 and scenarios.read_file("car.rules") == theirs
+  })
+}

@@ -1,4 +1,5 @@
 // These tests type into the whole interface, with no terminal and with the examples on a fake disk.
+import file_details
 import system { FakeDisk }
 import unicode
 import ./bench { Bench }
@@ -733,4 +734,95 @@ test "r tells the front's repeat from the rear's" {
   index = each(4, 5)
   _ = desk.press(right.repeat(index))
   expect desk.reload("0 rear {start}0 front {start}").contains("step {9 - index} of 6")
+}
+
+fn rear_panel(screen: Str) -> Text {
+  cells = screen.lines().filter_map(line => line.cut_text("││").1)
+  rows = cells.map(each => each.trim_suffix("│").words().list().join(" "))
+  rows.filter(each => not each.is_empty()).join("\n")
+}
+
+test "a stop after the last ding of a new start changes nothing, though the old one had more" {
+  text = samples.belt_alone + """
+    0:12 front stop belt
+    0:13 front start belt chime for 1s every 2s times 2
+    0:17 front stop belt
+    """
+
+  var desk = desk_with([("belt.events", text)], 80)
+  screen = desk.press(end)
+  expect screen.contains("step 8 of 8") and desk.state.step().outcomes == []
+  expect front_panel(screen) == "· belt ended at 0:16"
+}
+
+test "a stop in both seats leaves the rear's chime ended, if that has had its last ding" {
+  text = samples.belt_alone + """
+    0:10 rear start belt chime for 1s every 2s times 2
+    0:14 both stop belt
+    """
+
+  var desk = desk_with([("belt.events", text)], 80)
+  screen = desk.press(end)
+  expect screen.contains("step 6 of 6")
+  expect front_panel(screen) == "■ belt stopped at 0:14"
+  expect rear_panel(screen) == "· belt ended at 0:13"
+}
+
+test "a stop shows during the last ding, but not after it or once a start has replaced the chime" {
+  (lines, count, panel) = each(
+    ("0:20 front stop belt", 6, "■ belt stopped at 0:20"),
+    ("0:21 front stop belt", 7, "· belt ended at 0:21"),
+    ("0:12 front start belt music for 1s\n0:14 front stop belt", 5, "· belt ended at 0:13"),
+  )
+
+  var desk = desk_with([("belt.events", samples.belt_alone + lines)], 80)
+  screen = desk.press(end)
+  expect screen.contains("step {count} of {count}") and front_panel(screen) == panel
+}
+
+test "a muted direction has the speakers, and is heard after its deadline if it's turned up" {
+  text = """
+    0:00 front volume direction 0
+    0:01 front start turn-left direction for 20s within 5s
+    0:10 front volume direction 40
+    """
+
+  var desk = desk_with([("muted.events", text)], 80)
+  expect front_panel(desk.press(right.repeat(2)))
+    == "► turn-left direction playing 0\nthe user: direction volume is 0\n20s left"
+  expect front_panel(desk.press(right)) == "► turn-left direction playing 40\n11s left"
+
+  screen = desk.press(right)
+  expect screen.contains("step 4 of 4") and front_panel(screen) == "· turn-left ended at 0:21"
+}
+
+test "a step with unmet expectations and stuck sources in both seats counts and lists them all" {
+  text = """
+    0:00 both start radio music
+    0:05 both start turn-left direction
+    0:06 both expect radio playing
+    """
+
+  var desk = desk_with([("both.events", text)], 80)
+  expect desk.press("f")
+    .contains("✗ line 3: expected radio playing in the front, but it's paused (and 3 more)")
+  expect desk.press("p").contains("Not pinned: it would contradict an expectation here.")
+
+  screen = desk.press("2")
+  expect screen.contains("✗ 2 of 2 failed, 2 stuck")
+  listed = screen.lines().filter(line => line.contains(" in the "))
+  expect listed.map(line => Text(line.trim_prefix("│").trim_suffix("│").trim())) == [
+    "line 3: expected radio playing in the front, but it's paused",
+    "line 3: expected radio playing in the rear, but it's lowered 20",
+    "turn-left is stuck in the front since 0:05, and holds radio",
+    "turn-left is stuck in the rear since 0:05, and holds radio",
+  ]
+}
+
+test "p leaves the old text under a scenario's other hard link" {
+  var desk = desk_with([("a.events", samples.belt_alone)], 80)
+  file_details.make_hard_link("a.events", "b.events")
+  _ = desk.press("{right}p")
+  expect io.read_text("a.events") == samples.belt_alone + "0:10  front  expect belt playing 50\n"
+  expect io.read_text("b.events") == samples.belt_alone
 }
