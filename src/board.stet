@@ -48,17 +48,9 @@ spec fn agree(outcomes: [Outcome]) -> Bool {
   }
 }
 
-// Plays a step, and returns all that it changes on the board. `stopped` has an outcome for each
-// chime whose repeats it stops, which may or may not be in the car.
-fn Board.follow(
-  edit self,
-  edit car: Car,
-  at: Duration,
-  cause: Cause,
-  stopped: [Outcome],
-) -> List<Outcome> {
+// Plays a step, and returns all that it changes on the board.
+fn Board.follow(edit self, edit car: Car, at: Duration, cause: Cause) -> List<Outcome> {
   proved require @matches(car) and car.can_play(at, cause)
-  proved require every outcome in stopped { cause.stops(outcome) }
 
   claim leads_to(old car, at, cause, car) and every each in car.zones { each.now == at }
   claim @matches(car)
@@ -66,7 +58,7 @@ fn Board.follow(
   claim are_true_news(result, old self, old car, at, cause, car)
   claim every seats: Seats {
     if cause.event_in(seats) is some(:stop(name)) {
-      is_stopped = (old car).zone(seats).sounds.has(name) or mentions(stopped, seats, name)
+      is_stopped = (old car).zone(seats).sounds.has(name) or cause.drops_repeat(seats)
       @status(seats, name) == if is_stopped { :stopped } else { (old self).status(seats, name) }
     }
   } by {
@@ -76,15 +68,9 @@ fn Board.follow(
   }
 
   var outcomes = car.play(at, cause)
-  prove every outcome in stopped { not car.zone(outcome.seats).sounds.has(outcome.name) } by {
-    stop_removes(old car, at, cause, car, outcome.seats, outcome.name)
-  }
-
-  outcomes += stopped.filter(outcome => not outcomes.has(outcome))
   for seats in Seats.all { outcomes += @news(car, seats) }
-  prove every outcome in stopped { outcomes.has(outcome) }
   prove every outcome in outcomes {
-    stopped.has(outcome) or is_true_ending(old car, at, cause, car, outcome) or car.shows(outcome)
+    is_true_ending(old car, at, cause, car, outcome) or car.shows(outcome)
   }
 
   proof true_news_agrees(outcomes, self, old car, at, cause, car)
@@ -93,8 +79,7 @@ fn Board.follow(
   outcomes
 }
 
-// Each outcome is a true ending, the step's own stop, or a true status that the board didn't have
-// yet.
+// Each outcome is a true ending, or a true status that the board didn't have yet.
 pub spec fn are_true_news(
   outcomes: [Outcome],
   board: Board,
@@ -106,7 +91,6 @@ pub spec fn are_true_news(
   opaque
   every outcome in outcomes {
     is_true_ending(before, at, cause, after, outcome)
-      or (cause.stops(outcome) and not after.zone(outcome.seats).sounds.has(outcome.name))
       or (after.shows(outcome) and board.status(outcome.seats, outcome.name) != outcome.status)
   }
 }

@@ -8,7 +8,7 @@ pub fn Car.zone(self, seats: Seats) -> edit Zone { @zones[Int(seats)] }
 pub type Cause =
   | beginning
   | timer  // a source has reached its end, its deadline or its timeout
-  | event(List<Seats>, Command)
+  | event(List<Seats>, Command, Drops)
   | repeat(Frozen<Repeat>)
 
 // A source has a new status in these seats.
@@ -17,17 +17,23 @@ pub data Outcome { seats: Seats, name: Text, status: Status, cutoff: Frozen<Cuto
 // The event that reaches these seats, if there is one. A repeat is a new start.
 pub spec fn Cause.event_in(self, seats: Seats) -> Command? {
   match self {
-    :event(reached, event) if reached.has(seats) => event
+    :event(reached, event, _) if reached.has(seats) => event
     :repeat(repeat) if repeat.seats.has(seats) => :start(repeat.name, repeat.request)
     else => none
   }
 }
 
-// It stops that source in those seats, and the outcome says so.
-pub spec fn Cause.stops(self, outcome: Outcome) -> Bool {
-  @event_in(outcome.seats) == :stop(outcome.name)
-    and outcome.status is :stopped
-    and outcome.cutoff is none
+// It's a line that drops at least one repeat in these seats.
+pub spec fn Cause.drops_repeat(self, seats: Seats) -> Bool {
+  self is :event(_, _, drops) and drops[Int(seats)]
+}
+
+// It stops that source's repeats in these seats, and the change says so.
+pub spec fn Cause.stops_repeats(self, seats: Seats, change: Change) -> Bool {
+  @event_in(seats) == :stop(change.name)
+    and @drops_repeat(seats)
+    and change.status is :stopped
+    and change.cutoff is none
 }
 
 // The last thing that a step at this time does in these seats.
@@ -44,7 +50,7 @@ spec fn Car.can_play(self, at: Duration, cause: Cause) -> Bool {
 spec fn can_play_in(speakers: Zone, at: Duration, cause: Cause) -> Bool {
   speakers.can_wait_until(at)
     and if cause is :repeat(repeat) { at == repeat.at }
-    and if cause is :event(_, _) | :repeat(_) {
+    and if cause is :event(_, _, _) | :repeat(_) {
       at <= timing.max_time and not speakers.has_timer_by(at)
     }
 }
@@ -76,7 +82,8 @@ pub spec fn mentions(outcomes: [Outcome], seats: Seats, name: Text) -> Bool {
   any outcome in outcomes { outcome.seats == seats and outcome.name == name }
 }
 
-// The source has gone from those seats in this step, for the reason that the outcome gives.
+// The source has gone from those seats in this step, for the reason that the outcome gives, or else
+// the step has stopped its repeats.
 pub spec fn is_true_ending(
   before: Car,
   at: Duration,
@@ -86,12 +93,10 @@ pub spec fn is_true_ending(
 ) -> Bool {
   Outcome { seats, name, status, cutoff } = outcome
   event = cause.last_event(seats, at)
+  change = Change { name, status, cutoff }
   not after.zone(seats).sounds.has(name)
-    and is_right_ending(before.zone(seats), event, after.zone(seats), Change {
-      name,
-      status,
-      cutoff,
-    })
+    and (is_right_ending(before.zone(seats), event, after.zone(seats), change)
+      or cause.stops_repeats(seats, change))
 }
 
 // Returns the sources that are over because of this step.
@@ -108,6 +113,11 @@ fn Car.play(edit self, at: Duration, cause: Cause) -> List<Outcome> {
   }
 
   claim every outcome in result { is_true_ending(old self, at, cause, self, outcome) }
+  claim every seats: Seats {
+    if cause.event_in(seats) is some(:stop(name)) and cause.drops_repeat(seats) {
+      mentions(result, seats, name)
+    }
+  }
 
   var over = List<Outcome>()
   for seats in Seats.all {
@@ -133,12 +143,17 @@ fn play_in(edit speakers: Zone, seats: Seats, at: Duration, cause: Cause) -> Lis
 
   claim every change in result {
     not speakers.sounds.has(change.name)
-      and is_right_ending(old speakers, cause.last_event(seats, at), speakers, change)
+      and (is_right_ending(old speakers, cause.last_event(seats, at), speakers, change)
+        or cause.stops_repeats(seats, change))
+  }
+
+  claim if cause.event_in(seats) is some(:stop(name)) and cause.drops_repeat(seats) {
+    zone.lists(result, name)
   }
 
   var changes = speakers.apply(:wait_until(at))
   event: Event = match cause {
-    :event(reached, command) if reached.has(seats) => command
+    :event(reached, command, _) if reached.has(seats) => command
     :repeat(repeat) if repeat.seats.has(seats) => :start(repeat.name, repeat.request)
     else => return changes
   }
@@ -148,6 +163,11 @@ fn play_in(edit speakers: Zone, seats: Seats, at: Duration, cause: Cause) -> Lis
   changes += speakers.apply(event)
   prove every change in changes { is_right_ending(old speakers, event, speakers, change) } by {
     zone.same_ending(old speakers, waited, event, speakers, change)
+  }
+
+  // Between two dings a chime isn't in the zone, so the zone can't report that it's been stopped.
+  if cause is :event(_, :stop(name), drops) and drops[Int(seats)] {
+    changes.push_unique(Change { name, status: :stopped })
   }
 
   changes

@@ -70,7 +70,7 @@ pub fn running_timeout(speakers: Zone, sound: Sound) -> Text? {
 pub fn cause(step: Step) -> Text {
   match step.cause {
     :beginning => "silence"
-    :event(_, event) => event_words(event)
+    :event(_, event, _) => event_words(event)
     :repeat(repeat) => "{repeat.name} repeats"
     :timer => {
       var phrases = Set<Text>()

@@ -170,10 +170,10 @@ pub proof fn keeps_setting(
 pub proof fn leaves_other_seats(played: Replay, index: Int, outcome: Outcome) {
   require 0 < index < played.steps.size, played.steps[index].outcomes.has(outcome)
 
-  claim if played.steps[index].cause is :event(reached, _) { reached.has(outcome.seats) }
+  claim if played.steps[index].cause is :event(reached, _, _) { reached.has(outcome.seats) }
 
   step = played.steps[index]
-  if step.cause is :event(reached, _) and not reached.has(outcome.seats) {
+  if step.cause is :event(reached, _, _) and not reached.has(outcome.seats) {
     (before, after) =
       (played.zone_at(index - 1, outcome.seats), played.zone_at(index, outcome.seats))
     one_step(played, index, outcome.seats)

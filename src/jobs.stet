@@ -50,6 +50,16 @@ pub spec fn has_repeat_after(jobs: [Job], seats: Seats, name: Text, time: Durati
   last_repeat(jobs, seats, name) is some(last) and time < last
 }
 
+// If it's a stop, it's marked as dropping a repeat just where these jobs have one to come.
+spec fn has_true_drops(jobs: [Job], at: Duration, cause: Cause) -> Bool {
+  opaque
+  every seats: Seats {
+    if cause.event_in(seats) is some(:stop(name)) {
+      cause.drops_repeat(seats) == has_repeat_after(jobs, seats, name, at)
+    }
+  }
+}
+
 // A repeat comes before any line with its time, and never once its source is ended or stopped.
 spec fn may_follow(repeat: Repeat, jobs: [Job]) -> Bool {
   opaque
@@ -64,7 +74,7 @@ spec fn Step.jobs(self) -> [Job] {
 spec fn Check.job(self) -> Job { :check(@line, @at, @seats, @expectation) }
 
 spec fn event_jobs(line: Size, at: Duration, cause: Cause) -> [Job] {
-  if cause is :event(reached, event) { [:play(line, at, reached, event)] } else { [] }
+  if cause is :event(reached, event, _) { [:play(line, at, reached, event)] } else { [] }
 }
 
 spec fn check_jobs(line: Size, at: Duration, reached: [Seats], expectation: Expectation) -> [Job] {

@@ -1,5 +1,6 @@
-// When a scenario's chimes ask for the speakers again. That depends only on its lines, and not on
-// the rules or on what's heard, so nothing that holds one repeat up can move the next.
+// When a scenario's chimes ask for the speakers again, and which of its lines drop those repeats.
+// That depends only on the lines, and not on the rules or on what's heard, so nothing that holds
+// one repeat up can move the next.
 import ./rules { Seats }
 import ./scenario { Command, Entry }
 import ./timing { Time }
@@ -8,8 +9,18 @@ import ./zone { Request, Rhythm }
 // One more start of a chime. `origin` is the index of the entry that asks for it.
 pub data Repeat { origin: Size, at: Time, seats: List<Seats>, name: Text, request: Request }
 
-// For each source, the time after which it can't repeat.
-type Drops = Map<(Seats, Text), Duration>
+// For each of the seats, whether a line drops at least one repeat there.
+pub type Drops = [Bool; 2]
+
+pub data Plan {
+  // The repeats that happen, in the order of their times, and then of their lines.
+  repeats: List<Repeat>,
+  // What each entry drops.
+  drops: List<Drops>,
+}
+
+// For each source, the index of the next entry that starts, ends or stops it.
+type NextEntries = Map<(Seats, Text), Size>
 
 // The event starts, ends or stops the source with this name.
 pub spec fn names(event: Command, name: Text) -> Bool {
@@ -87,86 +98,67 @@ pub spec fn are_few_enough(repeats: [Repeat], entries: [Entry]) -> Bool {
   }
 }
 
-// The repeats that happen, in the order of their times, and then of their lines.
-pub fn find(entries: [Entry]) -> List<Repeat> {
+// The entry at `index` is the first to drop the chime that the one at `origin` starts in these
+// seats, and it comes before that chime's last beat.
+pub spec fn cuts_short(entries: [Entry], index: Int, origin: Int, seats: Seats) -> Bool {
+  if not 0 <= origin < index < entries.size { return false }
+  :event(:start(name, request)) = entries[origin].action else return false
+  rhythm = request.rhythm else return false
+  entries[origin].seats.has(seats)
+    and drops(entries[index], seats, name)
+    and entries[index].at < entries[origin].at + rhythm.interval * (rhythm.times - 1)
+    and every between in origin + 1..index { not drops(entries[between], seats, name) }
+}
+
+// Each entry is marked in just those seats where it cuts short a chime that starts at `from` or
+// later.
+pub spec fn are_drops_of(marks: [Drops], entries: [Entry], from: Int) -> Bool {
+  marks.size == entries.size and every index, marked in marks {
+    every seats: Seats {
+      marked[Int(seats)] == any origin in from..index { cuts_short(entries, index, origin, seats) }
+    }
+  }
+}
+
+pub fn plan(entries: [Entry]) -> Plan {
   proved require scenario.are_in_order(entries)
 
-  claim are_repeats_of(result, entries)
-  claim are_few_enough(result, entries)
+  claim are_repeats_of(result.repeats, entries)
+  claim are_few_enough(result.repeats, entries)
+  claim are_drops_of(result.drops, entries, 0)
 
-  var found = List<Repeat>()
-  if not entries.any(has_rhythm) { return found }
+  var found = List<Repeat>(), marks = List.filled(entries.size, [false; 2])
+  if not entries.any(has_rhythm) { return Plan { repeats: found, drops: marks } }
 
-  // This goes backward, so as to know when each name is next started, ended or stopped.
-  var dropped_after = Drops()
+  // This goes backward, so as to know where each name is next started, ended or stopped.
+  var next = NextEntries()
   for origin, entry in reverse entries {
-    invariant knows_drops(dropped_after, entries, origin)
+    invariant are_next_entries(next, entries, origin)
     invariant every repeat in found { repeat.origin >= origin and repeat.is_true_of(entries) }
     invariant every done in origin..entries.size { has_every_beat(found, entries, done) }
     invariant are_distinct(found)
     invariant are_few_enough(found, entries)
+    invariant are_drops_of(marks, entries, origin)
 
-    found += repeats_of(entries, origin, dropped_after)
-    note_drops(edit dropped_after, entry)
+    found += repeats_of(entries, origin, next)
+    mark_drops(edit marks, entries, origin, next)
+    note_entry(edit next, entry, origin)
   }
 
   found.sort_by(repeat => (repeat.at, repeat.origin))
-  found
+  Plan { repeats: found, drops: marks }
 }
 
-fn note_drops(edit dropped_after: Drops, entry: Entry) {
-  claim every seats: Seats {
-    every name: Text {
-      dropped_after.get((seats, name))
-        == if drops(entry, seats, name) { entry.at } else { (old dropped_after).get((seats, name)) }
-    }
-  }
-
-  :event(:start(name, _) | :end(name) | :stop(name)) = entry.action else return
-  for done, seats in entry.seats {
-    invariant every key: (Seats, Text) {
-      dropped_after.get(key)
-        == if key.1 == name and entry.seats[..done].has(key.0) {
-          entry.at
-        } else {
-          (old dropped_after).get(key)
-        }
-    }
-
-    dropped_after[(seats, name)] = entry.at
-  }
+// The index of the entry that drops this source's repeat at this time, if one does. A repeat that's
+// due at the entry's own time comes before it, and so isn't dropped.
+fn dropped_by(entries: [Entry], next: NextEntries, source: (Seats, Text), at: Duration) -> Size? {
+  index = try next.get(source)
+  if entries[index].at < at { index } else { none }
 }
 
-fn has_rhythm(entry: Entry) -> Bool {
-  entry.action is :event(:start(_, request)) and request.rhythm is not none
-}
-
-spec fn are_distinct(repeats: [Repeat]) -> Bool {
-  every one in 0..repeats.size {
-    every other in one + 1..repeats.size {
-      repeats[one].origin != repeats[other].origin or repeats[one].at != repeats[other].at
-    }
-  }
-}
-
-// It has the earliest time at which any entry from this index on drops each name.
-spec fn knows_drops(dropped_after: Drops, entries: [Entry], from: Size) -> Bool {
-  opaque
-  every seats: Seats {
-    every name: Text {
-      time = dropped_after.get((seats, name))
-      (every later in from..entries.size {
-        if drops(entries[later], seats, name) { time is some(first) and first <= entries[later].at }
-      })
-        and (time is none or any later in from..entries.size {
-          drops(entries[later], seats, name) and time == entries[later].at
-        })
-    }
-  }
-}
-
-fn repeats_of(entries: [Entry], origin: Size, dropped_after: Drops) -> List<Repeat> {
-  proved require origin < entries.size and knows_drops(dropped_after, entries, origin + 1)
+fn repeats_of(entries: [Entry], origin: Size, next: NextEntries) -> List<Repeat> {
+  proved require scenario.are_in_order(entries)
+  proved require origin < entries.size and are_next_entries(next, entries, origin + 1)
 
   claim every repeat in result { repeat.origin == origin and repeat.is_true_of(entries) }
   claim has_every_beat(result, entries, origin)
@@ -184,11 +176,85 @@ fn repeats_of(entries: [Entry], origin: Size, dropped_after: Drops) -> List<Repe
         and repeat.is_true_of(entries)
     }
 
-    at = entry.at + rhythm.interval * count
-    seats = entry.seats.filter(each => at <= (dropped_after.get((each, name)) else at))
+    at = rhythm.repeat_at(entry.at, count)
+    seats = entry.seats.filter(each => dropped_by(entries, next, (each, name), at) is none)
     if seats.is_empty() { break }
     repeats.push(Repeat { origin, at, seats, name, request })
   }
 
   repeats
+}
+
+// Marks the entries that drop any repeat of the one at `origin`, which is to say its last.
+fn mark_drops(edit marks: List<Drops>, entries: [Entry], origin: Size, next: NextEntries) {
+  proved require origin < entries.size and are_next_entries(next, entries, origin + 1)
+  proved require marks.size == entries.size
+
+  claim marks.size == entries.size and every index, marked in marks {
+    every seats: Seats {
+      marked[Int(seats)]
+        == ((old marks)[index][Int(seats)] or cuts_short(entries, index, origin, seats))
+    }
+  }
+
+  entry = entries[origin]
+  :event(:start(name, request)) = entry.action else return
+  rhythm = request.rhythm else return
+  last = rhythm.last_repeat_at(entry.at)
+  for seats in Seats.all {
+    if entry.seats.has(seats) and dropped_by(entries, next, (seats, name), last) is some(index) {
+      marks[index][Int(seats)] = true
+    }
+  }
+}
+
+fn note_entry(edit next: NextEntries, entry: Entry, index: Size) {
+  claim every seats: Seats {
+    every name: Text {
+      next.get((seats, name))
+        == if drops(entry, seats, name) { index } else { (old next).get((seats, name)) }
+    }
+  }
+
+  :event(:start(name, _) | :end(name) | :stop(name)) = entry.action else return
+  for done, seats in entry.seats {
+    invariant every key: (Seats, Text) {
+      next.get(key)
+        == if key.1 == name and entry.seats[..done].has(key.0) {
+          index
+        } else {
+          (old next).get(key)
+        }
+    }
+
+    next[(seats, name)] = index
+  }
+}
+
+fn has_rhythm(entry: Entry) -> Bool {
+  entry.action is :event(:start(_, request)) and request.rhythm is not none
+}
+
+spec fn are_distinct(repeats: [Repeat]) -> Bool {
+  every one in 0..repeats.size {
+    every other in one + 1..repeats.size {
+      repeats[one].origin != repeats[other].origin or repeats[one].at != repeats[other].at
+    }
+  }
+}
+
+// It has the first entry, from this index on, that drops each name.
+spec fn are_next_entries(next: NextEntries, entries: [Entry], from: Size) -> Bool {
+  opaque
+  every seats: Seats {
+    every name: Text {
+      index = next.get((seats, name))
+      (every later in from..entries.size {
+        if drops(entries[later], seats, name) { index is some(first) and first <= later }
+      })
+        and if index is some(first) {
+          from <= first < entries.size and drops(entries[first], seats, name)
+        }
+    }
+  }
 }

@@ -1,6 +1,6 @@
 // Each repeat that these lines make, as in "0:15 front+rear belt".
 fn repeats_in(lines: [Str]) -> List<Text> {
-  find(scenario.parse(lines.join("\n"))).map(repeat => {
+  plan(scenario.parse(lines.join("\n"))).repeats.map(repeat => {
     seats = repeat.seats.map(each => each.name).join("+")
     "{timing.format_time(repeat.at)} {seats} {repeat.name}"
   })
@@ -43,4 +43,17 @@ test "repeats at one time go in the order of their lines" {
 
   expect repeats_in(lines)
     == ["0:02 rear z", "0:04 rear z", "0:06 rear z", "0:06 front a", "0:06 front m"]
+}
+
+test "a line is marked in just those seats where it's the one that drops a repeat" {
+  entries = scenario.parse("""
+    {belt}
+    0:12 rear end belt
+    0:13 both expect belt ended
+    {each("0:13", "0:15", "0:19.999", "0:20")} both stop belt
+    0:20 both stop belt
+    """)
+
+  (nothing, is_early) = ([false, false], entries[3].at < 20s)
+  expect plan(entries).drops == [nothing, [false, true], nothing, [is_early, false], nothing]
 }

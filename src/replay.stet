@@ -1,8 +1,8 @@
 // Plays a scenario through the rules, and records each step so that it can be visited in any order.
-part car, board, ringing, history, jobs, guarantees, replay_lemmas
+part car, board, history, jobs, guarantees, replay_lemmas
 
 import ./priority { Sound, is_silenced, silences }
-import ./repeats { Repeat }
+import ./repeats { Drops, Repeat }
 import ./rules { Kind, Rules, Seats }
 import ./scenario { Command, Entry, Expectation }
 import ./stuck { Stuck }
@@ -38,13 +38,19 @@ pub fn Step.place(self) -> Place {
 // The same thing happens at the same time: an event, or the ending or repeat of some source.
 fn Step.is_like(self, other: Step) -> Bool {
   if @at != other.at { return false }
-  if @cause is :repeat(mine) and other.cause is :repeat(theirs) {
-    return mine.name == theirs.name and mine.seats.any(seats => theirs.seats.has(seats))
+  match @cause {
+    :beginning => other.cause is :beginning
+    :timer => other.cause is :timer and Set.of(@endings()).has_any(Set.of(other.endings()))
+    // What a line drops depends on the other lines, so that's left out.
+    :event(seats, event, _) => {
+      other.cause is :event(their_seats, theirs, _) and seats == their_seats and event == theirs
+    }
+    :repeat(mine) => {
+      other.cause is :repeat(theirs)
+        and mine.name == theirs.name
+        and mine.seats.any(seats => theirs.seats.has(seats))
+    }
   }
-
-  if @cause != other.cause { return false }
-  if @cause is not :timer { return true }
-  Set.of(@endings()).has_any(Set.of(other.endings()))
 }
 
 fn Step.endings(self) -> List<(Seats, Text, Status)> {
@@ -75,31 +81,24 @@ pub type Replay {
   claim @check_count == checks_of(@steps).size
   claim @failures == checks_of(@steps).filter(check => not check.passes())
 
-type Recorder {
-  car: Car,
-  replay: Replay = Replay {},
-  board: Board = Board {},
-  ringing: Ringing = Ringing {},
-}
+type Recorder { car: Car, replay: Replay = Replay {}, board: Board = Board {} }
   claim @board.matches(@car)
-  claim @ringing.matches(@replay.jobs())
   claim identical(@board, board_before(@replay.boards, @replay.steps.size))
   claim if @replay.cars.last() is some(latest) { identical(@car, latest) }
 
 fn Recorder.record(edit self, at: Duration, take cause: Cause, line: Size) {
   proved require @car.can_play(at, cause)
   proved require if cause is :repeat(repeat) { may_follow(repeat.value, @replay.jobs()) }
+  proved require has_true_drops(@replay.jobs(), at, cause)
 
   claim every each in @car.zones { each.now == at }
   claim @replay.extends(old @replay, event_jobs(line, at, old cause), repeats_in(old cause))
   claim identical(@replay.cars, old @replay.cars + [@car])
   claim leads_to(old @car, at, old cause, @car)
 
-  outcomes = @board.follow(edit @car, at, cause, @ringing.stopped_by(at, cause))
+  outcomes = @board.follow(edit @car, at, cause)
   proof is_there_on_board(old @board, old @car)
   prove is_true_stop(@replay.jobs(), old @board, at, cause, @board)
-  @ringing.follow(at, cause)
-  proof still_ringing(old @ringing, @replay.jobs(), event_jobs(line, at, cause), @ringing)
 
   if @replay.steps.size % snapshot_interval == 0 { @replay.snapshots.push(@car) }
   @replay.steps.push(Step { at, cause, line, outcomes })
@@ -228,7 +227,7 @@ pub fn Replay.new(priorities: Rules, entries: [Entry]) -> Replay {
   }
 
   car = Car { zones: [Zone(priorities.for_seats(:front)), Zone(priorities.for_seats(:rear))] }
-  planned = repeats.find(entries)
+  repeats.Plan { repeats: planned, drops } = repeats.plan(entries)
   var recorder = Recorder { car }, line: Size = 0, repeated: Size = 0
   spec silent = recorder.car
   recorder.record(0s, :beginning, line)
@@ -251,7 +250,10 @@ pub fn Replay.new(priorities: Rules, entries: [Entry]) -> Replay {
     repeated += recorder.run_until(planned[repeated..], entry.at, line)
     line = entry.line
     match entry.action {
-      :event(event) => recorder.record(entry.at, :event(entry.seats, event), line)
+      :event(event) => {
+        proof drops_are_true(drops, entries, done, event)
+        recorder.record(entry.at, :event(entry.seats, event, drops[done]), line)
+      }
       :check(expectation) => recorder.check(entry, expectation)
     }
   }

@@ -33,7 +33,8 @@ proof fn stop_removes(
     if outcome.seats == seats
         and outcome.name == name
         and is_true_ending(before, at, cause, after, outcome) {
-      before.zone(seats).sounds.has(name) and outcome.status is :stopped
+      (before.zone(seats).sounds.has(name) or cause.drops_repeat(seats))
+        and outcome.status is :stopped
     }
   }
 }
@@ -49,10 +50,39 @@ proof fn is_there_on_board(board: Board, car: Car) {
   }
 }
 
-proof fn still_ringing(before: Ringing, done: [Job], added: [Job], after: Ringing) {
-  require before.matches(done), after.extends(before, added)
+proof fn drops_are_true(drops: [Drops], entries: [Entry], index: Size, event: Command) {
+  require repeats.are_drops_of(drops, entries, 0)
+  require index < entries.size and entries[index].action == :event(event)
 
-  claim after.matches(done + added)
+  claim has_true_drops(
+    entries[..index].flat_map(jobs_of),
+    entries[index].at,
+    :event(entries[index].seats, event, drops[index]),
+  )
+
+  if event is :stop(name) {
+    if entries[index].seats.has(:front) { has_repeat_to_drop(entries, index, index, :front, name) }
+    if entries[index].seats.has(:rear) { has_repeat_to_drop(entries, index, index, :rear, name) }
+  }
+}
+
+// This goes back from the entry at `index` to the latest one that names its source.
+proof fn has_repeat_to_drop(entries: [Entry], index: Size, count: Size, seats: Seats, name: Text) {
+  require count <= index < entries.size and repeats.drops(entries[index], seats, name)
+  require every between in count..index { not repeats.drops(entries[between], seats, name) }
+
+  claim has_repeat_after(entries[..count].flat_map(jobs_of), seats, name, entries[index].at)
+    == any origin in 0..index { repeats.cuts_short(entries, index, origin, seats) }
+
+  if count == 0 { return }
+  latest = count - 1
+  prove entries[..count] == entries[..latest] + [entries[latest]]
+  if repeats.drops(entries[latest], seats, name) {
+    prove has_repeat_after(entries[..count].flat_map(jobs_of), seats, name, entries[index].at)
+      == repeats.cuts_short(entries, index, latest, seats)
+  } else {
+    has_repeat_to_drop(entries, index, latest, seats, name)
+  }
 }
 
 proof fn still_over(played: Replay, index: Int, seats: Seats, name: Text) {

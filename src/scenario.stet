@@ -53,8 +53,7 @@ pub fn parse(text: Str) -> List<Entry> {
         fail Mistake { message: "the lengths add up to more than a hundred years" }
       }
 
-      if request.rhythm is some(rhythm)
-          and entry.at + rhythm.interval * (rhythm.times - 1) > timing.max_time {
+      if request.rhythm is some(rhythm) and rhythm.last_repeat_at(entry.at) > timing.max_time {
         fail Mistake { message: "the time of its last repeat is more than a hundred years" }
       }
     }

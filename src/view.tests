@@ -826,3 +826,11 @@ test "p leaves the old text under a scenario's other hard link" {
   expect io.read_text("a.events") == samples.belt_alone + "0:10  front  expect belt playing 50\n"
   expect io.read_text("b.events") == samples.belt_alone
 }
+
+test "r stays on a stop, whether or not it still drops a repeat" {
+  text = samples.belt_alone + "0:17 front stop belt\n0:17 front start radio music"
+  var desk = desk_with([("lost.events", text)], 80)
+  _ = desk.press(right.repeat(5))
+  _ = desk.reload(text.replace("times 3", "times 2"))
+  expect desk.step_words() == "0:17 user stops belt"
+}

@@ -20,6 +20,11 @@ pub type Times = Int where 2 <= it <= 1000
 // How often a request is made. `times` counts the first.
 pub data Rhythm { interval: Span, times: Times }
 
+// When the request is made again for the `count`th time, if it's first made at `start`.
+pub fn Rhythm.repeat_at(self, start: Duration, count: Int) -> Duration { start + @interval * count }
+
+pub fn Rhythm.last_repeat_at(self, start: Duration) -> Duration { @repeat_at(start, @times - 1) }
+
 // A source's request to be heard. With no `length`, it lasts until it's ended or stopped. `within`
 // is its own limit on how late it may be played. A zone ignores `rhythm`, since each repeat reaches
 // it as a new start.
