@@ -1,10 +1,12 @@
 // Puts steps, checks and each source's reasons into words.
+import ./event { Event }
 import ./priority { Sound }
 import ./replay { Check, Step }
 import ./rules { Kind, Seats, Treatment }
+import ./status { Cutoff, Status }
 import ./stuck { Stuck }
 import ./timing { Span, format_span, format_time }
-import ./zone { Cutoff, Event, Status, Zone }
+import ./zone { Zone }
 
 // A cell of the table, as in "call pauses music".
 pub fn rule(holder: Kind, treatment: Treatment, other: Kind) -> Text {

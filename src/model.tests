@@ -1,10 +1,12 @@
 // Compares a Zone, and a whole Replay, with a slow model that works the other way round: each
 // source stores who has paused it, and time goes by a second at a time.
+import ./event { Request, Volume }
 import ./pin
 import ./replay { Place, Replay }
 import ./rules { Kind, Row, Rules, Seats, Table, Treatment }
 import ./scenario
-import ./zone { Cutoff, Request, Status, Volume, Zone }
+import ./status { Change, Cutoff, Status }
+import ./zone { Zone }
 
 type Name = a | b | c | d | e
 type Seconds = Int where 1 <= it <= 6
@@ -204,7 +206,7 @@ fn Model.status(self, source: Source) -> Status {
 }
 
 // Returns the sources that the move has brought to an end.
-fn make_in_zone(edit real: Zone, move: Move) -> List<zone.Change> {
+fn make_in_zone(edit real: Zone, move: Move) -> List<Change> {
   match move {
     :start(name, kind, length, within) => {
       request = Request { kind, length: length.map(n => 1s * n), within: within.map(n => 1s * n) }
@@ -216,7 +218,7 @@ fn make_in_zone(edit real: Zone, move: Move) -> List<zone.Change> {
     :volume(kind, level) => real.apply(:volume(kind, level))
     :wait(seconds) => {
       until = real.now + 1s * seconds
-      var over = List<zone.Change>()
+      var over = List<Change>()
       while real.now < until {
         over += real.apply(:wait_until(min(real.next_timer() else until, until)))
       }

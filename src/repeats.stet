@@ -1,10 +1,10 @@
 // When a scenario's chimes ask for the speakers again, and which of its lines drop those repeats.
 // That depends only on the lines, and not on the rules or on what's heard, so nothing that holds
 // one repeat up can move the next.
+import ./event { Command, Request, Rhythm }
 import ./rules { Seats }
-import ./scenario { Command, Entry }
+import ./scenario { Entry }
 import ./timing { Time }
-import ./zone { Request, Rhythm }
 
 // One more start of a chime. `origin` is the index of the entry that asks for it.
 pub data Repeat { origin: Size, at: Time, seats: List<Seats>, name: Text, request: Request }

@@ -1,13 +1,15 @@
 // Plays a scenario through the rules, and records each step so that it can be visited in any order.
 part car, board, history, jobs, guarantees, replay_lemmas
 
+import ./event { Command, Event, Volume }
 import ./priority { Sound, is_silenced, silences }
 import ./repeats { Drops, Repeat }
 import ./rules { Kind, Rules, Seats }
-import ./scenario { Command, Entry, Expectation }
+import ./scenario { Entry, Expectation }
+import ./status { Change, Cutoff, Status }
 import ./stuck { Stuck }
 import ./timing
-import ./zone { Change, Cutoff, Event, Status, Volume, Zone, is_right_ending }
+import ./zone { Zone, is_right_ending }
 
 // The car is kept after every so many steps, and the steps between are played again when wanted.
 const snapshot_interval = 128

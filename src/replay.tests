@@ -17,7 +17,7 @@ test "the test car's radio is held by a direction that never ends" {
   car = replay.car_after(replay.steps.size - 1)
   front = car.zone(:front)
   expect front.reasons(front.sounds["radio"])
-    == [zone.Reason { name: "turn-left", kind: :direction, treatment: :pause }]
+    == [status.Reason { name: "turn-left", kind: :direction, treatment: :pause }]
 }
 
 test "every example passes once directions expire" {

@@ -1,16 +1,14 @@
 // A scenario is an event list, with any expectations of what's heard along the way.
+import ./event { Command, Request, Rhythm, Times, Volume }
 import ./rules { Seats }
+import ./status { Status }
 import ./syntax { Mistake, expected }
 import ./timing { Span, Time }
-import ./zone { Event, Request, Rhythm, Status, Times, Volume }
 
 // An expectation of a source that's heard may leave out its volume.
 pub type Wanted = exactly(Status) | playing | lowered
 
 pub data Expectation { name: Text, wanted: Wanted }
-
-// A line can't ask for a wait. Time only passes between lines.
-pub type Command = Event where it is not :wait_until(_)
 
 pub type Action = event(Command) | check(Expectation)
 

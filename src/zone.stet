@@ -4,71 +4,16 @@
 // are there and the user's setting, so there's nothing to forget to put back.
 part zone_lemmas
 
+import ./event { Event, Request, Volume }
 import ./priority {
   Holder, Sound, Sounds, are_newest, cuts, gives_way, interrupts, is_deepest_share, is_free,
   is_lowered, is_overdue, is_silenced, is_timed_out, lowers, silences,
 }
 import ./rules { Kind, Percent, Table, Treatment }
+import ./status { Change, Cutoff, Reason, Status }
 import ./timing { Span }
 
-pub type Volume = Int where 0 <= it <= 100
-
 const first_volume = 50
-
-pub type Times = Int where 2 <= it <= 1000
-
-// How often a request is made. `times` counts the first.
-pub data Rhythm { interval: Span, times: Times }
-
-// When the request is made again for the `count`th time, if it's first made at `start`.
-pub fn Rhythm.repeat_at(self, start: Duration, count: Int) -> Duration { start + @interval * count }
-
-pub fn Rhythm.last_repeat_at(self, start: Duration) -> Duration { @repeat_at(start, @times - 1) }
-
-// A source's request to be heard. With no `length`, it lasts until it's ended or stopped. `within`
-// is its own limit on how late it may be played. A zone ignores `rhythm`, since each repeat reaches
-// it as a new start.
-pub data Request { kind: Kind, length: Span? = none, within: Span? = none, rhythm: Rhythm? = none }
-
-pub type Event =
-  | start(Text, Request)  // starts over, if that source is already there
-  | end(Text)             // by the source itself
-  | stop(Text)            // by the user
-  | volume(Kind, Volume)
-  | wait_until(Duration)
-
-pub type Status =
-  | playing(Volume)
-  | lowered(Volume)
-  | paused
-  | waiting
-  | ended
-  | stopped
-  | expired
-  | cut
-
-pub fn Status.is_over(self) -> Bool { self is :ended | :stopped | :expired | :cut }
-
-// The status as it's written in a scenario and on the screen.
-pub fn Status.words(self) -> Text {
-  match self {
-    :playing(level) => "playing {level}"
-    :lowered(level) => "lowered {level}"
-    :paused | :waiting | :ended | :stopped | :expired | :cut => "{self}"
-  }
-}
-
-// Why a source was cut.
-pub type Cutoff =
-  | by(name: Text, holder: Kind, kind: Kind)  // another source, by the cell for their two kinds
-  | timed_out(Span)
-
-// A source, and the status that it has come to have. Only one that's cut has a `cutoff`, which is
-// Frozen so as to take little room in all the rest.
-pub data Change { name: Text, status: Status, cutoff: Frozen<Cutoff>? = none }
-
-// Another source that's pausing, queuing or lowering this one.
-pub data Reason { name: Text, kind: Kind, treatment: Treatment }
 
 pub type Zone {
   pub readonly table: Table,

@@ -4,8 +4,9 @@ import extra/tui { Run, Style }
 import ./explain
 import ./look
 import ./replay { Departure }
+import ./status { Status }
 import ./timing { format_time }
-import ./zone { Status, Zone }
+import ./zone { Zone }
 
 table badge(status: Status) -> (Str, Style) {
   :playing(_) => ("►", Style { color: :green, bold: true })
