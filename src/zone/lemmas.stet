@@ -1,11 +1,34 @@
-// Steps of the proofs about settling a zone. You needn't read them to know what's proved.
+// Steps of the proofs about a zone. You needn't read them to know what's proved.
 part of zone
 
-// These are the same sources, which differ only in how far they've played.
-spec fn are_alike(before: Sounds, after: Sounds) -> Bool {
-  every name, _ in before { after.has(name) } and every name, sound in after {
-    before.get(name) is some(was) and sound == Sound { ..was, remaining: sound.remaining }
+// Sources can go, play on or join the queue, and those that have begun still take turns.
+proof fn still_take_turns(table: Table, before: Sounds, after: Sounds, next_turn: Int) {
+  require take_turns(table, before, next_turn)
+  require every name, sound in after {
+    sound.turn is none
+      or (before.get(name) is some(was) and was.kind == sound.kind and was.turn == sound.turn)
   }
+
+  claim take_turns(table, after, next_turn)
+}
+
+proof fn still_keeps_order(first: Sounds, second: Sounds, third: Sounds, newcomer: Text?) {
+  require keeps_order(first, second, newcomer), keeps_order(second, third, none)
+
+  claim keeps_order(first, third, newcomer)
+}
+
+proof fn still_begin_in_order(before: Sounds, after: Sounds, newcomer: Text?) {
+  require begin_in_order(before), keeps_order(before, after, newcomer)
+  require every name, sound in after {
+    if name == newcomer {
+      sound.turn is none
+    } else {
+      before.get(name) is some(was) and was.kind == sound.kind and was.turn == sound.turn
+    }
+  }
+
+  claim begin_in_order(after)
 }
 
 proof fn same_silence(table: Table, before: Sounds, after: Sounds) {
@@ -44,25 +67,6 @@ pub proof fn same_ending(before: Zone, waited: Zone, event: Event, after: Zone, 
   }
 }
 
-// Each source has just been started, or the event itself has given it no cause to go.
-spec fn have_outlasted(before: Zone, event: Event, sounds: Sounds, now: Duration) -> Bool {
-  opaque
-  every name, sound in sounds {
-    if event is :start(started, request) and started == name {
-      sound.kind == request.kind and sound.turn is none and not is_overdue(sound, now)
-    } else {
-      before.sounds.get(name) is some(was)
-        and sound == Sound { ..was, remaining: sound.remaining }
-        and event != :stop(name)
-        and event != :end(name)
-        and not (left_after(before.table, before.sounds, was, now - before.now) is some(left)
-          and left <= 0s)
-        and not (is_overdue(was, now) and is_silenced(before.table, before.sounds, was))
-        and not is_timed_out(before.table, was, now)
-    }
-  }
-}
-
 proof fn displacement_is_right(
   before: Zone,
   event: Event,
@@ -88,13 +92,6 @@ proof fn displacement_is_right(
   }
 }
 
-// Just the overdue sources that were silenced have gone.
-spec fn have_expired(table: Table, before: Sounds, after: Sounds, now: Duration) -> Bool {
-  every name, sound in after { before.get(name) == sound } and every name, sound in before {
-    after.has(name) != (is_overdue(sound, now) and is_silenced(table, before, sound))
-  }
-}
-
 proof fn expiry_is_fair(table: Table, first: Sounds, before: Sounds, after: Sounds, now: Duration) {
   require is_fair_progress(table, first, before, now), have_expired(table, before, after, now)
 
@@ -115,13 +112,6 @@ proof fn beginning_is_fair(
   require before.get(newcomer) is some(sound) and is_free(table, before, sound)
 
   claim is_fair_progress(table, first, after, now)
-}
-
-// No source has come, and none has gone back to waiting.
-spec fn moves_on(before: Sounds, after: Sounds) -> Bool {
-  every name, sound in after {
-    before.get(name) is some(was) and (was.turn is none or sound.turn is not none)
-  }
 }
 
 proof fn stays_displaced(
