@@ -1,63 +1,33 @@
 // The terms that only the claims of timers, queue and lemmas use. Nothing here is run.
 part of zone
 
-// `over` is `earlier`, and a change to this status for each source that has gone.
+// `over` has kept what it had `earlier`, and has gained changes for just the sources that have
+// gone. `is_right` says what each of those has to be.
 spec fn reports(
   before: Sounds,
   after: Sounds,
   earlier: [Change],
   over: [Change],
-  status: Status,
+  is_right: fn(Change) -> Bool,
 ) -> Bool {
   every change in earlier { over.has(change) }
     and every name, _ in before { after.has(name) or lists(over, name) }
     and every change in over {
       earlier.has(change)
-        or (change.status == status
-          and change.cutoff is none
-          and before.has(change.name)
-          and not after.has(change.name))
+        or (before.has(change.name) and not after.has(change.name) and is_right(change))
     }
 }
 
-// `over` is `earlier`, and a change that names the newcomer for each source that has gone.
-spec fn reports_cuts(
-  before: Sounds,
-  after: Sounds,
-  newcomer: Text,
-  earlier: [Change],
-  over: [Change],
-) -> Bool {
-  cutter = before.get(newcomer) else return false
-  every change in earlier { over.has(change) }
-    and every name, _ in before { after.has(name) or lists(over, name) }
-    and every change in over {
-      earlier.has(change)
-        or (before.get(change.name) is some(was)
-          and not after.has(change.name)
-          and names_cutter(change, newcomer, cutter.kind, was.kind))
-    }
+spec fn is_just(change: Change, status: Status) -> Bool {
+  change.status == status and change.cutoff is none
 }
 
-// `over` is `earlier`, and the right change for each source that has gone while settling.
-spec fn reports_settling(
-  table: Table,
-  before: Sounds,
-  after: Sounds,
-  now: Duration,
-  earlier: [Change],
-  over: [Change],
-) -> Bool {
-  opaque
-  every change in earlier { over.has(change) }
-    and every name, _ in before { after.has(name) or lists(over, name) }
-    and every change in over {
-      earlier.has(change) or is_displaced(table, before, after, now, change)
-    }
-}
-
-spec fn names_cutter(change: Change, cutter: Text, holder: Kind, kind: Kind) -> Bool {
-  change.status is :cut and change.cutoff is some(why) and why.value == :by(cutter, holder, kind)
+// The change is a cut by this source, and gives the cell for their two kinds.
+spec fn names_cutter(sounds: Sounds, change: Change, cutter: Text) -> Bool {
+  (some(holder), some(sound)) = (sounds.get(cutter), sounds.get(change.name)) else return false
+  change.status is :cut
+    and change.cutoff is some(why)
+    and why.value == :by(cutter, holder.kind, sound.kind)
 }
 
 // The source has expired if it was overdue, and otherwise one that has just begun has cut it.

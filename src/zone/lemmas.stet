@@ -145,10 +145,15 @@ proof fn expiry_is_reported(
   }
 
   require is_fair_progress(table, first, before, now), have_expired(table, before, after, now)
-  require reports_settling(table, first, before, now, earlier, reported)
-  require reports(before, after, reported, over, :expired)
+  require reports(first, before, earlier, reported, change => {
+    is_displaced(table, first, before, now, change)
+  })
 
-  claim reports_settling(table, first, after, now, earlier, over)
+  require reports(before, after, reported, over, change => is_just(change, :expired))
+
+  claim reports(first, after, earlier, over, change => {
+    is_displaced(table, first, after, now, change)
+  })
 
   stays_displaced(table, first, before, after, now)
   prove every change in over {
@@ -171,10 +176,15 @@ proof fn cuts_are_reported(
   require is_fair_progress(table, first, before, now),
     has_begun(table, before, after, newcomer, turn, now)
   require before.get(newcomer) is some(sound) and sound.turn is none
-  require reports_settling(table, first, before, now, earlier, reported)
-  require reports_cuts(before, after, newcomer, reported, over)
+  require reports(first, before, earlier, reported, change => {
+    is_displaced(table, first, before, now, change)
+  })
 
-  claim reports_settling(table, first, after, now, earlier, over)
+  require reports(before, after, reported, over, change => names_cutter(before, change, newcomer))
+
+  claim reports(first, after, earlier, over, change => {
+    is_displaced(table, first, after, now, change)
+  })
 
   stays_displaced(table, first, before, after, now)
 }

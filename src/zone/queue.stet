@@ -35,11 +35,16 @@ fn settle(
   claim keeps_order(old sounds, sounds, none) and begin_in_order(sounds)
   claim begin_from(old sounds, sounds, old next_turn)
   claim take_turns(table, sounds, next_turn)
-  claim reports_settling(table, old sounds, sounds, now, old over, over)
+  claim reports(old sounds, sounds, old over, over, change => {
+    is_displaced(table, old sounds, sounds, now, change)
+  })
 
   loop {
     invariant if is_settled(table, old sounds, now) { identical(sounds, old sounds) }
-    invariant reports_settling(table, old sounds, sounds, now, old over, over)
+    invariant reports(old sounds, sounds, old over, over, change => {
+      is_displaced(table, old sounds, sounds, now, change)
+    })
+
     invariant only_overdue_are_cut(table, sounds, now)
     invariant is_fair_progress(table, old sounds, sounds, now)
     invariant next_turn >= old next_turn and begin_from(old sounds, sounds, old next_turn)
@@ -161,7 +166,10 @@ fn begin(
   proved require sounds.get(newcomer) is some(sound) and sound.turn is none
 
   claim has_begun(table, old sounds, sounds, newcomer, turn, now)
-  claim reports_cuts(old sounds, sounds, newcomer, old over, over)
+  claim reports(old sounds, sounds, old over, over, change => {
+    names_cutter(old sounds, change, newcomer)
+  })
+
   claim keeps_order(old sounds, sounds, none)
 
   kind = sounds[newcomer].kind
@@ -175,7 +183,7 @@ fn begin(
       (old over).has(change)
         or (sounds.get(change.name) is some(each)
           and is_cut_by(table, kind, each, now)
-          and names_cutter(change, newcomer, kind, each.kind))
+          and names_cutter(sounds, change, newcomer))
     }
 
     if is_cut_by(table, kind, sound, now) {

@@ -19,9 +19,9 @@ fn pass_time(edit sounds: Sounds, table: Table, now: Duration, time: Duration) -
     not sounds.has(change.name)
       and (old sounds).get(change.name) is some(was)
       and if is_silenced(table, old sounds, was) and is_overdue(was, time) {
-        change.status is :expired and change.cutoff is none
+        is_just(change, :expired)
       } else if left_after(table, old sounds, was, time - now) is some(left) and left <= 0s {
-        change.status is :ended and change.cutoff is none
+        is_just(change, :ended)
       } else {
         change.status is :cut
           and is_timed_out(table, was, time)
@@ -46,7 +46,7 @@ fn drop_expired(edit sounds: Sounds, table: Table, now: Duration, edit over: Lis
     sounds.has(name) != (is_overdue(sound, now) and is_silenced(table, old sounds, sound))
   }
 
-  claim reports(old sounds, sounds, old over, over, :expired)
+  claim reports(old sounds, sounds, old over, over, change => is_just(change, :expired))
   claim keeps_order(old sounds, sounds, none)
 
   holders = priority.holders(sounds)
@@ -57,8 +57,7 @@ fn drop_expired(edit sounds: Sounds, table: Table, now: Duration, edit over: Lis
 
     invariant every change in over {
       (old over).has(change)
-        or (change.status is :expired
-          and change.cutoff is none
+        or (is_just(change, :expired)
           and sounds.get(change.name) is some(each)
           and is_expired(table, holders, each, now))
     }
@@ -92,7 +91,7 @@ fn play_for(
 ) {
   proved require have_time_left(sounds)
 
-  claim reports(old sounds, sounds, old over, over, :ended)
+  claim reports(old sounds, sounds, old over, over, change => is_just(change, :ended))
   claim keeps_order(old sounds, sounds, none)
   claim every name, sound in sounds {
     (old sounds).get(name) is some(was) and sound == Sound { ..was, remaining: sound.remaining }
@@ -118,8 +117,7 @@ fn play_for(
 
     invariant every change in over {
       (old over).has(change)
-        or (change.status is :ended
-          and change.cutoff is none
+        or (is_just(change, :ended)
           and not _rest.has(change.name)
           and sounds.get(change.name)?.remaining is some(left)
           and left <= 0s)
@@ -140,15 +138,11 @@ fn drop_timed_out(edit sounds: Sounds, table: Table, now: Duration, edit over: L
   claim every name, sound in sounds { (old sounds).get(name) == sound }
   claim every name, sound in old sounds { sounds.has(name) != is_timed_out(table, sound, now) }
   claim keeps_order(old sounds, sounds, none)
-  claim every change in old over { over.has(change) }
-  claim every name, _ in old sounds { sounds.has(name) or lists(over, name) }
-  claim every change in over {
-    (old over).has(change)
-      or (change.status is :cut
-        and not sounds.has(change.name)
-        and (old sounds).get(change.name) is some(was)
-        and gives_timeout(table, change, was))
-  }
+  claim reports(old sounds, sounds, old over, over, change => {
+    change.status is :cut
+      and (old sounds).get(change.name) is some(was)
+      and gives_timeout(table, change, was)
+  })
 
   for name, sound in sounds {
     invariant every seen, each in sounds {
