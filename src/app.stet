@@ -70,11 +70,8 @@ fn App.show_step(edit self, index: Size) {
 
 // Goes to the next step that fails, or else back to the first.
 pub fn App.go_to_failure(edit self) {
-  count = @steps().size
-  for ahead in 1..count {
-    index = (@step_index + ahead) % count
-    if @trial().replay.fails_at(index) { return @show_step(index) }
-  }
+  index = @trial().replay.next_failure(@step_index)?.step else return
+  @go_to_step(index)
 }
 
 // Other rules give other timers, so this stays at the same point in the scenario, and not at the
@@ -92,12 +89,11 @@ pub fn App.save_rules(edit self) -> Notice {
 
 // Saves what's heard at this step in the scenario's file.
 pub fn App.pin_step(edit self) -> Notice {
-  if not @step().failures().is_empty() {
-    return :failed("Not pinned: it would contradict an expectation here.")
-  }
-
-  if @trial().replay.stuck_at(@step_index).first() is some(first) {
-    return :failed("Not pinned: {first.name} is stuck here.")
+  if @trial().replay.failures_at(@step_index).first() is some(failure) {
+    return match failure.fault {
+      :unmet(_) => :failed("Not pinned: it would contradict an expectation here.")
+      :stuck(source) => :failed("Not pinned: {source.name} is stuck here.")
+    }
   }
 
   // An expectation with this time would be judged after that repeat.

@@ -102,7 +102,7 @@ test "a pin warns just if there are edits to undo, and otherwise holds after an 
     expect notice == :done("Pinned under unsaved rules, in {state.trial_name()}.")
   } else {
     expect notice == :done("This step is now expected by {state.trial_name()}.")
-    expect state.step().failures() == []
+    expect state.trial().replay.failures_at(state.step_index) == []
   }
 }
 

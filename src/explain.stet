@@ -1,7 +1,7 @@
 // Puts steps, checks and each source's reasons into words.
 import ./event { Event }
 import ./priority { Sound }
-import ./replay { Check, Step }
+import ./replay { Check, Failure, Step }
 import ./rules { Kind, Seats, Treatment }
 import ./status { Cutoff, Status }
 import ./stuck { Stuck }
@@ -106,18 +106,20 @@ pub fn outcomes(step: Step, seats: Seats) -> Text {
   here.map(outcome => "{outcome.name} {outcome.status.words()}").join(", ")
 }
 
-pub fn failure(check: Check) -> Text {
+pub fn failure(found: Failure) -> Text {
+  match found.fault {
+    :unmet(check) => unmet(check)
+    :stuck(source) => stuck(source)
+  }
+}
+
+fn unmet(check: Check) -> Text {
   wanted = "{check.expectation.name} {check.expectation.wanted.words()}"
   "line {check.line}: expected {wanted} in the {check.seats}, but it's {check.found.words()}"
 }
 
-pub fn stuck(source: Stuck) -> Text {
+fn stuck(source: Stuck) -> Text {
   held = source.held()
   holding = if held.is_empty() { "" } else { ", and holds {held.join(", ")}" }
   "{source.name} is stuck in the {source.seats} since {format_time(source.since)}{holding}"
-}
-
-// One of a list of failures, in which the stuck sources come after the unmet expectations.
-pub fn failure_at(unmet: [Check], sources: [Stuck], index: Size) -> Text {
-  if index < unmet.size { failure(unmet[index]) } else { stuck(sources[index - unmet.size]) }
 }

@@ -47,6 +47,8 @@ test "a step says what set it off and what it changed" {
 }
 
 test "a failed check says what was wanted and what was found" {
-  expect replay_of(samples.lost_radio).failures.map(failure)
-    == ["line 14: expected radio playing 40 in the front, but it's paused"]
+  expect replay_of(samples.lost_radio).failures.map(failure) == [
+    "line 14: expected radio playing 40 in the front, but it's paused",
+    "turn-left is stuck in the front since 0:30, and holds radio",
+  ]
 }

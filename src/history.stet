@@ -39,6 +39,46 @@ spec fn are_true_checks(steps: [Step], boards: [Board]) -> Bool {
 
 spec fn checks_of(steps: [Step]) -> [Check] { steps.flat_map(step => step.checks) }
 
+spec fn unmet_in(failures: [Failure]) -> [Check] {
+  failures.filter_map(failure => if failure.fault is :unmet(check) { check } else { none })
+}
+
+spec fn are_all_unmet(failures: [Failure]) -> Bool {
+  every failure in failures { failure.fault is :unmet(_) }
+}
+
+// The failures are in the order of their steps. The expectations come first, and each is at the
+// step that judged it.
+spec fn are_at_their_steps(failures: [Failure], steps: [Step]) -> Bool {
+  every index, failure in failures {
+    failure.step < steps.size
+      and every earlier in 0..index { failures[earlier].step <= failure.step }
+      and if failure.fault is :unmet(check) {
+        are_all_unmet(failures[..index]) and steps[failure.step].checks.has(check)
+      }
+  }
+}
+
+// Just the sources that are stuck after the last step are listed, as failures of that step.
+pub spec fn Replay.lists_stuck(self) -> Bool {
+  opaque
+  last = @cars.last() else return false
+  every failure in @failures {
+    if failure.fault is :stuck(source) {
+      failure.step == @steps.size - 1 and source.is_true_of(last.zone(source.seats))
+    }
+  }
+    and every seats: Seats {
+      every name: Text {
+        if stuck.is_stuck(last.zone(seats), name) {
+          any failure in @failures {
+            failure.fault is :stuck(source) and source.seats == seats and source.name == name
+          }
+        }
+      }
+    }
+}
+
 spec fn are_snapshots(snapshots: [Car], cars: [Car]) -> Bool {
   snapshots.size == cars.size.ceil_div(snapshot_interval)
     and every index, car in snapshots { identical(car, cars[index * snapshot_interval]) }

@@ -1,5 +1,6 @@
 // What an edit to the rules does to a scenario.
-import ./replay { Replay, Step }
+import ./replay { Failure, Replay, Step }
+import ./rules { Seats }
 
 pub type Impact =
   | same               // every source has the same status and volume at every step
@@ -11,15 +12,20 @@ pub type Impact =
 pub fn between(before: Replay, after: Replay) -> Impact {
   claim (result is :mends) == (after.passes() and not before.passes())
 
-  failed_before = Set.of(before.failures.map(check => (check.line, check.seats)))
-  if after.failures.any(check => not failed_before.has((check.line, check.seats))) {
-    return :breaks
-  }
-
-  stuck_before = Set.of(before.stuck.map(source => (source.seats, source.name)))
-  if after.stuck.any(source => not stuck_before.has((source.seats, source.name))) { return :breaks }
+  failed_before = Set.of(before.failures.map(subject))
+  if after.failures.any(failure => not failed_before.has(subject(failure))) { return :breaks }
   if after.passes() and not before.passes() { return :mends }
   if first_difference(before.steps, after.steps) is some(at) { :differs(at) } else { :same }
+}
+
+// What a failure is about, which is the same under any rules.
+type Subject = line(Seats, Size) | source(Seats, Text)
+
+fn subject(failure: Failure) -> Subject {
+  match failure.fault {
+    :unmet(check) => :line(check.seats, check.line)
+    :stuck(source) => :source(source.seats, source.name)
+  }
 }
 
 fn first_difference(before: [Step], after: [Step]) -> Duration? {

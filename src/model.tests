@@ -4,6 +4,7 @@ import ./event { Request, Volume }
 import ./pin
 import ./replay { Place, Replay }
 import ./rules { Kind, Row, Rules, Seats, Table, Treatment }
+import ./samples { unmet }
 import ./scenario
 import ./status { Change, Cutoff, Status }
 import ./zone { Zone }
@@ -379,13 +380,13 @@ test "a scenario that the model wrote passes, and still does once a step is pinn
   priorities = rules_of(tables)
   text = scenario_of(tables, moves.flat_map(group => copy group[..]))
   played = Replay(priorities, scenario.parse(text))
-  expect played.failures == [] and played.check_count == text.count(" expect ")
+  expect unmet(played) == [] and played.check_count == text.count(" expect ")
   for index, step in played.steps { expect played.index_at(step.place()) == index }
 
   chosen = step_to_pin(played, choice)
   pinned = pin.add_expectations(text, played, chosen)
   again = Replay(priorities, scenario.parse(pinned))
-  expect again.failures == [] and again.steps.size == played.steps.size
+  expect unmet(again) == [] and again.steps.size == played.steps.size
   expect pin.add_expectations(pinned, again, chosen) == pinned
 }
 
@@ -412,7 +413,8 @@ test "a replay ends with the same sources stuck as the model, once that has run 
   // That's long enough for the last repeat, for all five sources to wait for the deadlines, and
   // then for them to go one by one.
   for _ in 0..60 { model.tick() }
-  stuck = Replay(rules_of([rows, rows]), scenario.parse(text)).stuck
+  stuck = Replay(rules_of([rows, rows]), scenario.parse(text)).failures
+    .filter_map(failure => if failure.fault is :stuck(source) { source } else { none })
   expect stuck.map(each => (each.name, each.since, each.held())) == model.stuck()
   expect stuck.all(each => each.seats is :rear)
 }
@@ -428,7 +430,7 @@ test "chimes repeat just when the model's do, and are heard as they are there" (
 
   moves += List.filled(18, (Reach.both, Move.wait(1)))
   played = Replay(rules_of(tables), scenario.parse(scenario_of(tables, moves)))
-  expect played.failures == []
+  expect unmet(played) == []
   for index, step in played.steps { expect played.index_at(step.place()) == index }
   for seats in Seats.all {
     var model = Model { rows: tables[Int(seats)] }
@@ -454,7 +456,7 @@ test "a chime that's stopped or ended at any point has the model's status in eac
     moves += [(:both, other), (:both, :wait(seconds)), (reach, drop)]
   }
 
-  expect Replay(rules_of(tables), scenario.parse(scenario_of(tables, moves))).failures == []
+  expect unmet(Replay(rules_of(tables), scenario.parse(scenario_of(tables, moves)))) == []
 }
 
 // The status of every source so far, at this place in the scenario.
@@ -480,7 +482,7 @@ test "a pinned step fails for each source that other rules give another status t
   chosen = step_to_pin(played, choice)
   step = played.steps[chosen]
   pinned = scenario.parse(pin.add_expectations(text, played, chosen))
-  failed_then = Replay(rules_of(other_tables), pinned).failures
+  failed_then = unmet(Replay(rules_of(other_tables), pinned))
     .filter(check => pinned[check.line - 1].at == step.at)
     .map(check => (check.seats, check.expectation.name))
 

@@ -36,6 +36,6 @@ test "pinning the end of a call catches an edit that plays an expired direction 
   text = "0 rear start mum call\n1 rear start left direction for 3s\n30 rear end mum\n"
   var edited = samples.mended_rules()
   edited.for_seats(:rear).row(:direction).expires = none
-  failures = Replay(edited, scenario.parse(pinned(text, 4))).failures
+  failures = samples.unmet(Replay(edited, scenario.parse(pinned(text, 4))))
   expect failures.map(check => (check.expectation.name, check.found)) == [("left", :playing(50))]
 }

@@ -1,5 +1,5 @@
 // Plays a scenario through the rules, and records each step so that it can be visited in any order.
-part car, board, history, jobs, guarantees, replay_lemmas
+part car, board, failures, history, jobs, guarantees, replay_lemmas
 
 import ./event { Command, Event, Volume }
 import ./priority { Sound, is_silenced, silences }
@@ -13,11 +13,6 @@ import ./zone { Zone, is_right_ending }
 
 // The car is kept after every so many steps, and the steps between are played again when wanted.
 const snapshot_interval = 128
-
-// An expectation, and the status that the source really had.
-pub data Check { line: Size, at: Duration, seats: Seats, expectation: Expectation, found: Status }
-
-pub fn Check.passes(self) -> Bool { @expectation.wanted.is_met_by(@found) }
 
 pub data Step {
   at: Duration,
@@ -60,15 +55,12 @@ fn Step.endings(self) -> List<(Seats, Text, Status)> {
   over.map(outcome => (outcome.seats, outcome.name, outcome.status))
 }
 
-pub fn Step.failures(self) -> List<Check> { @checks.filter(check => not check.passes()) }
-
 // The first step is always the beginning, when nothing is playing.
 pub type Replay {
   pub readonly steps: List<Step> = [],
   pub readonly check_count: Size = 0,
-  pub readonly failures: List<Check> = [],
-  // After the last step, and with the front's first.
-  pub readonly stuck: List<Stuck> = [],
+  // The unmet expectations, and then the sources that are stuck after the last step, front first.
+  pub readonly failures: List<Failure> = [],
   snapshots: List<Car> = [],
   // The car and the board after each step.
   pub readonly cars: ProofOnly<List<Car>> = proof_only([]),
@@ -81,10 +73,12 @@ pub type Replay {
   claim are_due_repeats(@steps)
   claim are_true_stops(@steps, @boards)
   claim @check_count == checks_of(@steps).size
-  claim @failures == checks_of(@steps).filter(check => not check.passes())
+  claim unmet_in(@failures) == checks_of(@steps).filter(check => not check.passes())
+  claim are_at_their_steps(@failures, @steps)
 
 type Recorder { car: Car, replay: Replay = Replay {}, board: Board = Board {} }
   claim @board.matches(@car)
+  claim are_all_unmet(@replay.failures)
   claim identical(@board, board_before(@replay.boards, @replay.steps.size))
   claim if @replay.cars.last() is some(latest) { identical(@car, latest) }
 
@@ -175,13 +169,15 @@ fn Recorder.check(edit self, entry: Entry, expectation: Expectation) {
 fn Replay.add_check(edit self, take check: Check) {
   proved require @boards.last() is some(board)
     and board.status(check.seats, check.expectation.name) == check.found
+  proved require are_all_unmet(@failures)
 
   claim @extends(old self, [(old check).job()], [])
   claim identical(@cars, old @cars) and identical(@boards, old @boards)
+  claim are_all_unmet(@failures)
 
   @check_count += 1
-  if not check.passes() { @failures.push(check) }
   last = @steps.size - 1
+  if not check.passes() { @failures.push(Failure { step: last, fault: :unmet(check) }) }
   @steps[last].checks.push(check)
   prove old @steps == @steps[..last] + [(old @steps)[last]]
   prove checks_of(@steps) == checks_of(old @steps) + [old check]
@@ -207,17 +203,7 @@ pub fn Replay.new(priorities: Rules, entries: [Entry]) -> Replay {
   }
 
   // It lists just the sources that are stuck after its last step.
-  claim every each in result.stuck {
-    each.is_true_of(result.zone_at(result.steps.size - 1, each.seats))
-  }
-
-  claim every seats: Seats {
-    every name: Text {
-      if stuck.is_stuck(result.zone_at(result.steps.size - 1, seats), name) {
-        any each in result.stuck { each.seats == seats and each.name == name }
-      }
-    }
-  }
+  claim result.lists_stuck()
 
   // **Nothing endless passes.** Any direction or chime that's left has a length or hasn't begun.
   claim if result.passes() {
@@ -262,19 +248,9 @@ pub fn Replay.new(priorities: Rules, entries: [Entry]) -> Replay {
 
   proof are_ready(planned, entries, repeated, entries.size)
   _ = recorder.run_until(planned[repeated..], none, line)
-  recorder.replay.stuck = Seats.all.flat_map(seats => stuck.find(seats, recorder.car.zone(seats)))
-  recorder.replay
-}
-
-pub fn Replay.passes(self) -> Bool { @failures.is_empty() and @stuck.is_empty() }
-
-// Only the last step has stuck sources.
-pub fn Replay.stuck_at(self, index: Size) -> [Stuck] {
-  if index == @steps.size - 1 { @stuck[..] } else { [] }
-}
-
-pub fn Replay.fails_at(self, index: Size) -> Bool {
-  @steps[index].checks.any(check => not check.passes()) or not @stuck_at(index).is_empty()
+  var played = take recorder.replay
+  played.add_stuck(recorder.car)
+  played
 }
 
 // The next step's repeat, if that has the same time as the step at this index.

@@ -1,5 +1,5 @@
 import ./explain
-import ./samples { belt, cutting_rules, faulty_rules, lost_radio, mended_rules, timed_rules }
+import ./samples { belt, cutting_rules, faulty_rules, lost_radio, mended_rules, timed_rules, unmet }
 
 fn replay_of(text: Str) -> Replay { Replay(faulty_rules(), scenario.parse(text)) }
 
@@ -12,7 +12,7 @@ fn Replay.reasons_at(self, index: Size, name: Str) -> List<Text> {
 
 test "the test car's radio is held by a direction that never ends" {
   replay = replay_of(lost_radio)
-  expect replay.failures.map(check => (check.line, check.found)) == [(14, :paused)]
+  expect unmet(replay).map(check => (check.line, check.found)) == [(14, :paused)]
 
   car = replay.car_after(replay.steps.size - 1)
   front = car.zone(:front)
@@ -39,7 +39,7 @@ test "letting directions expire doesn't bring the radio back after a short call"
     9:00 front expect radio paused
     """)
 
-  expect Replay(mended_rules(), entries).failures == []
+  expect unmet(Replay(mended_rules(), entries)) == []
 }
 
 test "an empty list has only its beginning" {
@@ -197,7 +197,7 @@ test "if a ring of kinds all give way, the earliest begins, and the rest is deci
     """)
 
   replay = Replay(edited, entries)
-  expect replay.failures == []
+  expect unmet(replay) == []
   expect replay.reasons_at(5, "radio") == ["turn-left"]
   expect replay.reasons_at(5, "low-fuel") == ["radio"]
 }

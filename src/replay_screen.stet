@@ -50,7 +50,7 @@ fn step_list(edit state: App) {
 fn step_cell(played: Replay, index: Size, column: Size) {
   step = played.steps[index]
   match column {
-    0 if played.fails_at(index) => ui.label("✗", style: look.bad)
+    0 if not played.failures_at(index).is_empty() => ui.label("✗", style: look.bad)
     0 => ui.label(if step.checks.is_empty() { "" } else { "✓" }, style: look.good)
     1 => ui.label(format_time(step.at))
     2 => ui.label(explain.cause(step))
@@ -61,12 +61,11 @@ fn step_cell(played: Replay, index: Size, column: Size) {
 
 fn check_results(played: Replay, index: Size) {
   step = played.steps[index]
-  (unmet, stuck) = (step.failures(), played.stuck_at(index))
-  count = unmet.size + stuck.size
-  if count > 0 {
-    more = if count > 1 { " (and {count - 1} more)" } else { "" }
+  failures = played.failures_at(index)
+  if failures.first() is some(first) {
+    more = if failures.size > 1 { " (and {failures.size - 1} more)" } else { "" }
     ui.column(height: :at_most(max_failure_rows), () => {
-      ui.text("✗ {explain.failure_at(unmet, stuck, 0)}{more}", style: look.bad)
+      ui.text("✗ {explain.failure(first)}{more}", style: look.bad)
     })
   } else if step.checks.is_empty() {
     ui.label("")  // This keeps the panels still from one step to the next.

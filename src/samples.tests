@@ -1,4 +1,5 @@
-// The files in examples/, for other tests to use.
+// What the other tests share: the files in examples/, edits to their rules, and helpers.
+import ./replay { Check, Replay }
 import ./rules { Rules }
 import ./rules_file
 import ./timing { Span }
@@ -61,4 +62,9 @@ pub fn timed_rules(timeout: Span) -> Rules {
   var timed = faulty_rules()
   timed.for_seats(:front).row(:direction).timeout = timeout
   timed
+}
+
+// The expectations that failed, for a test that doesn't mind if a source is left stuck.
+pub fn unmet(played: Replay) -> List<Check> {
+  played.failures.filter_map(failure => if failure.fault is :unmet(check) { check } else { none })
 }

@@ -23,8 +23,8 @@ pub fn show(edit state: App) {
   look.named_panel("Failures in ", state.trial_name(), "", :fill, () => {
     played = state.trial().replay
     if played.passes() { ui.label("None.", style: look.muted) }
-    ui.scroll_list("failures", played.failures.size + played.stuck.size, index => {
-      ui.text(explain.failure_at(played.failures, played.stuck, index))
+    ui.scroll_list("failures", played.failures.size, index => {
+      ui.text(explain.failure(played.failures[index]))
     })
   })
 }
@@ -78,7 +78,7 @@ fn column_width(title: Str, labels: [Label]) -> Size {
 
 fn verdict(trial: Trial) -> Label {
   count = trial.replay.check_count
-  (unmet, stuck) = (trial.replay.failures.size, trial.replay.stuck.size)
+  (unmet, stuck) = (trial.replay.unmet_count(), trial.replay.stuck_count())
   var faults = List<Text>()
   if unmet > 0 { faults.push("{unmet} of {count} failed") }
   if stuck > 0 { faults.push("{stuck} stuck") }

@@ -5,7 +5,8 @@ import ./samples { faulty_rules, lost_radio, short_call }
 import ./scenario
 
 fn stuck_in(text: Str, priorities: Rules = faulty_rules()) -> List<Text> {
-  Replay(priorities, scenario.parse(text)).stuck.map(explain.stuck)
+  failures = Replay(priorities, scenario.parse(text)).failures
+  failures.filter(failure => failure.fault is :stuck(_)).map(explain.failure)
 }
 
 test "the short call leaves a direction stuck, even if directions expire" {
@@ -49,7 +50,7 @@ test "a timeout in the front leaves the rear stuck, though it only lowers the ra
     """
 
   timed = samples.timed_rules(15s)
-  expect Replay(timed, scenario.parse(text)).failures == []
+  expect samples.unmet(Replay(timed, scenario.parse(text))) == []
   expect stuck_in(text, timed) == ["turn-left is stuck in the rear since 0:10, and holds radio"]
 }
 
