@@ -21,7 +21,8 @@ pub spec fn Board.matches(self, car: Car) -> Bool {
 }
 
 pub spec fn Board.knows(self, car: Car, seats: Seats, name: Text) -> Bool {
-  @status(seats, name) is some(status) and car.shows(Outcome { seats, name, status })
+  @status(seats, name) is some(status)
+    and car.shows(Outcome { seats, change: Change { name, status } })
 }
 
 pub spec fn Board.is_over(self, seats: Seats, name: Text) -> Bool {
@@ -31,7 +32,9 @@ pub spec fn Board.is_over(self, seats: Seats, name: Text) -> Bool {
 // The board has taken in these outcomes, and nothing else.
 pub spec fn is_posted(before: Board, outcomes: [Outcome], after: Board) -> Bool {
   opaque
-  every outcome in outcomes { after.status(outcome.seats, outcome.name) == outcome.status }
+  every outcome in outcomes {
+    after.status(outcome.seats, outcome.change.name) == outcome.change.status
+  }
     and every seats: Seats {
       every name: Text {
         mentions(outcomes, seats, name) or after.status(seats, name) == before.status(seats, name)
@@ -43,7 +46,9 @@ pub spec fn is_posted(before: Board, outcomes: [Outcome], after: Board) -> Bool 
 spec fn agree(outcomes: [Outcome]) -> Bool {
   every one in outcomes {
     every other in outcomes {
-      if one.seats == other.seats and one.name == other.name { one.status == other.status }
+      if one.seats == other.seats and one.change.name == other.change.name {
+        one.change.status == other.change.status
+      }
     }
   }
 }
@@ -91,14 +96,15 @@ pub spec fn are_true_news(
   opaque
   every outcome in outcomes {
     is_true_ending(before, at, cause, after, outcome)
-      or (after.shows(outcome) and board.status(outcome.seats, outcome.name) != outcome.status)
+      or (after.shows(outcome)
+        and board.status(outcome.seats, outcome.change.name) != outcome.change.status)
   }
 }
 
 // The sources in these seats whose status isn't the one on this board.
 fn Board.news(self, car: Car, seats: Seats) -> List<Outcome> {
   claim every outcome in result {
-    car.shows(outcome) and @status(outcome.seats, outcome.name) != outcome.status
+    car.shows(outcome) and @status(outcome.seats, outcome.change.name) != outcome.change.status
   }
 
   claim every name, _ in car.zone(seats).sounds {
@@ -113,7 +119,9 @@ fn Board.news(self, car: Car, seats: Seats) -> List<Outcome> {
     }
 
     name = sounds.key_at(position)
-    if @status(seats, name) != status { news.push(Outcome { seats, name, status }) }
+    if @status(seats, name) != status {
+      news.push(Outcome { seats, change: Change { name, status } })
+    }
   }
 
   news
@@ -127,6 +135,6 @@ fn Board.post(edit self, outcomes: [Outcome]) {
   for done, outcome in outcomes {
     invariant is_posted(old self, outcomes[..done], self)
 
-    @statuses[Int(outcome.seats)][outcome.name] = outcome.status
+    @statuses[Int(outcome.seats)][outcome.change.name] = outcome.change.status
   }
 }

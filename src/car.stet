@@ -12,7 +12,7 @@ pub type Cause =
   | repeat(Frozen<Repeat>)
 
 // A source has a new status in these seats.
-pub data Outcome { seats: Seats, name: Text, status: Status, cutoff: Frozen<Cutoff>? = none }
+pub data Outcome { seats: Seats, change: Change }
 
 // The event that reaches these seats, if there is one. A repeat is a new start.
 pub spec fn Cause.event_in(self, seats: Seats) -> Command? {
@@ -74,12 +74,12 @@ spec fn follows(before: Zone, at: Duration, command: Command?, after: Zone) -> B
 // The source is there, and has the status that the outcome gives.
 pub spec fn Car.shows(self, outcome: Outcome) -> Bool {
   speakers = @zone(outcome.seats)
-  speakers.sounds.get(outcome.name) is some(sound)
-    and speakers.is_right_status(sound, outcome.status)
+  speakers.sounds.get(outcome.change.name) is some(sound)
+    and speakers.is_right_status(sound, outcome.change.status)
 }
 
 pub spec fn mentions(outcomes: [Outcome], seats: Seats, name: Text) -> Bool {
-  any outcome in outcomes { outcome.seats == seats and outcome.name == name }
+  any outcome in outcomes { outcome.seats == seats and outcome.change.name == name }
 }
 
 // The source has gone from those seats in this step, for the reason that the outcome gives, or else
@@ -91,10 +91,9 @@ pub spec fn is_true_ending(
   after: Car,
   outcome: Outcome,
 ) -> Bool {
-  Outcome { seats, name, status, cutoff } = outcome
+  Outcome { seats, change } = outcome
   event = cause.last_event(seats, at)
-  change = Change { name, status, cutoff }
-  not after.zone(seats).sounds.has(name)
+  not after.zone(seats).sounds.has(change.name)
     and (is_right_ending(before.zone(seats), event, after.zone(seats), change)
       or cause.stops_repeats(seats, change))
 }
@@ -121,16 +120,17 @@ fn Car.play(edit self, at: Duration, cause: Cause) -> List<Outcome> {
 
   var over = List<Outcome>()
   for seats in Seats.all {
-    changes = play_in(edit @zone(seats), seats, at, cause)
-    over += changes.map(change => Outcome {
-      seats,
-      name: change.name,
-      status: change.status,
-      cutoff: change.cutoff,
-    })
+    add_outcomes(edit over, seats, play_in(edit @zone(seats), seats, at, cause))
   }
 
   over
+}
+
+// This moves each change, where `map` would copy its name.
+fn add_outcomes(edit outcomes: List<Outcome>, seats: Seats, take changes: List<Change>) {
+  claim outcomes == old outcomes + (old changes).map(change => Outcome { seats, change })
+
+  for change in take changes { outcomes.push(Outcome { seats, change }) }
 }
 
 fn play_in(edit speakers: Zone, seats: Seats, at: Duration, cause: Cause) -> List<Change> {

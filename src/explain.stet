@@ -3,7 +3,7 @@ import ./event { Event }
 import ./priority { Sound }
 import ./replay { Check, Failure, Step }
 import ./rules { Kind, Seats, Treatment }
-import ./status { Cutoff, Status }
+import ./status { Change, Cutoff, Status }
 import ./stuck { Stuck }
 import ./timing { Span, format_span, format_time }
 import ./zone { Zone }
@@ -77,11 +77,10 @@ pub fn cause(step: Step) -> Text {
     :timer => {
       var phrases = Set<Text>()
       for outcome in step.outcomes {
-        if outcome.status is :ended { phrases.add("{outcome.name} finishes") }
-        if outcome.status is :expired { phrases.add("{outcome.name} expires") }
-        if outcome.cutoff is some(why) and why.value is :timed_out(_) {
-          phrases.add("{outcome.name} times out")
-        }
+        Change { name, status, cutoff } = outcome.change
+        if status is :ended { phrases.add("{name} finishes") }
+        if status is :expired { phrases.add("{name} expires") }
+        if cutoff is some(why) and why.value is :timed_out(_) { phrases.add("{name} times out") }
       }
 
       phrases.keys().join(", ")
@@ -102,8 +101,8 @@ fn event_words(event: Event) -> Text {
 // What this step changed in these seats. Endings come last, since the cause often gives them.
 pub fn outcomes(step: Step, seats: Seats) -> Text {
   var here = step.outcomes.filter(outcome => outcome.seats == seats)
-  here.sort_by(outcome => outcome.status.is_over())
-  here.map(outcome => "{outcome.name} {outcome.status.words()}").join(", ")
+  here.sort_by(outcome => outcome.change.status.is_over())
+  here.map(outcome => "{outcome.change.name} {outcome.change.status.words()}").join(", ")
 }
 
 pub fn failure(found: Failure) -> Text {

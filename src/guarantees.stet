@@ -186,10 +186,10 @@ pub proof fn leaves_other_seats(played: Replay, index: Int, outcome: Outcome) {
       outcome,
     )
     prove played.cars[index].shows(outcome)
-    same_status(before, after, outcome.name, outcome.status)
-    prove played.boards[index - 1].knows(played.cars[index - 1], outcome.seats, outcome.name)
-    if played.boards[index - 1].status(outcome.seats, outcome.name) is some(known) {
-      has_one_status(before, before.sounds[outcome.name], known, outcome.status)
+    same_status(before, after, outcome.change.name, outcome.change.status)
+    prove played.boards[index - 1].knows(played.cars[index - 1], outcome.seats, outcome.change.name)
+    if played.boards[index - 1].status(outcome.seats, outcome.change.name) is some(known) {
+      has_one_status(before, before.sounds[outcome.change.name], known, outcome.change.status)
     }
   }
 }
@@ -199,7 +199,7 @@ pub proof fn leaves_other_seats(played: Replay, index: Int, outcome: Outcome) {
 pub proof fn panels_agree(played: Replay, index: Size, seats: Seats, name: Text, status: Status) {
   require index < played.steps.size
   require (any outcome in played.steps[index].outcomes {
-    outcome.seats == seats and outcome.name == name and outcome.status == status
+    outcome.seats == seats and outcome.change.name == name and outcome.change.status == status
   })
     or any check in played.steps[index].checks {
       check.seats == seats and check.expectation.name == name and check.found == status
@@ -211,7 +211,9 @@ pub proof fn panels_agree(played: Replay, index: Size, seats: Seats, name: Text,
     if car.zone(seats).sounds.position(name) is some(position) {
       statuses[position] == status
     } else {
-      any departure in gone { departure.name == name and departure.status == status }
+      any departure in gone {
+        departure.change.name == name and departure.change.status == status
+      }
     }
   }
 

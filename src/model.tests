@@ -462,7 +462,7 @@ test "a chime that's stopped or ended at any point has the model's status in eac
 // The status of every source so far, at this place in the scenario.
 fn statuses_at(played: Replay, place: Place) -> Map<(Seats, Text), Status> {
   outcomes = played.steps.filter(step => step.place() <= place).flat_map(step => step.outcomes)
-  Map.of(outcomes, outcome => ((outcome.seats, outcome.name), outcome.status))
+  Map.of(outcomes, outcome => ((outcome.seats, outcome.change.name), outcome.change.status))
 }
 
 test "a pinned step fails for each source that other rules give another status there" (

@@ -2,6 +2,7 @@
 import ./replay { Outcome, Replay }
 import ./rules { Seats }
 import ./scenario { Expectation }
+import ./status { Change }
 import ./syntax
 import ./timing { format_time }
 
@@ -14,7 +15,7 @@ pub fn add_expectations(text: Str, played: Replay, index: Size) -> Text {
   checked_then = step.checks.filter(check => check.at == step.at)
   expected = Set.of(checked_then.map(check => (check.seats, check.expectation)))
   var added = List<Text>()
-  for Outcome { seats, name, status, .. } in statuses_at(played, index) {
+  for Outcome { seats, change: Change { name, status, .. } } in statuses_at(played, index) {
     if expected.has((seats, Expectation { name, wanted: :exactly(status) })) { continue }
     added.push(
       "{format_time(step.at)}  {seats.name.pad_end(5)}  expect {name} {status.words()}{line_end}"
@@ -32,13 +33,11 @@ fn statuses_at(played: Replay, index: Size) -> List<Outcome> {
   Seats.all.flat_map(seats => {
     speakers = car.zone(seats)
     statuses = speakers.statuses()
-    present = List.filled_by(statuses.size, at => Outcome {
-      seats,
-      name: speakers.sounds.key_at(at),
-      status: statuses[at],
+    present = List.filled_by(statuses.size, at => {
+      Outcome { seats, change: Change { name: speakers.sounds.key_at(at), status: statuses[at] } }
     })
 
     gone = played.gone_after(index, seats)
-    present + gone.map(each => Outcome { seats, name: each.name, status: each.status })
+    present + gone.map(each => Outcome { seats, change: each.change })
   })
 }

@@ -6,7 +6,7 @@ import ./priority { Sound, is_silenced, silences }
 import ./repeats { Drops, Repeat }
 import ./rules { Kind, Rules, Seats }
 import ./scenario { Entry, Expectation }
-import ./status { Change, Cutoff, Status }
+import ./status { Change, Status }
 import ./stuck { Stuck }
 import ./timing
 import ./zone { Zone, is_right_ending }
@@ -51,8 +51,8 @@ fn Step.is_like(self, other: Step) -> Bool {
 }
 
 fn Step.endings(self) -> List<(Seats, Text, Status)> {
-  over = @outcomes.filter(outcome => outcome.status.is_over())
-  over.map(outcome => (outcome.seats, outcome.name, outcome.status))
+  over = @outcomes.filter(outcome => outcome.change.status.is_over())
+  over.map(outcome => (outcome.seats, outcome.change.name, outcome.change.status))
 }
 
 // The first step is always the beginning, when nothing is playing.
@@ -297,10 +297,10 @@ pub fn Replay.car_after(self, index: Size) -> Car {
 }
 
 // How and when a source came to be over.
-pub data Departure { name: Text, status: Status, at: Duration, cutoff: Frozen<Cutoff>? = none }
+pub data Departure { at: Duration, change: Change }
 
 pub spec fn Departure.is_on(self, board: Board, seats: Seats) -> Bool {
-  board.is_over(seats, @name) and board.status(seats, @name) == @status
+  board.is_over(seats, @change.name) and board.status(seats, @change.name) == @change.status
 }
 
 // The sources that are over in these seats after the step at this index, the latest first.
@@ -310,7 +310,7 @@ pub fn Replay.gone_after(self, index: Size, seats: Seats) -> List<Departure> {
   claim every departure in result { departure.is_on(@boards[index], seats) }
   claim every name: Text {
     if @boards[index].is_over(seats, name) {
-      any departure in result { departure.name == name }
+      any departure in result { departure.change.name == name }
     }
   }
 
@@ -320,7 +320,7 @@ pub fn Replay.gone_after(self, index: Size, seats: Seats) -> List<Departure> {
     invariant every departure in gone { departure.is_on(board, seats) }
     invariant every name in seen {
       if board.is_over(seats, name) {
-        any departure in gone { departure.name == name }
+        any departure in gone { departure.change.name == name }
       }
     }
 
@@ -333,7 +333,7 @@ pub fn Replay.gone_after(self, index: Size, seats: Seats) -> List<Departure> {
       invariant every departure in gone { departure.is_on(board, seats) }
       invariant every name in seen {
         if board.is_over(seats, name) {
-          any departure in gone { departure.name == name }
+          any departure in gone { departure.change.name == name }
         }
       }
 
@@ -341,17 +341,14 @@ pub fn Replay.gone_after(self, index: Size, seats: Seats) -> List<Departure> {
         seen.has(name) or board.status(seats, name) == @boards[earlier].status(seats, name)
       }
 
-      invariant every done in step.outcomes[left..] { done.seats != seats or seen.has(done.name) }
+      invariant every done in step.outcomes[left..] {
+        done.seats != seats or seen.has(done.change.name)
+      }
 
-      if outcome.seats != seats or seen.has(outcome.name) { continue }
-      seen.add(outcome.name)
-      if outcome.status.is_over() {
-        gone.push(Departure {
-          name: outcome.name,
-          status: outcome.status,
-          at: step.at,
-          cutoff: outcome.cutoff,
-        })
+      if outcome.seats != seats or seen.has(outcome.change.name) { continue }
+      seen.add(outcome.change.name)
+      if outcome.change.status.is_over() {
+        gone.push(Departure { at: step.at, change: outcome.change })
       }
     }
   }

@@ -3,6 +3,14 @@ import ./samples { belt, cutting_rules, faulty_rules, lost_radio, mended_rules, 
 
 fn replay_of(text: Str) -> Replay { Replay(faulty_rules(), scenario.parse(text)) }
 
+fn outcome(seats: Seats, name: Str, status: Status) -> Outcome {
+  Outcome { seats, change: Change { name, status } }
+}
+
+fn departure(name: Str, status: Status, at: Duration) -> Departure {
+  Departure { at, change: Change { name, status } }
+}
+
 // The sources that this one lists in the front, after the step at this index.
 fn Replay.reasons_at(self, index: Size, name: Str) -> List<Text> {
   car = @car_after(index)
@@ -50,15 +58,15 @@ test "a timer comes before an event at the same time, and timers run on after th
   replay = replay_of("0 front start a chime for 1s\n1 front start b chime for 2s")
   expect replay.steps.map(step => (step.at, step.cause is :timer))
     == [(0s, false), (0s, false), (1s, true), (1s, false), (3s, true)]
-  expect replay.steps[3].outcomes == [Outcome { seats: :front, name: "b", status: :playing(50) }]
+  expect replay.steps[3].outcomes == [outcome(:front, "b", :playing(50))]
 }
 
 test "the front and the rear play a source by themselves" {
   replay = replay_of("0 front start mum call for 5s\n1 both start left direction for 2s")
   expect replay.steps[3..].map(step => (step.at, step.outcomes[0])) == [
-    (3s, Outcome { seats: :rear, name: "left", status: :ended }),
-    (5s, Outcome { seats: :front, name: "mum", status: :ended }),
-    (7s, Outcome { seats: :front, name: "left", status: :ended }),
+    (3s, outcome(:rear, "left", :ended)),
+    (5s, outcome(:front, "mum", :ended)),
+    (7s, outcome(:front, "left", :ended)),
   ]
 }
 
@@ -102,9 +110,8 @@ test "a source that has started again is no longer listed as over" {
     4 front start radio music
     """)
 
-  chime = Departure { name: "belt", status: :ended, at: 2s }
-  expect replay.gone_after(4, :front)
-    == [Departure { name: "radio", status: :stopped, at: 3s }, chime]
+  chime = departure("belt", :ended, 2s)
+  expect replay.gone_after(4, :front) == [departure("radio", :stopped, 3s), chime]
   expect replay.gone_after(5, :front) == [chime]
   expect replay.gone_after(5, :rear).is_empty()
 }
@@ -282,7 +289,7 @@ test "a timeout runs while its source is paused, and frees what that held" {
   text = lost_radio.replace("1.5s\n", "1.5s\n0:50 front expect low-fuel lowered 25\n")
   replay = Replay(timed_rules(15s), scenario.parse(text))
   expect replay.failures == []
-  expect replay.steps[6].outcomes.has(Outcome { seats: :front, name: "turn-left", status: :paused })
+  expect replay.steps[6].outcomes.has(outcome(:front, "turn-left", :paused))
   expect replay.steps[7].at == 45s and replay.steps[7].endings() == [(:front, "turn-left", :cut)]
 }
 
@@ -314,7 +321,7 @@ test "at one moment, sources finish and expire before they time out" {
   steps = Replay(timed_rules(5s), scenario.parse(lines.join("\n"))).steps
   [step] = steps.filter(each => each.cause is :timer) else panic("it isn't one step")
   expect step.at == 5s
-  expect step.outcomes.map(outcome => "{outcome.name} {outcome.status}").join(", ") == endings
+  expect step.outcomes.map(each => "{each.change.name} {each.change.status}").join(", ") == endings
 }
 
 test "a source times out before a waiting one begins, which would have expired it" {
@@ -442,7 +449,7 @@ test "a repeat in both seats is one step, and an end in the rear leaves the fron
 
   expect replay.passes() and replay.story().size == 7
   for index in 2..=7 {
-    expect replay.gone_after(index, :rear) == [Departure { name: "belt", status: :ended, at: 11s }]
+    expect replay.gone_after(index, :rear) == [departure("belt", :ended, 11s)]
   }
 
   both = replay_of("0 both start belt chime for 1s every 5s times 2\n5 both expect belt playing")
@@ -476,7 +483,7 @@ test "only a stop that drops a repeat changes how a chime came to be over" {
 
   replay = replay_of("{samples.belt_alone}{first}\n{second}")
   last = replay.steps.size - 1
-  expect replay.gone_after(last, :front) == [Departure { name: "belt", status, at }]
+  expect replay.gone_after(last, :front) == [departure("belt", status, at)]
   expect replay.gone_after(last, :rear) == []
 }
 
@@ -492,8 +499,8 @@ test "a stop in both seats shows just where it drops a repeat, even if the last 
   expect replay.steps[6..].map(step => step.at) == [14s, 19s]
   for index in 6..=7 {
     front = replay.gone_after(index, :front)
-    expect front.has(Departure { name: "belt", status: :stopped, at: 14s })
-    expect replay.gone_after(index, :rear) == [Departure { name: "belt", status: :ended, at: 11s }]
+    expect front.has(departure("belt", :stopped, 14s))
+    expect replay.gone_after(index, :rear) == [departure("belt", :ended, 11s)]
   }
 }
 
@@ -502,7 +509,7 @@ test "a chime that's cut and then stopped no longer says what cut it" {
   edited.for_seats(:front).row(:chime).timeout = 500ms
   replay = Replay(edited, scenario.parse(belt + "0:11 front expect belt cut\n0:12 front stop belt"))
   expect replay.passes()
-  expect replay.gone_after(4, :front) == [Departure { name: "belt", status: :stopped, at: 12s }]
+  expect replay.gone_after(4, :front) == [departure("belt", :stopped, 12s)]
 }
 
 test "a new start replaces the repeats" {

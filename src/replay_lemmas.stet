@@ -31,10 +31,10 @@ proof fn stop_removes(
   claim not after.zone(seats).sounds.has(name)
   claim every outcome: Outcome {
     if outcome.seats == seats
-        and outcome.name == name
+        and outcome.change.name == name
         and is_true_ending(before, at, cause, after, outcome) {
       (before.zone(seats).sounds.has(name) or cause.drops_repeat(seats))
-        and outcome.status is :stopped
+        and outcome.change.status is :stopped
     }
   }
 }
@@ -101,7 +101,7 @@ proof fn still_over(played: Replay, index: Int, seats: Seats, name: Text) {
   step = played.steps[index]
   if step.cause.event_in(seats) != :stop(name) {
     prove every each in step.outcomes {
-      if each.seats == seats and each.name == name {
+      if each.seats == seats and each.change.name == name {
         not is_true_ending(played.cars[index - 1], step.at, step.cause, played.cars[index], each)
       }
     }

@@ -4,7 +4,7 @@ import extra/tui { Run, Style }
 import ./explain
 import ./look
 import ./replay { Departure }
-import ./status { Status }
+import ./status { Change, Status }
 import ./timing { format_time }
 import ./zone { Zone }
 
@@ -45,9 +45,9 @@ fn source_card(speakers: Zone, position: Size, status: Status) {
 }
 
 fn departure_card(departure: Departure) {
-  ending = "{departure.status.words()} at {format_time(departure.at)}"
-  headline(departure.name, "", departure.status, ending)
-  if departure.cutoff is some(why) {
+  Change { name, status, cutoff } = departure.change
+  headline(name, "", status, "{status.words()} at {format_time(departure.at)}")
+  if cutoff is some(why) {
     ui.column(padding: (2, 0), () => ui.text(explain.cutoff(why.value)))
   }
 }
