@@ -37,15 +37,3 @@ pub fn Replay.failures_at(self, index: Size) -> [Failure] {
 pub fn Replay.next_failure(self, index: Size) -> read Failure? {
   @failures.get(@failures.partition_point(failure => failure.step <= index)) else @failures.first()
 }
-
-// Ends a replay, whose last step has left the car like this.
-fn Replay.add_stuck(edit self, car: Car) {
-  proved require identical(@cars.last(), some(car)) and are_all_unmet(@failures)
-
-  claim identical(@steps, old @steps) and identical(@cars, old @cars)
-  claim @lists_stuck()
-
-  last = @steps.size - 1
-  sources = Seats.all.flat_map(seats => stuck.find(seats, car.zone(seats)))
-  @failures += sources.map(source => Failure { step: last, fault: :stuck(source) })
-}
