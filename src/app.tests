@@ -19,7 +19,7 @@ type Deed =
   | save
   | pin
   | reload
-  | mend_elsewhere  // another engineer saves the mended rules
+  | edit_elsewhere  // another engineer saves an expiry in the rules
 
 type Deeds = List<Deed> where it.size <= 24
 
@@ -44,7 +44,7 @@ fn App.perform(edit self, deed: Deed) {
     :save => _ = @save_rules()
     :pin => _ = @pin_step()
     :reload => _ = @reload()
-    :mend_elsewhere => Fs.files["car.rules"] = copy samples.mended_car.bytes
+    :edit_elsewhere => Fs.files["car.rules"] = copy samples.expiring_car.bytes
   }
 }
 

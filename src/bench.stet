@@ -50,7 +50,7 @@ fn Bench.new(take rules_document: Document, scenario_documents: [Document]) -> B
 pub fn Bench.reloaded(self) -> Bench {
   var fresh = Bench(@rules_document.reloaded(), @trials.map(trial => trial.file.reloaded()))
   var edited = copy fresh.priorities
-  edited.repeat_edits(@saved_priorities, @priorities)
+  edited.merge_edits(@saved_priorities, @priorities)
   fresh.try_rules(edited)
   fresh
 }

@@ -1,5 +1,5 @@
 // Puts steps, checks and each source's reasons into words.
-import ./event { Event }
+import ./event { Command }
 import ./priority { Sound }
 import ./replay { Check, Failure, Step }
 import ./rules { Kind, Seats, Treatment }
@@ -88,13 +88,13 @@ pub fn cause(step: Step) -> Text {
   }
 }
 
-fn event_words(event: Event) -> Text {
+fn event_words(event: Command) -> Text {
   match event {
     :start(name, _) => "{name} starts"
     :end(name) => "{name} ends"
     :stop(name) => "user stops {name}"
     :volume(kind, level) => "{kind} volume {level}"
-    :wait_until(_) => "time passes"
+    :wait_until(_) => panic("a Command is never a wait")
   }
 }
 

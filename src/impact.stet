@@ -30,7 +30,7 @@ fn subject(failure: Failure) -> Subject {
 
 fn first_difference(before: [Step], after: [Step]) -> Duration? {
   var index = 0
-  while index < min(before.size, after.size) and sound_alike(before[index], after[index]) {
+  while index < min(before.size, after.size) and have_same_outcomes(before[index], after[index]) {
     index += 1
   }
 
@@ -38,6 +38,6 @@ fn first_difference(before: [Step], after: [Step]) -> Duration? {
 }
 
 // This leaves out the checks, which move from one step to another when a timer does.
-fn sound_alike(one: Step, other: Step) -> Bool {
+fn have_same_outcomes(one: Step, other: Step) -> Bool {
   one.at == other.at and Set.of(one.outcomes) == Set.of(other.outcomes)
 }

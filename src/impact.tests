@@ -1,5 +1,5 @@
 import ./rules { Rules }
-import ./samples { busy_junction, faulty_rules, lost_radio, mended_rules, short_call }
+import ./samples { busy_junction, faulty_rules, lost_radio, expiring_rules, short_call }
 import ./scenario
 
 fn impact_on(text: Str, edited: Rules) -> Impact {
@@ -8,8 +8,8 @@ fn impact_on(text: Str, edited: Rules) -> Impact {
 }
 
 test "an expiry mends the lost radio, but a short one breaks the busy junction" {
-  expect impact_on(lost_radio, mended_rules()) == :mends
-  expect impact_on(busy_junction, mended_rules()) == :same
+  expect impact_on(lost_radio, expiring_rules()) == :mends
+  expect impact_on(busy_junction, expiring_rules()) == :same
 
   var hasty = faulty_rules()
   hasty.for_seats(:front).row(:direction).expires = 5s
@@ -28,12 +28,12 @@ test "a change that no expectation notices is still reported, with its time" {
   var edited = faulty_rules()
   edited.for_seats(:rear).treatment(:call, :music) = :lower(35)
   expect impact_on(lost_radio, edited) == :differs(31s)
-  expect impact_on("0 front start mum call\n1 front start left direction", mended_rules())
+  expect impact_on("0 front start mum call\n1 front start left direction", expiring_rules())
     == :differs(11s)
 }
 
 test "an earlier expiry differs from when it happens, and not from the request" {
-  expect impact_on(samples.missed_turn, mended_rules()) == :differs(30s)
+  expect impact_on(samples.missed_turn, expiring_rules()) == :differs(30s)
 }
 
 test "an edit that only changes the order of a step's expiries changes nothing" {
@@ -67,7 +67,7 @@ test "an edit that only changes the order of a step's expiries changes nothing" 
 test "a cut or a timeout mends both lost radios, but an expiry leaves the short call stuck" {
   edited = each(samples.cutting_rules(), samples.timed_rules(15s))
   expect impact_on(each(lost_radio, short_call), edited) == :mends
-  expect impact_on(short_call, mended_rules()) == :same
+  expect impact_on(short_call, expiring_rules()) == :same
 }
 
 test "an edit doesn't mend a scenario while anything fails or is stuck" {

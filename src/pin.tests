@@ -1,6 +1,6 @@
 import ./samples
 
-fn replay_of(text: Str) -> Replay { Replay(samples.mended_rules(), scenario.parse(text)) }
+fn replay_of(text: Str) -> Replay { Replay(samples.expiring_rules(), scenario.parse(text)) }
 
 fn pinned(text: Str, index: Size) -> Text { add_expectations(text, replay_of(text), index) }
 
@@ -34,7 +34,7 @@ test "a status is pinned even if a later time already expects it" {
 
 test "pinning the end of a call catches an edit that plays an expired direction then" {
   text = "0 rear start mum call\n1 rear start left direction for 3s\n30 rear end mum\n"
-  var edited = samples.mended_rules()
+  var edited = samples.expiring_rules()
   edited.for_seats(:rear).row(:direction).expires = none
   failures = samples.unmet(Replay(edited, scenario.parse(pinned(text, 4))))
   expect failures.map(check => (check.expectation.name, check.found)) == [("left", :playing(50))]

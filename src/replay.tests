@@ -1,5 +1,7 @@
 import ./explain
-import ./samples { belt, cutting_rules, faulty_rules, lost_radio, mended_rules, timed_rules, unmet }
+import ./samples {
+  belt, cutting_rules, faulty_rules, lost_radio, expiring_rules, timed_rules, unmet,
+}
 
 fn replay_of(text: Str) -> Replay { Replay(faulty_rules(), scenario.parse(text)) }
 
@@ -28,13 +30,13 @@ test "the test car's radio is held by a direction that never ends" {
     == [status.Reason { name: "turn-left", kind: :direction, treatment: :pause }]
 }
 
-test "every example passes once directions expire" {
+test "every example but the short call passes once directions expire" {
   text = each(
     lost_radio, samples.busy_junction, samples.missed_turn, samples.stopped_in_call,
     samples.volume_while_lowered,
   )
 
-  replay = Replay(mended_rules(), scenario.parse(text))
+  replay = Replay(expiring_rules(), scenario.parse(text))
   expect replay.check_count > 0 and replay.failures.is_empty()
 }
 
@@ -47,7 +49,7 @@ test "letting directions expire doesn't bring the radio back after a short call"
     9:00 front expect radio paused
     """)
 
-  expect unmet(Replay(mended_rules(), entries)) == []
+  expect unmet(Replay(expiring_rules(), entries)) == []
 }
 
 test "an empty list has only its beginning" {

@@ -47,9 +47,9 @@ spec fn is_merge<T: Exact>(was: T, mine: T, theirs: T, merged: T) -> Bool {
   merged == if theirs != was { theirs } else { mine }
 }
 
-// Makes the same edits to these rules that turned `before` into `after`, in the cells that are
-// still as they were in `before`.
-pub fn Rules.repeat_edits(edit self, before: Rules, after: Rules) {
+// Merges the edits that turned `before` into `after` into these rules, in the cells that are still
+// as they were in `before`.
+pub fn Rules.merge_edits(edit self, before: Rules, after: Rules) {
   claim every seats: Seats {
     every kind: Kind {
       (was, mine) = (before.for_seats(seats).row(kind), after.for_seats(seats).row(kind))
@@ -65,12 +65,12 @@ pub fn Rules.repeat_edits(edit self, before: Rules, after: Rules) {
   for seats in Seats.all {
     for kind in Kind.all {
       edit row = @for_seats(seats).row(kind)
-      row.repeat_edits(before.for_seats(seats).row(kind), after.for_seats(seats).row(kind))
+      row.merge_edits(before.for_seats(seats).row(kind), after.for_seats(seats).row(kind))
     }
   }
 }
 
-fn Row.repeat_edits(edit self, before: Row, after: Row) {
+fn Row.merge_edits(edit self, before: Row, after: Row) {
   if @expires == before.expires { @expires = after.expires }
   if @timeout == before.timeout { @timeout = after.timeout }
   for column, treatment in after.treats {

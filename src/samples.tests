@@ -22,7 +22,8 @@ pub const two_chimes: Str = """
 
   """
 
-pub const mended_car: Str = test_car.replace("queue  pause  never", "queue  pause  10s")
+// The test car's file, once an expiry for the front's directions has been saved in it.
+pub const expiring_car: Str = test_car.replace("queue  pause  never", "queue  pause  10s")
 
 // The test car's file, once a timeout for the front's directions has been saved in it.
 pub const timed_car: Str = """
@@ -44,10 +45,12 @@ pub const timed_car: Str = """
 
 pub fn faulty_rules() -> Rules { rules_file.parse(test_car) }
 
-pub fn mended_rules() -> Rules {
-  var mended = faulty_rules()
-  mended.for_seats(:front).row(:direction).expires = 10s
-  mended
+// The test car's rules, except that the front's directions expire. That mends lost-radio.events,
+// but not short-call.events.
+pub fn expiring_rules() -> Rules {
+  var expiring = faulty_rules()
+  expiring.for_seats(:front).row(:direction).expires = 10s
+  expiring
 }
 
 // The test car's rules, except that a call cuts a direction in the front.

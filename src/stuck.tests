@@ -10,7 +10,7 @@ fn stuck_in(text: Str, priorities: Rules = faulty_rules()) -> List<Text> {
 }
 
 test "the short call leaves a direction stuck, even if directions expire" {
-  expect stuck_in(short_call, each(faulty_rules(), samples.mended_rules()))
+  expect stuck_in(short_call, each(faulty_rules(), samples.expiring_rules()))
     == ["turn-left is stuck in the front since 0:30, and holds radio"]
 }
 

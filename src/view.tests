@@ -196,11 +196,11 @@ test "Enter replays a scenario, from its first failure if it has one" {
 }
 
 // Opens the table, and makes the front's directions expire after 10s.
-const mend = "3{down}{right.repeat(4)} "
+const expire = "3{down}{right.repeat(4)} "
 
 test "letting directions expire brings the radio back, and u undoes that" {
   var desk = Desk()
-  screen = desk.press("f{mend}")
+  screen = desk.press("f{expire}")
   for text in [
     "10s*",
     "rules not saved",
@@ -222,7 +222,7 @@ test "letting directions expire brings the radio back, and u undoes that" {
 
 test "each scenario says what the edits do to it" {
   var desk = Desk()
-  screen = desk.press(mend)
+  screen = desk.press(expire)
   expect screen.contains("mend it") and screen.contains("change nothing")
   expect not desk.press("----").contains("break it")
   expect desk.press("-").contains("break it")
@@ -230,16 +230,16 @@ test "each scenario says what the edits do to it" {
 
 test "s saves the rules, which are then what edits are compared with" {
   var desk = Desk()
-  screen = desk.press("{mend}s")
+  screen = desk.press("{expire}s")
   expect screen.contains("The rules are saved.") and not screen.contains("*")
-  expect Fs.files["car.rules"] == samples.mended_car
+  expect Fs.files["car.rules"] == samples.expiring_car
   expect desk.press(" ").contains("break it")
 }
 
 test "a save doesn't overwrite someone else's change, and doesn't lose the edits" {
   var desk = Desk()
   Fs.files["car.rules"].extend("# A note.\n")
-  screen = desk.press(mend + each("s", "qy"))
+  screen = desk.press(expire + each("s", "qy"))
   expect screen.contains("Not saved: car.rules has changed") and screen.contains("10s*")
   expect Fs.files["car.rules"] == samples.test_car + "# A note.\n"
   expect not desk.session.has_quit()
@@ -248,10 +248,10 @@ test "a save doesn't overwrite someone else's change, and doesn't lose the edits
 
 test "q asks before it discards edits" {
   var desk = Desk()
-  expect desk.press("{mend}q").contains("Save the rules first?")
+  expect desk.press("{expire}q").contains("Save the rules first?")
   expect not desk.press("\x1b").contains("Save the rules first?") and not desk.session.has_quit()
 
-  (key, saved) = each(("y", samples.mended_car), ("n", samples.test_car))
+  (key, saved) = each(("y", samples.expiring_car), ("n", samples.test_car))
   _ = desk.press("q{key}")
   expect desk.session.has_quit() and Fs.files["car.rules"] == saved
 }
@@ -284,12 +284,12 @@ test "p refuses a step whose time is too late to write down" {
 
 test "r takes in someone else's change to the rules, and keeps the edits" {
   var desk = Desk()
-  _ = desk.press("{mend}{left} ")
+  _ = desk.press("{expire}{left} ")
   Fs.files["car.rules"] = samples.test_car.replace("60%", "75%").replace("3s", "4s").into_bytes()
   expect desk.press("r").contains("The files are reloaded.")
   expect desk.press("s").contains("The rules are saved.")
   expect Fs.files["car.rules"]
-    == samples.mended_car
+    == samples.expiring_car
       .replace("60%", "75%")
       .replace("3s", "4s")
       .replace("pause  10s", "queue  10s")
@@ -297,7 +297,7 @@ test "r takes in someone else's change to the rules, and keeps the edits" {
 
 test "r and s don't overwrite someone else's change to a cell that's been edited" {
   var desk = Desk()
-  _ = desk.press(mend)
+  _ = desk.press(expire)
   theirs = samples.test_car.replace("queue  pause  never", "queue  pause  20s")
   Fs.files["car.rules"] = copy theirs.bytes
   screen = desk.press("r")
@@ -645,7 +645,7 @@ test "README's walk mends both lost radios, by a timeout or by a cut" {
     ("", "2 of 6 failing"),
     ("2{down}\r", "lasts until it's ended"),
     ("2{down}{down}", "turn-left is stuck in the front since 0:30, and holds radio"),
-    (mend, "1 of 6 failing"),
+    (expire, "1 of 6 failing"),
     ("-----", "break it"),
     ("u{right} ", "0 of 6 failing"),
     ("1{end}", "timed out after 10s"),
@@ -700,7 +700,7 @@ test "p pins a step that a later repeat follows, and a repeat that a line follow
 test "an edit to the rules stays on the same one of the steps at one time" {
   var desk = desk_with([("two.events", samples.two_chimes)], 80)
   index = each(3, 4, 5)
-  expect desk.press("{right.repeat(index)}{mend}1").contains("step {index} of 7")
+  expect desk.press("{right.repeat(index)}{expire}1").contains("step {index} of 7")
 }
 
 test "r stays on a repeat for as long as that chime repeats then, in any of those seats" {

@@ -180,7 +180,7 @@ fn main() {
   io.save("small-pile.events", pile_up(2000))
   converse(start("{program} car.rules lost.events long.events pile.events"), conversation)
   if io.read_text("car.rules") != test_car.replace("queue  pause  never", "queue  pause  10s") {
-    panic("it didn't save the mended rules")
+    panic("it didn't save the expiry")
   }
 
   io.save("car.rules", test_car)

@@ -168,15 +168,12 @@ proof fn keeps_beginning(played: Replay, from: Int, to: Int, seats: Seats, name:
   }
 }
 
-// They differ only in how far their sources have played.
-spec fn sound_alike(one: Zone, other: Zone) -> Bool {
+// The zones differ only in their time, and in how far their sources have played.
+spec fn has_only_played_on(before: Zone, after: Zone) -> Bool {
   opaque
-  one.table == other.table
-    and every kind: Kind { one.setting(kind) == other.setting(kind) }
-    and every name, _ in one.sounds { other.sounds.has(name) }
-    and every name, sound in other.sounds {
-      one.sounds.get(name) is some(was) and sound == Sound { ..was, remaining: sound.remaining }
-    }
+  before.table == after.table
+    and every kind: Kind { before.setting(kind) == after.setting(kind) }
+    and zone.are_alike(before.sounds, after.sounds)
 }
 
 proof fn has_one_status(speakers: Zone, sound: Sound, one: Status, other: Status) {
@@ -227,11 +224,11 @@ proof fn still_matches(
 proof fn quiet_wait(before: Zone, at: Duration, after: Zone) {
   require follows(before, at, none, after), not before.has_timer_by(at)
 
-  claim sound_alike(before, after)
+  claim has_only_played_on(before, after)
 }
 
 proof fn same_status(before: Zone, after: Zone, name: Text, status: Status) {
-  require sound_alike(before, after)
+  require has_only_played_on(before, after)
   require after.sounds.get(name) is some(sound) and after.is_right_status(sound, status)
 
   claim before.sounds.get(name) is some(was) and before.is_right_status(was, status)

@@ -1,4 +1,4 @@
-// The terms that only the claims of timers, queue and lemmas use. Nothing here is run.
+// The terms that only lemmas and the claims of timers and queue use. Nothing here is run.
 part of zone
 
 // `over` has kept what it had `earlier`, and has gained changes for just the sources that have
@@ -137,7 +137,7 @@ spec fn is_let_through(table: Table, before: Sounds, after: Sounds, sound: Sound
 }
 
 // These are the same sources, which differ only in how far they've played.
-spec fn are_alike(before: Sounds, after: Sounds) -> Bool {
+pub spec fn are_alike(before: Sounds, after: Sounds) -> Bool {
   every name, _ in before { after.has(name) } and every name, sound in after {
     before.get(name) is some(was) and sound == Sound { ..was, remaining: sound.remaining }
   }
