@@ -1,9 +1,4 @@
-import ./samples
-import ./scenario
-
-fn replay_of(text: Str) -> replay.Replay {
-  replay.Replay(samples.faulty_rules(), scenario.parse(text))
-}
+import ./samples { replay_of }
 
 // The reasons and the outlook of a source, after the step at this index.
 fn card(text: Str, index: Size, seats: Seats, name: Str) -> (List<Text>, Text) {

@@ -1,10 +1,8 @@
 import ./rules { Rules }
-import ./samples { busy_junction, faulty_rules, lost_radio, expiring_rules, short_call }
-import ./scenario
+import ./samples { busy_junction, expiring_rules, faulty_rules, lost_radio, replay_of, short_call }
 
 fn impact_on(text: Str, edited: Rules) -> Impact {
-  entries = scenario.parse(text)
-  between(Replay(faulty_rules(), entries), Replay(edited, entries))
+  between(replay_of(text), replay_of(text, edited))
 }
 
 test "an expiry mends the lost radio, but a short one breaks the busy junction" {
@@ -38,7 +36,7 @@ test "an earlier expiry differs from when it happens, and not from the request" 
 
 test "an edit that only changes the order of a step's expiries changes nothing" {
   // When mum hangs up, the radio interrupts the direction, and then the office the chime.
-  entries = scenario.parse("""
+  text = """
     0 front start mum call
     0 front start belt chime within 1s
     0 front start left direction within 1s
@@ -49,7 +47,7 @@ test "an edit that only changes the order of a step's expiries changes nothing" 
     5 front expect left expired
     5 front expect radio playing 50
     5 front expect office playing 50
-    """)
+    """
 
   var saved = Rules {}
   edit front = saved.for_seats(:front)
@@ -59,7 +57,7 @@ test "an edit that only changes the order of a step's expiries changes nothing" 
 
   var edited = copy saved
   edited.for_seats(:front).treatment(:music, :chime) = :pause
-  (before, after) = (Replay(saved, entries), Replay(edited, entries))
+  (before, after) = (replay_of(text, saved), replay_of(text, edited))
   expect before.failures.is_empty() and after.failures.is_empty()
   expect between(before, after) == :same
 }

@@ -4,7 +4,7 @@ import ./event { Request, Volume }
 import ./pin
 import ./replay { Place, Replay }
 import ./rules { Kind, Row, Rules, Seats, Table, Treatment }
-import ./samples { unmet }
+import ./samples { replay_of, unmet }
 import ./scenario
 import ./status { Change, Cutoff, Status }
 import ./zone { Zone }
@@ -379,13 +379,13 @@ test "a scenario that the model wrote passes, and still does once a step is pinn
 ) {
   priorities = rules_of(tables)
   text = scenario_of(tables, moves.flat_map(group => copy group[..]))
-  played = Replay(priorities, scenario.parse(text))
+  played = replay_of(text, priorities)
   expect unmet(played) == [] and played.check_count == text.count(" expect ")
   for index, step in played.steps { expect played.index_at(step.place()) == index }
 
   chosen = step_to_pin(played, choice)
   pinned = pin.add_expectations(text, played, chosen)
-  again = Replay(priorities, scenario.parse(pinned))
+  again = replay_of(pinned, priorities)
   expect unmet(again) == [] and again.steps.size == played.steps.size
   expect pin.add_expectations(pinned, again, chosen) == pinned
 }
@@ -413,7 +413,7 @@ test "a replay ends with the same sources stuck as the model, once that has run 
   // That's long enough for the last repeat, for all five sources to wait for the deadlines, and
   // then for them to go one by one.
   for _ in 0..60 { model.tick() }
-  stuck = Replay(rules_of([rows, rows]), scenario.parse(text)).failures
+  stuck = replay_of(text, rules_of([rows, rows])).failures
     .filter_map(failure => if failure.fault is :stuck(source) { source } else { none })
   expect stuck.map(each => (each.name, each.since, each.held())) == model.stuck()
   expect stuck.all(each => each.seats is :rear)
@@ -429,7 +429,7 @@ test "chimes repeat just when the model's do, and are heard as they are there" (
   }
 
   moves += List.filled(18, (Reach.both, Move.wait(1)))
-  played = Replay(rules_of(tables), scenario.parse(scenario_of(tables, moves)))
+  played = replay_of(scenario_of(tables, moves), rules_of(tables))
   expect unmet(played) == []
   for index, step in played.steps { expect played.index_at(step.place()) == index }
   for seats in Seats.all {
@@ -456,7 +456,7 @@ test "a chime that's stopped or ended at any point has the model's status in eac
     moves += [(:both, other), (:both, :wait(seconds)), (reach, drop)]
   }
 
-  expect unmet(Replay(rules_of(tables), scenario.parse(scenario_of(tables, moves)))) == []
+  expect unmet(replay_of(scenario_of(tables, moves), rules_of(tables))) == []
 }
 
 // The status of every source so far, at this place in the scenario.
@@ -478,7 +478,7 @@ test "a pinned step fails for each source that other rules give another status t
     if kept[index % 5] or not line.contains(" expect ") { text.add("{line}\n") }
   }
 
-  played = Replay(rules_of(tables), scenario.parse(text))
+  played = replay_of(text, rules_of(tables))
   chosen = step_to_pin(played, choice)
   step = played.steps[chosen]
   pinned = scenario.parse(pin.add_expectations(text, played, chosen))
@@ -486,7 +486,7 @@ test "a pinned step fails for each source that other rules give another status t
     .filter(check => pinned[check.line - 1].at == step.at)
     .map(check => (check.seats, check.expectation.name))
 
-  others = statuses_at(Replay(rules_of(other_tables), scenario.parse(text)), step.place())
+  others = statuses_at(replay_of(text, rules_of(other_tables)), step.place())
   for source, status in statuses_at(played, step.place()) {
     expect others[source] == status or failed_then.has(source)
   }

@@ -1,8 +1,9 @@
-import ./samples
+import ./samples { expiring_rules, replay_of, unmet }
 
-fn replay_of(text: Str) -> Replay { Replay(samples.expiring_rules(), scenario.parse(text)) }
-
-fn pinned(text: Str, index: Size) -> Text { add_expectations(text, replay_of(text), index) }
+// Pins under rules by which directions expire, since lost-radio.events fails without them.
+fn pinned(text: Str, index: Size) -> Text {
+  add_expectations(text, replay_of(text, expiring_rules()), index)
+}
 
 test "the lines go after their own step, even if another event has the same time" {
   end = each("\n", "\r\n")
@@ -17,10 +18,10 @@ test "a timer's step pins the source that it ended" {
 
 test "whatever is pinned holds at that step, and pinning it again adds nothing" {
   text = each(samples.lost_radio, samples.busy_junction, samples.missed_turn)
-  before = replay_of(text)
+  before = replay_of(text, expiring_rules())
   for index in 1..before.steps.size {
     once = pinned(text, index)
-    after = replay_of(once)
+    after = replay_of(once, expiring_rules())
     expect after.failures.is_empty() and after.steps.size == before.steps.size
     expect after.steps[index].checks.size > before.steps[index].checks.size
     expect pinned(once, index) == once
@@ -34,8 +35,8 @@ test "a status is pinned even if a later time already expects it" {
 
 test "pinning the end of a call catches an edit that plays an expired direction then" {
   text = "0 rear start mum call\n1 rear start left direction for 3s\n30 rear end mum\n"
-  var edited = samples.expiring_rules()
+  var edited = expiring_rules()
   edited.for_seats(:rear).row(:direction).expires = none
-  failures = samples.unmet(Replay(edited, scenario.parse(pinned(text, 4))))
+  failures = unmet(replay_of(pinned(text, 4), edited))
   expect failures.map(check => (check.expectation.name, check.found)) == [("left", :playing(50))]
 }

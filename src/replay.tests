@@ -1,9 +1,7 @@
 import ./explain
 import ./samples {
-  belt, cutting_rules, faulty_rules, lost_radio, expiring_rules, timed_rules, unmet,
+  belt, cutting_rules, expiring_rules, faulty_rules, lost_radio, replay_of, timed_rules, unmet,
 }
-
-fn replay_of(text: Str) -> Replay { Replay(faulty_rules(), scenario.parse(text)) }
 
 fn outcome(seats: Seats, name: Str, status: Status) -> Outcome {
   Outcome { seats, change: Change { name, status } }
@@ -36,20 +34,20 @@ test "every example but the short call passes once directions expire" {
     samples.volume_while_lowered,
   )
 
-  replay = Replay(expiring_rules(), scenario.parse(text))
+  replay = replay_of(text, expiring_rules())
   expect replay.check_count > 0 and replay.failures.is_empty()
 }
 
 test "letting directions expire doesn't bring the radio back after a short call" {
-  entries = scenario.parse("""
+  text = """
     0:00 front start radio music
     0:30 front start turn-left direction
     0:31 front start mum call for 5s
     9:00 front expect turn-left playing 50
     9:00 front expect radio paused
-    """)
+    """
 
-  expect unmet(Replay(expiring_rules(), entries)) == []
+  expect unmet(replay_of(text, expiring_rules())) == []
 }
 
 test "an empty list has only its beginning" {
@@ -171,7 +169,7 @@ test "of two that pause each other, neither gives way" {
 test "a direction doesn't give way to a call that it queues" {
   var edited = faulty_rules()
   edited.for_seats(:front).treatment(:direction, :call) = :queue
-  entries = scenario.parse("""
+  text = """
     0:05 front start mum call
     0:06 front start turn-left direction for 3s
     0:07 front start office call
@@ -179,9 +177,9 @@ test "a direction doesn't give way to a call that it queues" {
     0:10 front expect turn-left playing 50
     0:10 front expect office waiting
     0:13 front expect office playing 50
-    """)
+    """
 
-  replay = Replay(edited, entries)
+  replay = replay_of(text, edited)
   expect replay.failures == []
   expect replay.reasons_at(4, "office") == ["turn-left"]
 }
@@ -194,7 +192,7 @@ test "if a ring of kinds all give way, the earliest begins, and the rest is deci
   front.treatment(:chime, :direction) = :pause
   front.treatment(:music, :chime) = :pause
   front.row(:chime).expires = none
-  entries = scenario.parse("""
+  text = """
     0:00 front start mum call
     0:01 front start radio music
     0:02 front start turn-left direction
@@ -203,9 +201,9 @@ test "if a ring of kinds all give way, the earliest begins, and the rest is deci
     0:10 front expect turn-left playing 50
     0:10 front expect radio paused
     0:10 front expect low-fuel waiting
-    """)
+    """
 
-  replay = Replay(edited, entries)
+  replay = replay_of(text, edited)
   expect unmet(replay) == []
   expect replay.reasons_at(5, "radio") == ["turn-left"]
   expect replay.reasons_at(5, "low-fuel") == ["radio"]
@@ -225,7 +223,7 @@ test "nothing gives way to a source that a later line starts at the same time" {
 }
 
 test "a call cuts the direction that has begun, and the one behind it just waits" {
-  entries = scenario.parse("""
+  text = """
     0:00 front start radio music
     0:10 front start roundabout direction for 6s
     0:11 front start second-exit direction for 3s
@@ -238,42 +236,42 @@ test "a call cuts the direction that has begun, and the one behind it just waits
     0:20 front expect roundabout cut
     0:20 front expect second-exit playing 50
     0:23 front expect radio playing 50
-    """)
+    """
 
-  replay = Replay(cutting_rules(), entries)
+  replay = replay_of(text, cutting_rules())
   expect replay.failures == []
   expect replay.reasons_at(5, "second-exit") == ["mum"]
   expect replay.reasons_at(5, "radio") == ["low-fuel", "mum"]
 }
 
 test "a direction gives way to a call that would cut it" {
-  entries = scenario.parse("""
+  text = """
     0:05 front start mum call
     0:06 front start turn-left direction for 3s
     0:07 front start office call
     0:10 front end mum
     0:10 front expect office playing 50
     0:10 front expect turn-left waiting
-    """)
+    """
 
-  expect Replay(cutting_rules(), entries).failures == []
+  expect replay_of(text, cutting_rules()).failures == []
 }
 
 test "a direction that a call would cut at or after its deadline has expired" {
   (at, status) = each(("0:04.999", "cut"), ("0:05", "expired"), ("0:06", "expired"))
-  entries = scenario.parse("""
+  text = """
     0:00 front start a direction within 5s
     {at} front start mum call
     {at} front expect a {status}
-    """)
+    """
 
-  expect Replay(cutting_rules(), entries).failures == []
+  expect replay_of(text, cutting_rules()).failures == []
 }
 
 test "of two that cut each other the newcomer plays, and only a new start brings the other back" {
   var edited = faulty_rules()
   edited.for_seats(:front).treatment(:music, :music) = :cut
-  entries = scenario.parse("""
+  text = """
     0:00 front start radio music
     0:10 front start podcast music
     0:10 front expect podcast playing 50
@@ -282,34 +280,34 @@ test "of two that cut each other the newcomer plays, and only a new start brings
     0:20 front expect radio cut
     0:30 front start radio music
     0:30 front expect radio playing 50
-    """)
+    """
 
-  expect Replay(edited, entries).failures == []
+  expect replay_of(text, edited).failures == []
 }
 
 test "a timeout runs while its source is paused, and frees what that held" {
   text = lost_radio.replace("1.5s\n", "1.5s\n0:50 front expect low-fuel lowered 25\n")
-  replay = Replay(timed_rules(15s), scenario.parse(text))
+  replay = replay_of(text, timed_rules(15s))
   expect replay.failures == []
   expect replay.steps[6].outcomes.has(outcome(:front, "turn-left", :paused))
   expect replay.steps[7].at == 45s and replay.steps[7].endings() == [(:front, "turn-left", :cut)]
 }
 
 test "a timeout doesn't run while its source waits" {
-  entries = scenario.parse("""
+  text = """
     0:00 front start mum call
     0:01 front start turn-left direction
     1:00 front end mum
     1:14.999 front expect turn-left playing 50
     1:15 front expect turn-left cut
-    """)
+    """
 
-  expect Replay(timed_rules(15s), entries).failures == []
+  expect replay_of(text, timed_rules(15s)).failures == []
 }
 
 test "starting a source again starts its timeout afresh" {
-  entries = scenario.parse("0 front start a direction\n4 front start a direction")
-  expect Replay(timed_rules(5s), entries).steps.map(step => step.at) == [0s, 0s, 4s, 9s]
+  text = "0 front start a direction\n4 front start a direction"
+  expect replay_of(text, timed_rules(5s)).steps.map(step => step.at) == [0s, 0s, 4s, 9s]
 }
 
 test "at one moment, sources finish and expire before they time out" {
@@ -320,7 +318,7 @@ test "at one moment, sources finish and expire before they time out" {
     (["0 front start a direction", "2 front start b chime for 1s"], "b expired, a cut"),
   )
 
-  steps = Replay(timed_rules(5s), scenario.parse(lines.join("\n"))).steps
+  steps = replay_of(lines.join("\n"), timed_rules(5s)).steps
   [step] = steps.filter(each => each.cause is :timer) else panic("it isn't one step")
   expect step.at == 5s
   expect step.outcomes.map(each => "{each.change.name} {each.change.status}").join(", ") == endings
@@ -329,27 +327,27 @@ test "at one moment, sources finish and expire before they time out" {
 test "a source times out before a waiting one begins, which would have expired it" {
   var edited = timed_rules(5s)
   edited.for_seats(:front).treatment(:chime, :call) = :queue
-  entries = scenario.parse("""
+  text = """
     0:00 front start belt chime for 5s
     0:00 front start a direction within 1s
     0:01 front start mum call
     0:05 front expect a cut
     0:05 front expect mum playing 50
-    """)
+    """
 
-  expect Replay(edited, entries).failures == []
+  expect replay_of(text, edited).failures == []
 }
 
 test "a source times out before a line with the same time" {
-  entries = scenario.parse("0 front start a direction\n5 front end a\n5 front expect a cut")
-  replay = Replay(timed_rules(5s), entries)
+  text = "0 front start a direction\n5 front end a\n5 front expect a cut"
+  replay = replay_of(text, timed_rules(5s))
   expect replay.failures == [] and replay.steps[3].outcomes == []
 }
 
 test "a queue of the longest timeouts stops where the clock ends" {
   text = List.filled_by(370, n => "0 front start d{n} direction\n").join("")
   last = each("", "0 front start last direction for 1s")
-  steps = Replay(timed_rules(timing.max_time), scenario.parse(text + last)).steps
+  steps = replay_of(text + last, timed_rules(timing.max_time)).steps
   expect steps.filter(step => step.cause is :timer).map(step => step.at)
     == List.filled_by(365, n => timing.max_time * (n + 1))
 }
@@ -359,7 +357,7 @@ test "if two kinds that cut each other are freed at once, the earlier is cut in 
   edit front = edited.for_seats(:front)
   front.treatment(:direction, :music) = :cut
   front.treatment(:music, :direction) = :cut
-  entries = scenario.parse("""
+  text = """
     0:00 front start mum call
     0:01 front start turn-left direction for 3s
     0:02 front start radio music
@@ -368,9 +366,9 @@ test "if two kinds that cut each other are freed at once, the earlier is cut in 
     0:10 front expect radio playing 50
     0:20 front end radio
     0:20 front expect turn-left cut
-    """)
+    """
 
-  expect Replay(edited, entries).failures == []
+  expect replay_of(text, edited).failures == []
 }
 
 // Each step after the beginning, with what it changed in the front.
@@ -417,8 +415,8 @@ test "a repeat that's held up doesn't move the next" {
 test "a chime that's cut still repeats" {
   var edited = faulty_rules()
   edited.for_seats(:front).treatment(:call, :chime) = :cut
-  entries = scenario.parse(belt + "0:10.5 front start mum call\n0:12 front end mum")
-  expect Replay(edited, entries).story()[2..5] == [
+  text = belt + "0:10.5 front start mum call\n0:12 front end mum"
+  expect replay_of(text, edited).story()[2..5] == [
     "0:10.5 mum starts: radio paused, mum playing 50, belt cut",
     "0:12 mum ends: radio playing 50, mum ended",
     "0:15 belt repeats: radio lowered 30, belt playing 50",
@@ -429,8 +427,8 @@ test "a repeat has a fresh timeout, whether or not the last has timed out" {
   var edited = faulty_rules()
   edited.for_seats(:front).row(:chime).timeout = 3s
   (interval, times) = each(("2s", "0s 2s 5s"), ("4s", "0s 3s 4s 7s"))
-  entries = scenario.parse("0 front start belt chime for 9s every {interval} times 2")
-  expect Replay(edited, entries).steps[1..].map(step => "{step.at}").join(" ") == times
+  text = "0 front start belt chime for 9s every {interval} times 2"
+  expect replay_of(text, edited).steps[1..].map(step => "{step.at}").join(" ") == times
 }
 
 test "a chime that's still there starts over, with its whole length" {
@@ -509,7 +507,7 @@ test "a stop in both seats shows just where it drops a repeat, even if the last 
 test "a chime that's cut and then stopped no longer says what cut it" {
   var edited = faulty_rules()
   edited.for_seats(:front).row(:chime).timeout = 500ms
-  replay = Replay(edited, scenario.parse(belt + "0:11 front expect belt cut\n0:12 front stop belt"))
+  replay = replay_of(belt + "0:11 front expect belt cut\n0:12 front stop belt", edited)
   expect replay.passes()
   expect replay.gone_after(4, :front) == [departure("belt", :stopped, 12s)]
 }

@@ -2,6 +2,7 @@
 import ./replay { Check, Replay }
 import ./rules { Rules }
 import ./rules_file
+import ./scenario
 import ./timing { Span }
 
 pub const test_car: Str = embed "../examples/test-car.rules"
@@ -65,6 +66,10 @@ pub fn timed_rules(timeout: Span) -> Rules {
   var timed = faulty_rules()
   timed.for_seats(:front).row(:direction).timeout = timeout
   timed
+}
+
+pub fn replay_of(text: Str, priorities: Rules = faulty_rules()) -> Replay {
+  Replay(priorities, scenario.parse(text))
 }
 
 // The expectations that failed, for a test that doesn't mind if a source is left stuck.

@@ -1,11 +1,9 @@
 import ./explain
-import ./replay { Replay }
 import ./rules { Rules }
-import ./samples { faulty_rules, lost_radio, short_call }
-import ./scenario
+import ./samples { faulty_rules, lost_radio, replay_of, short_call }
 
 fn stuck_in(text: Str, priorities: Rules = faulty_rules()) -> List<Text> {
-  failures = Replay(priorities, scenario.parse(text)).failures
+  failures = replay_of(text, priorities).failures
   failures.filter(failure => failure.fault is :stuck(_)).map(explain.failure)
 }
 
@@ -50,7 +48,7 @@ test "a timeout in the front leaves the rear stuck, though it only lowers the ra
     """
 
   timed = samples.timed_rules(15s)
-  expect samples.unmet(Replay(timed, scenario.parse(text))) == []
+  expect samples.unmet(replay_of(text, timed)) == []
   expect stuck_in(text, timed) == ["turn-left is stuck in the rear since 0:10, and holds radio"]
 }
 
@@ -80,7 +78,6 @@ test "a cut or a timeout mends both lost radios, and every example passes" {
     samples.volume_while_lowered,
   )
 
-  entries = scenario.parse(text)
-  expect Replay(faulty_rules(), entries).passes() == (text != lost_radio and text != short_call)
-  expect Replay(each(samples.cutting_rules(), samples.timed_rules(15s)), entries).passes()
+  expect replay_of(text).passes() == (text != lost_radio and text != short_call)
+  expect replay_of(text, each(samples.cutting_rules(), samples.timed_rules(15s))).passes()
 }
