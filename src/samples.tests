@@ -1,8 +1,9 @@
 // What the other tests share: the files in examples/, edits to their rules, and helpers.
-import ./replay { Check, Replay }
-import ./rules { Rules }
+import ./replay { Check, Departure, Outcome, Replay }
+import ./rules { Rules, Seats }
 import ./rules_file
 import ./scenario
+import ./status { Change, Status }
 import ./timing { Span }
 
 pub const test_car: Str = embed "../examples/test-car.rules"
@@ -75,4 +76,19 @@ pub fn replay_of(text: Str, priorities: Rules = faulty_rules()) -> Replay {
 // The expectations that failed, for a test that doesn't mind if a source is left stuck.
 pub fn unmet(played: Replay) -> List<Check> {
   played.failures.filter_map(failure => if failure.fault is :unmet(check) { check } else { none })
+}
+
+pub fn outcome(seats: Seats, name: Str, status: Status) -> Outcome {
+  Outcome { seats, change: Change { name, status } }
+}
+
+pub fn departure(name: Str, status: Status, at: Duration) -> Departure {
+  Departure { at, change: Change { name, status } }
+}
+
+// The sources that this one lists in the front, after the step at this index.
+pub fn reasons_at(played: Replay, index: Size, name: Str) -> List<Text> {
+  car = played.car_after(index)
+  front = car.zone(:front)
+  front.reasons(front.sounds[name]).map(reason => reason.name)
 }
