@@ -13,23 +13,32 @@ const right = "\x1b[C"
 const left = "\x1b[D"
 const end = "\x1b[F"
 
-fn disk_with_examples() -> FakeDisk {
+fn disk_with_rules() -> FakeDisk {
   var disk = FakeDisk.new()
   disk.files["car.rules"] = copy samples.test_car.bytes
-  disk.files["lost.events"] = copy samples.lost_radio.bytes
-  disk.files["junction.events"] = copy samples.busy_junction.bytes
   disk
 }
 
-with Fs, Disk, FileInfo, FileControl = disk_with_examples()
+with Fs, Disk, FileInfo, FileControl = disk_with_rules()
 
 type Desk { state: App, session: ui.Session }
 
-fn Desk.new(size: (Int, Int) = (80, 24)) -> Desk {
+// Writes scenarios with these paths and texts, and loads them with car.rules.
+fn Desk.new(scenarios: [(Path, Text)], width: Int = 80, height: Int = 24) -> Desk {
+  for (path, text) in scenarios { write_file(path, text) }
   Desk {
-    state: App(Bench.load("car.rules", ["lost.events", "junction.events"])),
-    session: ui.Session.new(size),
+    state: App(Bench.load("car.rules", scenarios.map(((path, _)) => path))),
+    session: ui.Session.new((width, height)),
   }
+}
+
+fn write_file(path: Path, text: Str) {
+  Fs.files[path.display().trim_prefix("./")] = copy text.bytes
+}
+
+// One that fails, and one that passes.
+fn two_examples() -> List<(Path, Text)> {
+  [("lost.events", samples.lost_radio), ("junction.events", samples.busy_junction)]
 }
 
 // Returns the text on the screen after these keys.
@@ -40,7 +49,7 @@ fn Desk.press(edit self, keys: Str) -> Text {
 }
 
 test "the arrows and Space step through a replay, and stop at its ends" {
-  var desk = Desk()
+  var desk = Desk(two_examples())
   expect desk.press(left).contains("lost.events: step 0 of 9")
   expect desk.press(" {right}{down}").contains("step 3 of 9")
   expect desk.press("{left}{up}").contains("step 1 of 9")
@@ -48,14 +57,14 @@ test "the arrows and Space step through a replay, and stop at its ends" {
 }
 
 test "a step is marked by whether its expectations hold" {
-  var desk = Desk((120, 50))
+  var desk = Desk(two_examples(), width: 120, height: 50)
   lines = desk.press("").lines().map(line => line.words().list().join(" "))
   expect lines.any(line => line.contains("✓ 0:13 keep-right ends"))
   expect lines.any(line => line.contains("✗ 1:45 mum ends turn-left playing 50, mum ended"))
 }
 
 test "the silent radio lists both of its reasons, while the rear only lowers it" {
-  var desk = Desk()
+  var desk = Desk(two_examples())
   screen = desk.press(right.repeat(7))
   for text in [
     "turn-left: direction pauses music",
@@ -71,14 +80,14 @@ test "the silent radio lists both of its reasons, while the rear only lowers it"
 }
 
 test "stepping back shows the car as it was" {
-  var desk = Desk((100, 50))
+  var desk = Desk(two_examples(), width: 100, height: 50)
   before = desk.press(right.repeat(4))
   expect before.contains("ended at 0:13")
   expect desk.press(right.repeat(3) + left.repeat(3)) == before
 }
 
 test "f goes to the failure, where the radio's last reason is shown" {
-  var desk = Desk()
+  var desk = Desk(two_examples())
   screen = desk.press(each("f", "ff"))
   expect screen.contains("✗ line 14: expected radio playing 40 in the front, but it's paused")
   expect screen.contains("turn-left: direction pauses music")
@@ -86,7 +95,7 @@ test "f goes to the failure, where the radio's last reason is shown" {
 }
 
 test "the scenarios are listed with their verdicts and failures" {
-  var desk = Desk()
+  var desk = Desk(two_examples())
   screen = desk.press("2")
   for text in ["1 of 2 failing", "✗ 1 of 3 failed, 1 stuck", "✓ 5 met", "line 14: expected radio"] {
     expect screen.contains(text)
@@ -96,10 +105,8 @@ test "the scenarios are listed with their verdicts and failures" {
 }
 
 test "scenarios with one name in different folders can be told apart" {
-  Fs.files["mon/drive.events"] = copy samples.lost_radio.bytes
-  Fs.files["tue/drive.events"] = copy samples.busy_junction.bytes
-  var desk = Desk()
-  desk.state = App(Bench.load("car.rules", ["mon/drive.events", "tue/drive.events"]))
+  var desk =
+    Desk([("mon/drive.events", samples.lost_radio), ("tue/drive.events", samples.busy_junction)])
   expect desk.press("").contains("mon/drive.events: step 0")
   expect desk.press(" p").contains("expected by mon/drive.events")
 
@@ -109,28 +116,17 @@ test "scenarios with one name in different folders can be told apart" {
   }
 }
 
-// Loads scenarios with these names and texts.
-fn desk_with(scenarios: [(Text, Text)], width: Int) -> Desk {
-  var paths = List<Path>()
-  for (name, text) in scenarios {
-    Fs.files[name] = copy text.bytes
-    paths.push("./{name}")
-  }
-
-  Desk { state: App(Bench.load("car.rules", paths)), session: ui.Session.new((width, 24)) }
-}
-
 // It has an unmet expectation and nothing stuck, so its verdict is short.
 const late_radio: Str = samples.lost_radio + "1:50  front  end turn-left\n"
 
 fn long_name(run: Int) -> Text { "2027-01-07-test-car-motorway-north-run-{run}.events" }
 
-fn desk_with_long_names(width: Int) -> Desk {
-  desk_with([(long_name(1), late_radio), (long_name(2), samples.busy_junction)], width)
+fn with_long_names() -> List<(Path, Text)> {
+  [("./{long_name(1)}", late_radio), ("./{long_name(2)}", samples.busy_junction)]
 }
 
 test "long names are whole if there's room" {
-  var desk = desk_with_long_names(each(80, 120))
+  var desk = Desk(with_long_names(), width: each(80, 120))
   screen = desk.press(each("2", "3", "{louder_in_rear}u"))
   expect screen.contains("{long_name(1)} ✗ 1 of 3 failed")
   expect screen.contains("{long_name(2)} ✓ 5 met") and screen.contains("Your edits")
@@ -140,7 +136,7 @@ test "long names are whole if there's room" {
 const louder_in_rear = "3{down.repeat(4)}{right.repeat(3)}+"
 
 test "long names lose their middles if the other columns need the room" {
-  var desk = desk_with_long_names(80)
+  var desk = Desk(with_long_names())
   screen = desk.press(louder_in_rear + each("", "2"))
   expect screen.contains(
     "2027-01-07-test-car-…y-north-run-1.events ✗ 1 of 3 failed change it from 0:31"
@@ -149,7 +145,7 @@ test "long names lose their middles if the other columns need the room" {
 }
 
 test "a name that's too long for a panel's title loses its middle there too" {
-  var desk = desk_with([("2027-{"north-".repeat(20)}run-1.events", late_radio)], 80)
+  var desk = Desk([("./2027-{"north-".repeat(20)}run-1.events", late_radio)])
   (key, start, finish) = each(
     ("1", "╭ 2027-north", "run-1.events: step 0 of 10 ╮"),
     ("2", "╭ Failures in 2027-north", "run-1.events ╮"),
@@ -168,8 +164,12 @@ test "a name has all the room that the other columns leave, and only loses its m
   has_scrollbar: Bool,
 ) {
   name = "0123456789{(if is_ascii { "abc" } else { "東e\u{301}" }).repeat(repeats)}.events"
-  others = List.filled_by(if has_scrollbar { 20 } else { 0 }, index => ("{index}", Text()))
-  var desk = desk_with([(name, late_radio)] + others, width)
+  var scenarios: List<(Path, Text)> = [("./{name}", late_radio)]
+  if has_scrollbar {
+    for index in 0..20 { scenarios.push(("./{index}", "")) }
+  }
+
+  var desk = Desk(scenarios, width)
   for (keys, edits) in [("2", ""), (louder_in_rear, "change it from 0:31"), ("u", "")] {
     screen = desk.press(keys)
     row = screen.lines().first_where(line => line.starts_with("│0123"))
@@ -189,7 +189,7 @@ test "a name has all the room that the other columns leave, and only loses its m
 }
 
 test "Enter replays a scenario, from its first failure if it has one" {
-  var desk = Desk()
+  var desk = Desk(two_examples())
   expect desk.press("2\r").contains("lost.events: step 9 of 9")
   expect desk.press("2{down}\r").contains("junction.events: step 0 of 7")
   expect desk.press(down).contains("junction.events: step 1 of 7")
@@ -199,7 +199,7 @@ test "Enter replays a scenario, from its first failure if it has one" {
 const expire = "3{down}{right.repeat(4)} "
 
 test "letting directions expire brings the radio back, and u undoes that" {
-  var desk = Desk()
+  var desk = Desk(two_examples())
   screen = desk.press("f{expire}")
   for text in [
     "10s*",
@@ -221,7 +221,7 @@ test "letting directions expire brings the radio back, and u undoes that" {
 }
 
 test "each scenario says what the edits do to it" {
-  var desk = Desk()
+  var desk = Desk(two_examples())
   screen = desk.press(expire)
   expect screen.contains("mend it") and screen.contains("change nothing")
   expect not desk.press("----").contains("break it")
@@ -229,7 +229,7 @@ test "each scenario says what the edits do to it" {
 }
 
 test "s saves the rules, which are then what edits are compared with" {
-  var desk = Desk()
+  var desk = Desk(two_examples())
   screen = desk.press("{expire}s")
   expect screen.contains("The rules are saved.") and not screen.contains("*")
   expect Fs.files["car.rules"] == samples.expiring_car
@@ -237,7 +237,7 @@ test "s saves the rules, which are then what edits are compared with" {
 }
 
 test "a save doesn't overwrite someone else's change, and doesn't lose the edits" {
-  var desk = Desk()
+  var desk = Desk(two_examples())
   Fs.files["car.rules"].extend("# A note.\n")
   screen = desk.press(expire + each("s", "qy"))
   expect screen.contains("Not saved: car.rules has changed") and screen.contains("10s*")
@@ -247,7 +247,7 @@ test "a save doesn't overwrite someone else's change, and doesn't lose the edits
 }
 
 test "q asks before it discards edits" {
-  var desk = Desk()
+  var desk = Desk(two_examples())
   expect desk.press("{expire}q").contains("Save the rules first?")
   expect not desk.press("\x1b").contains("Save the rules first?") and not desk.session.has_quit()
 
@@ -257,7 +257,7 @@ test "q asks before it discards edits" {
 }
 
 test "p saves a step as expected, so that a later edit can break it" {
-  var desk = Desk()
+  var desk = Desk(two_examples())
   screen = desk.press("{right.repeat(6)}p")
   expect screen.contains("✓ 6 expectations met") and screen.contains("step 6 of 9")
   expect Fs.files["lost.events"].contains("0:31  rear   expect radio lowered 15\n")
@@ -266,7 +266,7 @@ test "p saves a step as expected, so that a later edit can break it" {
 }
 
 test "p leaves the file alone if the step fails, or if someone else has changed the file" {
-  var desk = Desk()
+  var desk = Desk(two_examples())
   expect desk.press("fp").contains("would contradict")
   expect Fs.files["lost.events"] == samples.lost_radio
 
@@ -277,13 +277,12 @@ test "p leaves the file alone if the step fails, or if someone else has changed 
 
 test "p refuses a step whose time is too late to write down" {
   text = "876600:00:00 front start belt chime for 1s"
-  Fs.files["lost.events"] = copy text.bytes
-  var desk = Desk()
+  var desk = Desk([("lost.events", text)])
   expect desk.press("{end}p").contains("Not pinned") and Fs.files["lost.events"] == text
 }
 
 test "r takes in someone else's change to the rules, and keeps the edits" {
-  var desk = Desk()
+  var desk = Desk(two_examples())
   _ = desk.press("{expire}{left} ")
   Fs.files["car.rules"] = samples.test_car.replace("60%", "75%").replace("3s", "4s").into_bytes()
   expect desk.press("r").contains("The files are reloaded.")
@@ -296,7 +295,7 @@ test "r takes in someone else's change to the rules, and keeps the edits" {
 }
 
 test "r and s don't overwrite someone else's change to a cell that's been edited" {
-  var desk = Desk()
+  var desk = Desk(two_examples())
   _ = desk.press(expire)
   theirs = samples.test_car.replace("queue  pause  never", "queue  pause  20s")
   Fs.files["car.rules"] = copy theirs.bytes
@@ -307,7 +306,7 @@ test "r and s don't overwrite someone else's change to a cell that's been edited
 }
 
 test "r reads a scenario again, and keeps what it had if that's damaged" {
-  var desk = Desk()
+  var desk = Desk(two_examples())
   Fs.files["lost.events"] = copy "0 both start radio musak".bytes
   screen = desk.press("{end}r")
   expect screen.contains("Not reloaded: lost.events: line 1") and screen.contains("step 9 of 9")
@@ -316,9 +315,9 @@ test "r reads a scenario again, and keeps what it had if that's damaged" {
   expect desk.press("r").contains("step 1 of 1")
 }
 
-// Returns the screen after a reload that finds this text in lost.events.
+// Returns the screen after a reload that finds this text in the chosen scenario's file.
 fn Desk.reload(edit self, text: Str) -> Text {
-  Fs.files["lost.events"] = copy text.bytes
+  write_file(@state.trial().file.path, text)
   @press("r")
 }
 
@@ -337,8 +336,7 @@ test "r stays on a step whose line has moved, and goes back if it's deleted" {
     0:30 front end office
     """
 
-  var desk = Desk()
-  _ = desk.reload(text)
+  var desk = Desk([("drive.events", text)])
   _ = desk.press(right.repeat(5))
 
   text = "# A note.\n{text}"
@@ -357,9 +355,8 @@ test "r tells two steps with the same time apart" {
     0:10 front start office call
     """
 
-  var desk = Desk()
+  var desk = Desk([("drive.events", text)])
   index = each(3, 4)
-  _ = desk.reload(text)
   _ = desk.press(right.repeat(index))
   expect desk.reload("# A note.\n".repeat(3) + text).contains("step {index} of 4")
   expect desk.reload(text).contains("step {index} of 4")
@@ -367,8 +364,7 @@ test "r tells two steps with the same time apart" {
 
 test "r counts identical lines, and goes to the last step at that time if too few are left" {
   (same, other) = ("5 front volume music 10\n", "5 rear volume music 10\n")
-  var desk = Desk()
-  _ = desk.reload(same.repeat(3))
+  var desk = Desk([("drive.events", same.repeat(3))])
   _ = desk.press(right.repeat(2))
   expect desk.reload(other + same.repeat(3)).contains("step 3 of 4")
   expect desk.reload(same + other.repeat(3) + "6 front volume music 10").contains("step 4 of 5")
@@ -381,8 +377,7 @@ test "r stays where a source finishes, for as long as it finishes then" {
     0:02 front start radio music
     """
 
-  var desk = Desk()
-  _ = desk.reload(text)
+  var desk = Desk([("drive.events", text)])
   _ = desk.press(right.repeat(3))
   _ = desk.reload("# A note.\n{text}")
   expect desk.step_words() == "0:02 belt finishes"
@@ -402,7 +397,7 @@ test "any keys on a screen of any size leave files that load" (
   choices: List<u8>,
 ) {
   set_time_limit(120s)
-  var desk = Desk((Int(columns), Int(rows)))
+  var desk = Desk(two_examples(), width: Int(columns), height: Int(rows))
   _ = desk.press("")
   for choice in choices {
     events = desk.session.active_events()
@@ -424,7 +419,7 @@ fn front_panel(screen: Str) -> Text {
 const call_cuts = "3{right}  "
 
 test "a source that's cut says when and why, holds nobody back, and can be pinned" {
-  var desk = desk_with([("short.events", samples.short_call)], 80)
+  var desk = Desk([("short.events", samples.short_call)])
   expect desk.press(call_cuts).contains("In the front, call cuts direction.")
   expect front_panel(desk.press("1{right.repeat(3)}")) == """
     ‖ radio music paused
@@ -448,7 +443,7 @@ test "a source that's cut says when and why, holds nobody back, and can be pinne
 
 test "p says if it has pinned under unsaved rules" {
   text = samples.short_call + "0:40 front end turn-left\n"
-  var desk = desk_with([("a.events", text)], 80)
+  var desk = Desk([("a.events", text)])
   (save, notice) = each(
     ("", "Pinned under unsaved rules, in a.events."),
     ("s", "This step is now expected by a.events."),
@@ -461,7 +456,7 @@ test "p says if it has pinned under unsaved rules" {
 }
 
 test "a source that's waiting behind a cut lists that cell" {
-  var desk = desk_with([("turn.events", samples.missed_turn)], 80)
+  var desk = Desk([("turn.events", samples.missed_turn)])
   expect front_panel(desk.press("{call_cuts}1{right.repeat(3)}"))
     .contains("○ turn-right direction waiting\noffice: call cuts direction")
 }
@@ -470,7 +465,7 @@ test "a source that's waiting behind a cut lists that cell" {
 const time_out = "3{down}{right.repeat(5)} +++++"
 
 test "the whole table fits 80 columns" {
-  var desk = Desk()
+  var desk = Desk(two_examples())
   lines = desk.press(time_out).lines().map(line => line.words().list().join(" "))
   for line in [
     "│ call direction chime music expires timeout │",
@@ -482,7 +477,7 @@ test "the whole table fits 80 columns" {
 }
 
 test "a timeout is shown while it runs, and as the reason once it's up" {
-  var desk = desk_with([("short.events", samples.short_call)], 80)
+  var desk = Desk([("short.events", samples.short_call)])
   expect front_panel(desk.press("{time_out}1{right.repeat(4)}")) == """
     ‖ radio music paused
     turn-left: direction pauses music
@@ -502,7 +497,7 @@ test "a timeout is shown while it runs, and as the reason once it's up" {
 }
 
 test "a source that's waiting has no timeout running" {
-  var desk = desk_with([("turn.events", samples.missed_turn)], 80)
+  var desk = Desk([("turn.events", samples.missed_turn)])
   screen = desk.press("{time_out}1{right.repeat(3)}")
   expect screen.contains("3s left, expires at 0:35") and not screen.contains("times out")
 }
@@ -513,7 +508,7 @@ fn with_cut(text: Str) -> Text {
 }
 
 test "s only adds the timeouts once one is set, and r merges them with someone else's change" {
-  var desk = Desk()
+  var desk = Desk(two_examples())
   _ = desk.press("{call_cuts}s")
   expect Fs.files["car.rules"] == with_cut(samples.test_car)
 
@@ -530,7 +525,7 @@ test "s only adds the timeouts once one is set, and r merges them with someone e
 }
 
 test "r keeps someone else's timeout, and names the edit that it replaced" {
-  var desk = Desk()
+  var desk = Desk(two_examples())
   _ = desk.press(time_out)
   Fs.files["car.rules"] = copy samples.timed_car.bytes
   expect desk.press("r").contains("replaced your edit: front direction's timeout")
@@ -539,8 +534,7 @@ test "r keeps someone else's timeout, and names the edit that it replaced" {
 
 test "r stays where a source times out, even if its timeout has changed" {
   Fs.files["car.rules"] = copy samples.timed_car.bytes
-  var desk = Desk()
-  _ = desk.reload("0 front start a direction\n10 front start radio music")
+  var desk = Desk([("drive.events", "0 front start a direction\n10 front start radio music")])
   _ = desk.press(right.repeat(2))
   Fs.files["car.rules"] = samples.timed_car.replace("never    10s", "never    6s").into_bytes()
   _ = desk.reload("4 front start a direction\n10 front start radio music")
@@ -551,7 +545,7 @@ const stuck_turn = "turn-left is stuck in the front since 0:30, and holds radio"
 
 test "a stuck source fails its scenario, with no expectation or with all of them met" {
   met = each("", "0:36 front expect radio paused")
-  var desk = desk_with([("short.events", samples.short_call + met)], 80)
+  var desk = Desk([("short.events", samples.short_call + met)])
   screen = desk.press("2")
   for text in ["1 of 1 failing", "short.events ✗ 1 stuck ", stuck_turn] {
     expect screen.contains(text)
@@ -561,7 +555,7 @@ test "a stuck source fails its scenario, with no expectation or with all of them
 }
 
 test "f and Enter go to the last step if a source is stuck, and p refuses just that step" {
-  var desk = desk_with([("short.events", samples.short_call)], 80)
+  var desk = Desk([("short.events", samples.short_call)])
   screen = desk.press(each("f", "ff", "2\r"))
   expect desk.step_words() == "0:36 mum ends"
   expect screen.contains("✗ 0:36 mum ends") and screen.contains("✗ {stuck_turn}")
@@ -575,7 +569,7 @@ test "f and Enter go to the last step if a source is stuck, and p refuses just t
 const unheard_belt: Str = "0:00 front start turn-left direction\n" + samples.belt_alone
 
 test "a direction that outlasts every ding is stuck, until a line ends it" {
-  var desk = desk_with([("lost.events", unheard_belt)], 80)
+  var desk = Desk([("lost.events", unheard_belt)])
   screen = desk.press("2")
   for text in ["1 of 1 failing", "✗ 1 stuck", "turn-left is stuck in the front since 0:00 "] {
     expect screen.contains(text)
@@ -587,7 +581,7 @@ test "a direction that outlasts every ding is stuck, until a line ends it" {
 }
 
 test "a direction that cuts the radio or mixes with it is still stuck, and a timeout mends it" {
-  var desk = desk_with([("short.events", samples.short_call)], 80)
+  var desk = Desk([("short.events", samples.short_call)])
   (keys, rule, verdict) = each(
     ("{right.repeat(3)}  ", "direction cuts music", "✗ 1 stuck change it from 0:30"),
     ("{right.repeat(3)}   ", "direction mixes with music", "✗ 1 stuck change it from 0:30"),
@@ -599,18 +593,11 @@ test "a direction that cuts the radio or mixes with it is still stuck, and a tim
 }
 
 test "stuck sources come after the unmet expectations" {
-  var desk = desk_with(
-    [
-      (
-        "lost.events",
-        samples.lost_radio.replace(
-          "0:13  front  expect radio playing",
-          "0:13  front  expect radio lowered",
-        ),
-      ),
-    ],
-    80,
+  text = samples.lost_radio.replace(
+    "0:13  front  expect radio playing",
+    "0:13  front  expect radio lowered",
   )
+  var desk = Desk([("lost.events", text)])
   expect desk.press("f").contains("step 4 of 9")
   expect desk.press("f").contains("but it's paused (and 1 more)")
   expect desk.press("f").contains("step 4 of 9")
@@ -622,24 +609,21 @@ test "stuck sources come after the unmet expectations" {
 
 test "a source that holds hundreds leaves the panels in view, and the failures name them all" {
   text = List.filled_by(400, n => "0 front start turn-{n} direction\n").join("")
-  var desk = desk_with([("pile.events", text)], 80)
+  var desk = Desk([("pile.events", text)])
   screen = desk.press("f")
   expect screen.contains("and holds turn-1, turn-2,") and screen.contains("► turn-0 direction")
   expect desk.press("2\t{end}").contains("turn-398, turn-399")
 }
 
 test "README's walk mends both lost radios, by a timeout or by a cut" {
-  var desk = desk_with(
-    [
-      ("busy-junction.events", samples.busy_junction),
-      ("lost-radio.events", samples.lost_radio),
-      ("missed-turn.events", samples.missed_turn),
-      ("short-call.events", samples.short_call),
-      ("stopped-in-call.events", samples.stopped_in_call),
-      ("volume-while-lowered.events", samples.volume_while_lowered),
-    ],
-    80,
-  )
+  var desk = Desk([
+    ("busy-junction.events", samples.busy_junction),
+    ("lost-radio.events", samples.lost_radio),
+    ("missed-turn.events", samples.missed_turn),
+    ("short-call.events", samples.short_call),
+    ("stopped-in-call.events", samples.stopped_in_call),
+    ("volume-while-lowered.events", samples.volume_while_lowered),
+  ])
 
   for (keys, text) in [
     ("", "2 of 6 failing"),
@@ -657,7 +641,7 @@ test "README's walk mends both lost radios, by a timeout or by a cut" {
 }
 
 test "p pins a repeat, and r stays there" {
-  var desk = desk_with([("belt.events", samples.belt)], 80)
+  var desk = Desk([("belt.events", samples.belt)])
   expect desk.press(right.repeat(4)).contains("step 4 of 7")
   expect desk.step_words() == "0:15 belt repeats"
   expect desk.press("p").contains("This step is now expected")
@@ -670,7 +654,7 @@ test "p pins a repeat, and r stays there" {
 
 test "a chime that's stopped between two dings is listed, shown and pinned as stopped" {
   text = samples.belt_alone + "0:12 front stop belt\n"
-  var desk = desk_with([("belt.events", text)], 80)
+  var desk = Desk([("belt.events", text)])
   screen = desk.press(end)
   expect screen.contains("step 3 of 3") and screen.contains("belt stopped")
   expect front_panel(screen) == "■ belt stopped at 0:12"
@@ -679,7 +663,7 @@ test "a chime that's stopped between two dings is listed, shown and pinned as st
 }
 
 test "p refuses a step that a repeat follows at the same time" {
-  var desk = desk_with([("two.events", samples.two_chimes)], 80)
+  var desk = Desk([("two.events", samples.two_chimes)])
   expect desk.press("{right.repeat(3)}p").contains("Not pinned: a repeats next, at this same time.")
   expect desk.press("{right}p").contains("Not pinned: b repeats next, at this same time.")
   expect Fs.files["two.events"] == samples.two_chimes
@@ -691,14 +675,14 @@ test "p refuses a step that a repeat follows at the same time" {
 }
 
 test "p pins a step that a later repeat follows, and a repeat that a line follows at once" {
-  var desk = desk_with([("belt.events", samples.belt + "0:15 front end belt\n")], 80)
+  var desk = Desk([("belt.events", samples.belt + "0:15 front end belt\n")])
   index = each(3, 4)
   screen = desk.press("{right.repeat(index)}p")
   expect screen.contains("✓ 2 expectations met") and screen.contains("step {index} of 5")
 }
 
 test "an edit to the rules stays on the same one of the steps at one time" {
-  var desk = desk_with([("two.events", samples.two_chimes)], 80)
+  var desk = Desk([("two.events", samples.two_chimes)])
   index = each(3, 4, 5)
   expect desk.press("{right.repeat(index)}{expire}1").contains("step {index} of 7")
 }
@@ -710,8 +694,7 @@ test "r stays on a repeat for as long as that chime repeats then, in any of thos
     0:05 front start radio music
     """
 
-  var desk = Desk()
-  _ = desk.reload(text)
+  var desk = Desk([("drive.events", text)])
   _ = desk.press(right.repeat(5))
   expect desk.step_words() == "0:05 belt repeats"
 
@@ -729,8 +712,7 @@ test "r stays on a repeat for as long as that chime repeats then, in any of thos
 
 test "r tells the front's repeat from the rear's" {
   start = "start belt chime for 1s every 5s times 2\n"
-  var desk = Desk()
-  _ = desk.reload("0 front {start}0 rear {start}")
+  var desk = Desk([("drive.events", "0 front {start}0 rear {start}")])
   index = each(4, 5)
   _ = desk.press(right.repeat(index))
   expect desk.reload("0 rear {start}0 front {start}").contains("step {9 - index} of 6")
@@ -749,7 +731,7 @@ test "a stop after the last ding of a new start changes nothing, though the old 
     0:17 front stop belt
     """
 
-  var desk = desk_with([("belt.events", text)], 80)
+  var desk = Desk([("belt.events", text)])
   screen = desk.press(end)
   expect screen.contains("step 8 of 8") and desk.state.step().outcomes == []
   expect front_panel(screen) == "· belt ended at 0:16"
@@ -761,7 +743,7 @@ test "a stop in both seats leaves the rear's chime ended, if that has had its la
     0:14 both stop belt
     """
 
-  var desk = desk_with([("belt.events", text)], 80)
+  var desk = Desk([("belt.events", text)])
   screen = desk.press(end)
   expect screen.contains("step 6 of 6")
   expect front_panel(screen) == "■ belt stopped at 0:14"
@@ -775,7 +757,7 @@ test "a stop shows during the last ding, but not after it or once a start has re
     ("0:12 front start belt music for 1s\n0:14 front stop belt", 5, "· belt ended at 0:13"),
   )
 
-  var desk = desk_with([("belt.events", samples.belt_alone + lines)], 80)
+  var desk = Desk([("belt.events", samples.belt_alone + lines)])
   screen = desk.press(end)
   expect screen.contains("step {count} of {count}") and front_panel(screen) == panel
 }
@@ -787,7 +769,7 @@ test "a muted direction has the speakers, and is heard after its deadline if it'
     0:10 front volume direction 40
     """
 
-  var desk = desk_with([("muted.events", text)], 80)
+  var desk = Desk([("muted.events", text)])
   expect front_panel(desk.press(right.repeat(2)))
     == "► turn-left direction playing 0\nthe user: direction volume is 0\n20s left"
   expect front_panel(desk.press(right)) == "► turn-left direction playing 40\n11s left"
@@ -803,7 +785,7 @@ test "a step with unmet expectations and stuck sources in both seats counts and 
     0:06 both expect radio playing
     """
 
-  var desk = desk_with([("both.events", text)], 80)
+  var desk = Desk([("both.events", text)])
   expect desk.press("f")
     .contains("✗ line 3: expected radio playing in the front, but it's paused (and 3 more)")
   expect desk.press("p").contains("Not pinned: it would contradict an expectation here.")
@@ -820,7 +802,7 @@ test "a step with unmet expectations and stuck sources in both seats counts and 
 }
 
 test "p leaves the old text under a scenario's other hard link" {
-  var desk = desk_with([("a.events", samples.belt_alone)], 80)
+  var desk = Desk([("a.events", samples.belt_alone)])
   file_details.make_hard_link("a.events", "b.events")
   _ = desk.press("{right}p")
   expect io.read_text("a.events") == samples.belt_alone + "0:10  front  expect belt playing 50\n"
@@ -829,7 +811,7 @@ test "p leaves the old text under a scenario's other hard link" {
 
 test "r stays on a stop, whether or not it still drops a repeat" {
   text = samples.belt_alone + "0:17 front stop belt\n0:17 front start radio music"
-  var desk = desk_with([("lost.events", text)], 80)
+  var desk = Desk([("lost.events", text)])
   _ = desk.press(right.repeat(5))
   _ = desk.reload(text.replace("times 3", "times 2"))
   expect desk.step_words() == "0:17 user stops belt"
