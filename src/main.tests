@@ -2,6 +2,7 @@
 import extra/tui
 import server/scenarios { CommandResult, HostProcess, becomes_true, run_command, start_command }
 import ./samples
+import ./view_tests/desk { down, right }
 
 fn with_files(scene: fn()) {
   files = [("car.rules", samples.test_car.bytes), ("lost.events", samples.lost_radio.bytes)]
@@ -85,7 +86,6 @@ test "of two engineers who save at once, one is saved and the other is told" wit
 }
 
 test "r names each edit that it drops, and Ctrl-C then leaves the file as it was" with scenarios {
-  (down, right) = ("\x1b[B", "\x1b[C")
   theirs = samples.test_car
     .replace("front  call       queue", "front  call       mix  ")
     .replace("queue  pause  never", "queue  pause  20s")
