@@ -11,36 +11,15 @@ const test_car: Str = embed "../examples/test-car.rules"
 const lost_radio: Str = embed "../examples/lost-radio.events"
 const examples = embed "../examples/"
 
-// The keys to type, and what the screen then has to show.
-const conversation: List<(Str, Str)> = [
-  ("", "step 0 of 9"),
-  ("f", "turn-left: direction pauses music"),
-  ("2\x1b[B\x1b[B\r\x1b[F", "step 10002 of 10002"),
-  ("", "✗ stuck is stuck in the front since 0:00, and holds radio, turn-1, turn-2,"),
-  ("2", "pile.events ✗ 1 stuck"),
-  ("3\x1b[B\x1b[C\x1b[C\x1b[C\x1b[C ", "mend it"),
-  ("s", "The rules are saved."),
-  ("2\x1b[A\r\x1b[F", "step 140001 of 140001"),
-  ("", "1 expectation met"),
-]
+const up = "\x1b[A"
+const down = "\x1b[B"
+const right = "\x1b[C"
+const left = "\x1b[D"
+const end = "\x1b[F"
+const enter = "\r"
 
-// A timeout lets a pile-up go, and then each direction that was queued is played.
-const timeout_conversation: List<(Str, Str)> = [
-  ("", "1 of 1 failing"),
-  ("3\x1b[B\x1b[C\x1b[C\x1b[C\x1b[C\x1b[C ", "10s*"),
-  ("1\x1b[F", "step 4003 of 4003"),
-  ("", "radio playing 50"),
-  ("3s", "The rules are saved."),
-]
-
-const chime_conversation: List<(Str, Str)> = [
-  ("", "step 0 of 200001"),
-  ("\x1b[F\x1b[D", "belt-99 repeats"),
-  ("p", "This step is now expected"),
-  ("r", "The files are reloaded."),
-  ("", "step 200000 of 200001"),
-  ("", "101 expectations met"),
-]
+// Only a pipe's owner may read or write it.
+const pipe_mode = 0o600
 
 // A hundred chimes take turns, and each sounds a thousand times.
 fn chimes() -> Text {
@@ -138,12 +117,72 @@ fn start_in_shell(line: Str) -> exec.Child {
   start("sh line.sh")
 }
 
+// It replays the largest scenarios, and again under an edit, which it saves.
+fn try_large_scenarios(program: Command) {
+  io.save("car.rules", test_car)
+  io.save("lost.events", lost_radio)
+  io.save("long.events", long_drive())
+  io.save("pile.events", pile_up(10_000))
+  converse(start("{program} car.rules lost.events long.events pile.events"), [
+    ("", "step 0 of 9"),
+    ("f", "turn-left: direction pauses music"),
+    ("2{down}{down}{enter}{end}", "step 10002 of 10002"),
+    ("", "✗ stuck is stuck in the front since 0:00, and holds radio, turn-1, turn-2,"),
+    ("2", "pile.events ✗ 1 stuck"),
+    ("3{down}{right.repeat(4)} ", "mend it"),
+    ("s", "The rules are saved."),
+    ("2{up}{enter}{end}", "step 140001 of 140001"),
+    ("", "1 expectation met"),
+  ])
+
+  if io.read_text("car.rules") != test_car.replace("queue  pause  never", "queue  pause  10s") {
+    panic("it didn't save the expiry")
+  }
+}
+
+// A timeout lets a pile-up go, and then each direction that was queued is played.
+fn try_timeout(program: Command) {
+  io.save("car.rules", test_car)
+  io.save("small-pile.events", pile_up(2000))
+  converse(start("{program} car.rules small-pile.events"), [
+    ("", "1 of 1 failing"),
+    ("3{down}{right.repeat(5)} ", "10s*"),
+    ("1{end}", "step 4003 of 4003"),
+    ("", "radio playing 50"),
+    ("3s", "The rules are saved."),
+  ])
+}
+
+// It pins the last of 100,000 dings, and a reload stays there.
+fn try_many_repeats(program: Command) {
+  io.save("chimes.events", chimes())
+  converse(start("{program} car.rules chimes.events"), [
+    ("", "step 0 of 200001"),
+    ("{end}{left}", "belt-99 repeats"),
+    ("p", "This step is now expected"),
+    ("r", "The files are reloaded."),
+    ("", "step 200000 of 200001"),
+    ("", "101 expectations met"),
+  ])
+}
+
+// A pipe can only be read once, so a reload has to keep what came through it.
+fn try_named_pipes(program: Command) {
+  file_details.make_pipe("piped.rules", pipe_mode)
+  file_details.make_pipe("piped.events", pipe_mode)
+  child = start("{program} piped.rules piped.events")
+  feed("piped.rules", test_car)
+  feed("piped.events", lost_radio)
+  converse(child, [("", "step 0 of 9"), ("r", "The files are reloaded."), ("f", "step 9 of 9")])
+}
+
 // It starts and takes keys, whatever its standard input is.
 fn try_standard_inputs() {
   io.save("car.rules", test_car)
+  io.save("lost.events", lost_radio)
   io.make_folders("examples")
   for (name, bytes) in examples { io.save("examples/{name}", bytes) }
-  file_details.make_pipe("silent", 0x180)
+  file_details.make_pipe("silent", pipe_mode)
   for line in [
     `cat lost.events | "$PROGRAM" car.rules /dev/stdin`,
     `cat car.rules | "$PROGRAM" /dev/stdin lost.events`,
@@ -153,7 +192,7 @@ fn try_standard_inputs() {
   ] {
     converse(start_in_shell(line), [
       ("", "step 0 of 9"),
-      ("\x1b[C", "step 1 of 9"),
+      (right, "step 1 of 9"),
       ("r", "The files are reloaded."),
       ("", "step 1 of 9"),
     ])
@@ -173,29 +212,9 @@ fn try_standard_inputs() {
 
 fn main() {
   program = settings.program("PROGRAM") else panic("PROGRAM isn't set")
-  io.save("car.rules", test_car)
-  io.save("lost.events", lost_radio)
-  io.save("long.events", long_drive())
-  io.save("pile.events", pile_up(10_000))
-  io.save("small-pile.events", pile_up(2000))
-  converse(start("{program} car.rules lost.events long.events pile.events"), conversation)
-  if io.read_text("car.rules") != test_car.replace("queue  pause  never", "queue  pause  10s") {
-    panic("it didn't save the expiry")
-  }
-
-  io.save("car.rules", test_car)
-  converse(start("{program} car.rules small-pile.events"), timeout_conversation)
-
-  io.save("chimes.events", chimes())
-  converse(start("{program} car.rules chimes.events"), chime_conversation)
-
-  // A pipe can only be read once, so a reload has to keep what came through it.
-  file_details.make_pipe("piped.rules", 0x180)
-  file_details.make_pipe("piped.events", 0x180)
-  child = start("{program} piped.rules piped.events")
-  feed("piped.rules", test_car)
-  feed("piped.events", lost_radio)
-  converse(child, [("", "step 0 of 9"), ("r", "The files are reloaded."), ("f", "step 9 of 9")])
-
+  try_large_scenarios(program)
+  try_timeout(program)
+  try_many_repeats(program)  // This loads the rules that the one above has saved.
+  try_named_pipes(program)
   try_standard_inputs()
 }
