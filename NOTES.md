@@ -22,7 +22,6 @@ These are the ones that neither SPEC.md nor README.md gives.
 - Lines with the same time are separate steps, in the file's order, so nothing gives way to a source that hasn't been started yet.
 - Who begins next is decided afresh after each source begins, until none is free. So if two kinds pause or cut each other, and a source of each is freed at once, the earlier begins and is paused or cut in that step. Left waiting, it would come back later, which `cut` is there to prevent.
 - A source that's left waiting keeps its place in the queue, its length and its deadline, and affects nobody. A paused one resumes where it left off.
-- Ending a source with `both`, or stopping it, is accepted if it was only started in one of the seats. Otherwise it's a mistake to end, stop or expect a name that no earlier line starts in those seats.
 - The clock ends after some 36,000 years, which only hundreds of huge timeouts in a row can reach. Nothing is due after that.
 
 ### On the screen
@@ -36,6 +35,7 @@ These are the ones that neither SPEC.md nor README.md gives.
 
 ### Files
 - Lines end with LF or CR LF. A CR in the middle of a line is a mistake in the file.
+- It's also a mistake to end, stop or expect a name that no earlier line starts in those seats. But `both` is accepted for ending or stopping a source that's only in one.
 - A mistake in any file stops the program from starting, with the file, the line and exit code 1. At a reload, what was loaded before is kept.
 - A reload keeps me on the same step if it still happens at that time, and otherwise goes to the last step at or before that time. A line is the same if its time, seats and whole event are, and identical lines go by count. A step at which sources finish, expire or time out is the same if any of them still does so then. A repeat is the same if that name still repeats then in any of those seats, even if its line has been edited.
 - A reload keeps unsaved edits, cell by cell. If someone else has changed the same cell, their value is kept, and the notice names the cell.
