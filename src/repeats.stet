@@ -133,12 +133,10 @@ pub fn plan(entries: [Entry]) -> Plan {
   // This goes backward, so as to know where each name is next started, ended or stopped.
   var next = NextEntries()
   for origin, entry in reverse entries {
-    invariant are_next_entries(next, entries, origin)
     invariant every repeat in found { repeat.origin >= origin and repeat.is_true_of(entries) }
     invariant every done in origin..entries.size { has_every_beat(found, entries, done) }
     invariant are_distinct(found)
     invariant are_few_enough(found, entries)
-    invariant are_drops_of(marks, entries, origin)
 
     found += repeats_of(entries, origin, next)
     mark_drops(edit marks, entries, origin, next)

@@ -1,7 +1,7 @@
 // Plays a scenario through the rules, and records each step so that it can be visited in any order.
 //
-// replay/guarantees says what's true of every replay. The parts on the second line only serve the
-// proofs.
+// replay/guarantees says what's true of every replay. It and the parts after it are only for
+// proofs, and nothing in them is run.
 part replay/recorder, replay/car, replay/board, replay/failures, replay/place, replay/panels
 part replay/guarantees, replay/history, replay/jobs, replay/lemmas
 

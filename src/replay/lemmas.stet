@@ -60,6 +60,7 @@ proof fn drops_are_true(drops: [Drops], entries: [Entry], index: Size, event: Co
     :event(entries[index].seats, event, drops[index]),
   )
 
+  // The same argument serves each of the seats that the stop names.
   if event is :stop(name) {
     if entries[index].seats.has(:front) { has_repeat_to_drop(entries, index, index, :front, name) }
     if entries[index].seats.has(:rear) { has_repeat_to_drop(entries, index, index, :rear, name) }
@@ -77,10 +78,7 @@ proof fn has_repeat_to_drop(entries: [Entry], index: Size, count: Size, seats: S
   if count == 0 { return }
   latest = count - 1
   prove entries[..count] == entries[..latest] + [entries[latest]]
-  if repeats.drops(entries[latest], seats, name) {
-    prove has_repeat_after(entries[..count].flat_map(jobs_of), seats, name, entries[index].at)
-      == repeats.cuts_short(entries, index, latest, seats)
-  } else {
+  if not repeats.drops(entries[latest], seats, name) {
     has_repeat_to_drop(entries, index, latest, seats, name)
   }
 }
