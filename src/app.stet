@@ -2,7 +2,7 @@
 import ./bench { Bench, Trial }
 import ./cell { Cell }
 import ./pin
-import ./replay { Car, Departure, Replay, Step }
+import ./replay { Car, Gone, Replay, Step }
 import ./rules { Rules }
 
 pub table Screen | key: Char | title: Str {
@@ -15,14 +15,10 @@ pub table Screen | key: Char | title: Str {
 pub type Notice = done(Text) | failed(Text)
 
 // The car at one step. It's worked out once for each move, since the view runs many times.
-pub data Scene { car: Car, gone_in_front: List<Departure>, gone_in_rear: List<Departure> }
+pub data Scene { car: Car, gone: Gone }
 
 fn scene_at(played: Replay, index: Size) -> Frozen<Scene> {
-  Frozen.of(Scene {
-    car: played.car_after(index),
-    gone_in_front: played.gone_after(index, :front),
-    gone_in_rear: played.gone_after(index, :rear),
-  })
+  Frozen.of(Scene { car: played.car_after(index), gone: played.gone_after(index) })
 }
 
 pub type App {

@@ -59,8 +59,7 @@ fn expect_nothing_stale(state: App) {
 
   played = state.trial().replay
   expect state.scene.car == played.car_after(state.step_index)
-  expect state.scene.gone_in_front == played.gone_after(state.step_index, :front)
-  expect state.scene.gone_in_rear == played.gone_after(state.step_index, :rear)
+  expect state.scene.gone == played.gone_after(state.step_index)
 }
 
 fn try_deeds(deeds: [Deed]) -> App {

@@ -29,7 +29,7 @@ pub fn add_expectations(text: Str, played: Replay, index: Size) -> Text {
 
 // Every source so far. Those that are over count too, since other rules might play them here.
 fn statuses_at(played: Replay, index: Size) -> List<Outcome> {
-  car = played.car_after(index)
+  (car, gone) = (played.car_after(index), played.gone_after(index))
   Seats.all.flat_map(seats => {
     speakers = car.zone(seats)
     statuses = speakers.statuses()
@@ -37,7 +37,6 @@ fn statuses_at(played: Replay, index: Size) -> List<Outcome> {
       Outcome { seats, change: Change { name: speakers.sounds.key_at(at), status: statuses[at] } }
     })
 
-    gone = played.gone_after(index, seats)
-    present + gone.map(each => Outcome { seats, change: each.change })
+    present + gone.for_seats(seats).map(each => Outcome { seats, change: each.change })
   })
 }

@@ -62,9 +62,9 @@ test "a source that has started again is no longer listed as over" {
     """)
 
   chime = departure("belt", :ended, 2s)
-  expect replay.gone_after(4, :front) == [departure("radio", :stopped, 3s), chime]
-  expect replay.gone_after(5, :front) == [chime]
-  expect replay.gone_after(5, :rear).is_empty()
+  expect replay.gone_after(4).for_seats(:front) == [departure("radio", :stopped, 3s), chime]
+  expect replay.gone_after(5).for_seats(:front) == [chime]
+  expect replay.gone_after(5).for_seats(:rear).is_empty()
 }
 
 test "the test car's radio is held by a direction that never ends" {

@@ -21,8 +21,8 @@ const max_failure_rows = 3
 pub fn show(edit state: App) {
   step_list(edit state)
   ui.row(height: :weighted(3), () => {
-    zone_panel.show("Front", state.scene.car.zone(:front), state.scene.gone_in_front)
-    zone_panel.show("Rear", state.scene.car.zone(:rear), state.scene.gone_in_rear)
+    zone_panel.show("Front", state.scene.car.zone(:front), state.scene.gone.for_seats(:front))
+    zone_panel.show("Rear", state.scene.car.zone(:rear), state.scene.gone.for_seats(:rear))
   })
 
   check_results(state.trial().replay.value, state.step_index)

@@ -206,12 +206,12 @@ pub proof fn panels_agree(played: Replay, index: Size, seats: Seats, name: Text,
     }
 
   claim if played.car_after(index) returns car
-      and played.gone_after(index, seats) returns gone
+      and played.gone_after(index) returns gone
       and car.zone(seats).statuses() returns statuses {
     if car.zone(seats).sounds.position(name) is some(position) {
       statuses[position] == status
     } else {
-      any departure in gone {
+      any departure in gone.for_seats(seats) {
         departure.change.name == name and departure.change.status == status
       }
     }

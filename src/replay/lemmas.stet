@@ -313,3 +313,16 @@ proof fn stays_dropped(played: Replay, from: Int, to: Int, seats: Seats, name: T
 
   if to > from { stays_dropped(played, from, to - 1, seats, name) }
 }
+
+// The sources that have been seen are accounted for, and no other has changed since `earlier`.
+spec fn has_read_back(gone: Gone, seen: [Set<Text>; 2], board: Board, earlier: Board) -> Bool {
+  every seats: Seats {
+    every name: Text {
+      if seen[Int(seats)].has(name) {
+        gone.accounts_for(board, seats, name)
+      } else {
+        board.status(seats, name) == earlier.status(seats, name)
+      }
+    }
+  }
+}

@@ -26,52 +26,50 @@ pub spec fn Departure.is_on(self, board: Board, seats: Seats) -> Bool {
   board.is_over(seats, @change.name) and board.status(seats, @change.name) == @change.status
 }
 
-// The sources that are over in these seats after the step at this index, the latest first.
-pub fn Replay.gone_after(self, index: Size, seats: Seats) -> List<Departure> {
+// For each of the seats, the sources that are over, the latest first.
+pub data Gone { departures: [List<Departure>; 2] = [[], []] }
+
+pub fn Gone.for_seats(self, seats: Seats) -> edit List<Departure> { @departures[Int(seats)] }
+
+pub spec fn Gone.is_on(self, board: Board) -> Bool {
+  every seats: Seats {
+    every departure in @for_seats(seats) { departure.is_on(board, seats) }
+  }
+}
+
+// It lists this source, if the board says that it's over.
+pub spec fn Gone.accounts_for(self, board: Board, seats: Seats, name: Text) -> Bool {
+  not board.is_over(seats, name)
+    or any departure in @for_seats(seats) { departure.change.name == name }
+}
+
+// The sources that are over after the step at this index. It finds both seats' in one pass, since
+// reading the steps of a long replay is most of the cost of each move.
+pub fn Replay.gone_after(self, index: Size) -> Gone {
   require index < @steps.size
 
-  claim every departure in result { departure.is_on(@boards[index], seats) }
-  claim every name: Text {
-    if @boards[index].is_over(seats, name) {
-      any departure in result { departure.change.name == name }
-    }
+  claim result.is_on(@boards[index])
+  claim every seats: Seats {
+    every name: Text { result.accounts_for(@boards[index], seats, name) }
   }
 
   spec board = @boards[index]
-  var gone = List<Departure>(), seen = Set<Text>()
+  var gone = Gone {}, seen = [Set<Text>(), Set<Text>()]
   for earlier, step in reverse @steps[..index + 1] {
-    invariant every departure in gone { departure.is_on(board, seats) }
-    invariant every name in seen {
-      if board.is_over(seats, name) {
-        any departure in gone { departure.change.name == name }
-      }
-    }
-
-    invariant every name: Text {
-      seen.has(name)
-        or board.status(seats, name) == board_before(@boards, earlier).status(seats, name)
-    }
+    invariant gone.is_on(board)
+    invariant has_read_back(gone, seen, board, board_before(@boards, earlier))
 
     for left, outcome in reverse step.outcomes {
-      invariant every departure in gone { departure.is_on(board, seats) }
-      invariant every name in seen {
-        if board.is_over(seats, name) {
-          any departure in gone { departure.change.name == name }
-        }
-      }
+      invariant gone.is_on(board)
+      invariant has_read_back(gone, seen, board, @boards[earlier])
+      invariant every done in step.outcomes[left..] { seen[Int(done.seats)].has(done.change.name) }
 
-      invariant every name: Text {
-        seen.has(name) or board.status(seats, name) == @boards[earlier].status(seats, name)
-      }
-
-      invariant every done in step.outcomes[left..] {
-        done.seats != seats or seen.has(done.change.name)
-      }
-
-      if outcome.seats != seats or seen.has(outcome.change.name) { continue }
-      seen.add(outcome.change.name)
-      if outcome.change.status.is_over() {
-        gone.push(Departure { at: step.at, change: outcome.change })
+      Outcome { seats, change } = outcome
+      if seen[Int(seats)].has(change.name) { continue }
+      prove board.status(seats, change.name) == change.status
+      seen[Int(seats)].add(change.name)
+      if change.status.is_over() {
+        gone.for_seats(seats).push(Departure { at: step.at, change })
       }
     }
   }

@@ -102,7 +102,7 @@ test "a repeat in both seats is one step, and an end in the rear leaves the fron
 
   expect replay.passes() and replay.story().size == 7
   for index in 2..=7 {
-    expect replay.gone_after(index, :rear) == [departure("belt", :ended, 11s)]
+    expect replay.gone_after(index).for_seats(:rear) == [departure("belt", :ended, 11s)]
   }
 
   both = replay_of("0 both start belt chime for 1s every 5s times 2\n5 both expect belt playing")
@@ -143,8 +143,8 @@ test "only a stop that drops a repeat changes how a chime came to be over" {
 
   replay = replay_of("{samples.belt_alone}{first}\n{second}")
   last = replay.steps.size - 1
-  expect replay.gone_after(last, :front) == [departure("belt", status, at)]
-  expect replay.gone_after(last, :rear) == []
+  expect replay.gone_after(last).for_seats(:front) == [departure("belt", status, at)]
+  expect replay.gone_after(last).for_seats(:rear) == []
 }
 
 test "a stop in both seats shows just where it drops a repeat, even if the last ding expired" {
@@ -158,9 +158,9 @@ test "a stop in both seats shows just where it drops a repeat, even if the last 
 
   expect replay.steps[6..].map(step => step.at) == [14s, 19s]
   for index in 6..=7 {
-    front = replay.gone_after(index, :front)
+    front = replay.gone_after(index).for_seats(:front)
     expect front.has(departure("belt", :stopped, 14s))
-    expect replay.gone_after(index, :rear) == [departure("belt", :ended, 11s)]
+    expect replay.gone_after(index).for_seats(:rear) == [departure("belt", :ended, 11s)]
   }
 }
 
@@ -169,5 +169,5 @@ test "a chime that's cut and then stopped no longer says what cut it" {
   edited.for_seats(:front).row(:chime).timeout = 500ms
   replay = replay_of(belt + "0:11 front expect belt cut\n0:12 front stop belt", edited)
   expect replay.passes()
-  expect replay.gone_after(4, :front) == [departure("belt", :stopped, 12s)]
+  expect replay.gone_after(4).for_seats(:front) == [departure("belt", :stopped, 12s)]
 }
